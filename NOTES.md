@@ -1,0 +1,46 @@
+# Notes
+
+One game is called a *summit*.
+
+## Open questions
+The brief leaves these open. Each says what the app does today.
+- **Can a phrasebook entry be replaced?** Yes. If a word comes up again and a different answer goes unchallenged, that is its meaning from then on.
+- **Does an answer that survives a challenge enter the phrasebook?** No, only one that everybody accepted does. The word already means that, so no later ruling differs.
+- **Can someone with no reputation left still stake a point?** Yes. Reputation can fall below zero, so nobody sits out.
+- **May the original meanings ever be shown?** Once the summit is over, its members see those of the words that were ruled on. Who was taught what is never shown.
+- **What if someone never responds?** The ruling waits, with no time limit, and nobody can respond for them or put them out. They can walk out, or the host can end the summit.
+
+## Rules that always hold
+### Who may see and do what
+- A visitor can only sign in, create an account or reset a password.
+- Anyone who is signed in can host a summit. With a summit's code, they see its title, its host and whether a seat is free, and can take one. They see nothing else of it. Staff and admins are no different.
+- A summit's host and delegates see its list of meanings, who is seated, the word and the answer on the floor, who has responded, the rulings, the phrasebook and everyone's reputation.
+- Only the host can change a summit's terms, begin it, end it early, cancel it or call a rematch. The host learns no more of the language than any delegate.
+- Nobody is seated by someone else, or twice. Only the host can take someone else's seat away.
+
+### Secrets
+- Nobody ever sees the words that someone else was taught.
+- Nobody sees an original meaning that they weren't taught until the summit is over, or a word before its turn.
+- Nobody sees how someone else responded until the ruling.
+
+### Play
+- Once a summit has begun, its terms, its seats, its language and what each delegate was taught don't change.
+- Only the delegate who was handed the word can translate it, and they can't take their answer back.
+- Each other delegate responds once, for themselves, and can't take it back.
+- A ruling waits for the response of every delegate who is still at the table, apart from the speaker.
+- An answer that nobody challenges enters the phrasebook, and is the word's meaning from then on.
+- A challenge is judged against the phrasebook if the word is there, and against the original meaning otherwise.
+- Each challenger wins a point from a speaker who was wrong, and loses one to a speaker who was right. Reputation moves in no other way.
+- A ruling is never changed or removed, and a summit that's over stays over.
+- Of those still at the table, the best reputation wins. A tie is shared.
+
+## Other rules
+- A summit has 2 to 8 delegates, 8 to 40 different meanings of up to 60 characters, and 1 to 5 rounds. Each delegate speaks once a round, in the order that they sat down.
+- The host starts with a seat, and can give it up to watch. Someone whose seat was taken away can sit down again.
+- Everyone starts with 10 reputation, and is taught 4 words. Two delegates may be taught the same word.
+- A speaker is as likely to be handed a word that they were taught as one that they weren't. After the first round, one turn in five brings back an earlier word instead.
+- An answer is one of the listed meanings, or the speaker's own words. Capitals and spacing don't count when it's judged, but spelling does.
+- A challenge that succeeds doesn't reveal the right meaning.
+- A delegate who walks out can watch, but can't come back or win, and their turns are skipped. An answer or a challenge that they've already made still counts. The summit ends when fewer than two are left.
+- If the host ends a summit early, the turn on the floor is dropped, and reputations stand.
+- A summit can only be canceled before it begins.
