@@ -1,0 +1,13 @@
+// A summit's code is both its id and its invitation, so it has to be hard to guess and easy to read
+// aloud.
+import clock { random_id }
+
+// There are no vowels, which could spell something, and no digits that look like letters.
+const alphabet = "BCDFGHJKMNPQRSTVWXZ34679"
+const code_size = 8
+
+pub fn draw() -> Text {
+  var code = ""
+  for _ in 0..code_size { code.push(alphabet[random_id(alphabet.size)]) }
+  code
+}

@@ -1,0 +1,44 @@
+import test_tabs { css, open_tab }
+import server/scenarios { TestClient, anonymous, kill, start }
+import ./account { join_by_form, joined }
+import ./main { play }
+import ./summit { sample_meanings }
+
+pub fn sample_terms(title: Str = "Talks", rounds: Int = 2) -> TypedTerms {
+  TypedTerms { title, meanings: sample_meanings.join("\n"), rounds }
+}
+
+// Returns the code of a new summit.
+pub fn convened(host: TestClient, title: Str = "Talks", rounds: Int = 2) -> Text {
+  host.send(Server.summits.convene(sample_terms(title, rounds)))
+}
+
+test "a summit is convened once, even if that's sent again after a crash" with scenarios {
+  play(() => {
+    ann = joined("ann")
+    same_call = ann.with_header("idempotency-key", "k1")
+    code = convened(same_call)
+    kill()
+    start([])
+    expect convened(same_call) == code
+    expect ann.send(Server.summits.mine()).map(it => it.code) == [code]
+    expect joined("bo").send(Server.summits.mine()).is_empty()
+    expect convened(anonymous()) fails e and e.kind is :signed_out
+  })
+}
+
+test "a host is told what's wrong with their list, and mends it" with scenarios, test_tabs {
+  play(() => {
+    tab = open_tab("/")
+    join_by_form(tab, "ann")
+    tab.click("Host a summit")
+    tab.type("Title", "The Soup Accords")
+    tab.type("Meanings", "soup\nhat")
+    tab.click("Convene")
+    expect tab.is_visible("List 8 to 40 meanings, one to a line. You have 2.")
+    tab.type("Meanings", sample_terms().meanings)
+    tab.click("Convene")
+    tab.visit("/")
+    expect tab.texts(css(".summits h3")) == ["The Soup Accords"]
+  })
+}
