@@ -22,6 +22,10 @@ pub data Terms { title: Title, meanings: Meanings, rounds: Rounds }
 // The terms as a host types them, with a meaning on each line.
 pub data TypedTerms { title: Title, meanings: Text, rounds: Rounds = 3 }
 
+pub fn Terms.as_typed(self) -> TypedTerms {
+  TypedTerms { title: @title, meanings: @meanings.join("\n"), rounds: @rounds }
+}
+
 // Leaves one space between words, which is how a browser would show them anyway.
 pub fn tidy(text: Str) -> Text { unicode.trim(text).words().list().join(" ") }
 

@@ -37,6 +37,14 @@ h2 { font-size: 1.35rem }
 
 .page { display: grid; grid-template-columns: minmax(0, 1fr); gap: 1.25rem; max-width: 72rem; margin-inline: auto; padding: 1.5rem 1rem 4rem }
 .sheet { width: 100%; max-width: 38rem; margin-inline: auto }
+.halves { display: grid; grid-template-columns: repeat(auto-fit, minmax(min(100%, 22rem), 1fr)); gap: 1.25rem; align-items: start }
+.baize { border-radius: 12px; background: radial-gradient(ellipse at 50% 20%, #226350, var(--baize) 85%); color: var(--paper) }
+.eyebrow { color: var(--muted-foreground); font-size: .78rem; font-weight: 600; letter-spacing: .12em; text-transform: uppercase }
+.baize .eyebrow { color: var(--brass) }
+h2 small { font: .85rem var(--font-sans) }
+
+.tags { display: flex; flex-wrap: wrap; gap: .4rem; padding: 0; list-style: none }
+.tags li { margin: 0; padding: .15rem .7rem; border: 1px solid var(--border); border-radius: 1rem; background: var(--desk); font-size: .9rem; overflow-wrap: anywhere }
 textarea[name=meanings] { min-height: 11rem; max-height: 20rem }
 
 .sign-in { width: 100%; max-width: 24rem; margin-inline: auto }

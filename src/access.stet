@@ -1,5 +1,6 @@
 // Who may see and do what. Queries and mutations get their rows from these functions, and don't
 // test the user themselves.
+import calls
 import server/backend { User }
 import ./state { State }
 import ./summit { Summit }
@@ -7,4 +8,26 @@ import ./summit { Summit }
 // The summits that the user hosts or has a seat at, with their codes.
 pub fn summits_of(db: State, user: User) -> List<(Text, Summit)> {
   db.summits.all_with_key(it => it.member, user.id).to_list()
+}
+
+// For someone who has its code, which is enough to see its invitation and to take a seat.
+pub fn invited_to(db: State, code: Str) -> Summit {
+  db.summits.get(code)
+    else fail calls.not_found("There's no summit with that code. It may have been canceled.")
+}
+
+pub fn as_member(db: State, user_id: Str, code: Str) -> Summit {
+  claim succeeds == (db.summits.row(code) is some(saved) and saved.has_member(user_id))
+
+  summit = invited_to(db, code)
+  if not summit.has_member(user_id) { fail calls.not_found("You have no seat at this summit.") }
+  summit
+}
+
+pub fn as_host(db: State, user_id: Str, code: Str) -> Summit {
+  claim succeeds == (db.summits.row(code)?.host_id == user_id)
+
+  summit = as_member(db, user_id, code)
+  if summit.host_id != user_id { fail calls.forbidden("Only the host can do that.") }
+  summit
 }

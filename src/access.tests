@@ -1,10 +1,12 @@
+import calls { Edit }
 import server/access_test { Customer }
 import server/scenarios { anonymous }
 import server/two_worlds
 import ./account { joined, signed_in }
 import ./main { play }
 import ./people { invited }
-import ./summits { convened }
+import ./summits { convened, sample_terms }
+import ./lobby
 
 // This fails if a user can see or change what's another's, or use what's only for staff. It finds
 // each export by itself. What the app is meant to share is listed here.
@@ -13,6 +15,9 @@ test "each route keeps users apart" with scenarios {
   access_test.run(play, set_up_users, [
     :shared("/_calls/account/join"),
     :shared("/_calls/reset/*"),
+
+    // A code is an invitation, and works for whoever has it.
+    :shared_input("/_calls/chamber/visit /_calls/lobby/take_seat", "code"),
   ])
 }
 
@@ -44,7 +49,10 @@ fn set_up_users(name: Str) -> Customer {
   expect signed_out.post("/_calls/sign_out", "").status() == 204
   ((clerk, _), (leaver, leaver_id)) =
     (invited("clerk-{name}", :staff), invited("left-{name}", :staff))
-  _ = convened(user, title: "The {name} talks")
+  admin.send(Server.people.invite("New", "new-{name}@example.com", :member))
+  title: Text = "The {name} talks"
+  change = Edit.of(sample_terms(title), sample_terms(title, rounds: 3))
+  _ = user.send(Server.lobby.change_terms(convened(user, title), change))
   Customer {
     people: [user],
     staff: [copy admin, copy clerk],  // They may see every user's data.

@@ -22,8 +22,8 @@ view ConveneScreen() at "/convene" in Shell {
       edits={edit @draft}
       key={1}
       on.submit={
-        _ = await Server.summits.convene(form)
-        router.push("/")
+        code = await Server.summits.convene(form)
+        router.push("/summits/{code}")
       }
     >
       <TermsFields draft={edit @draft}/>

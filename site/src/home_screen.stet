@@ -1,5 +1,7 @@
 // The first screen: a way into a new summit, and the user's own.
 import icons { Icon }
+import router
+import ../../src/chamber
 import ../../src/summits { Listing }
 import ./layout { Shell }
 
@@ -8,7 +10,8 @@ view HomeScreen() at "/" in Shell {
 
   <header class="row">
     <h1>"Your summits"</h1>
-    <a class="button primary end" href="/convene"><Icon name={icons.gavel}/>"Host a summit"</a>
+    <JoinForm/>
+    <a class="button primary" href="/convene"><Icon name={icons.gavel}/>"Host a summit"</a>
   </header>
   if @listings.is_empty() {
     <p class="empty">
@@ -20,11 +23,37 @@ view HomeScreen() at "/" in Shell {
   </ul>
 }
 
+view JoinForm() {
+  action join(typed_code: Text) {
+    skip if running
+
+    code = typed_code.trim().upper_ascii().replace(" ", "")
+
+    // Asking first keeps a mistyped code on the screen, beside the reason.
+    _ = await Server.chamber.visit(code)
+    router.push("/summits/{code}")
+  }
+
+  <form class="join row" on.submit={join(form)}>
+    <input
+      name="typed_code"
+      aria-label="Summit code"
+      placeholder="Summit code"
+      autocomplete="off"
+      autocapitalize="characters"
+      required
+    />
+    <button>"Join"</button>
+  </form>
+}
+
 view SummitCard(listing: Listing) {
-  <li class="card">
-    <h3>{listing.title}</h3>
-    <small class="muted">
-      "Hosted by {listing.host} · {listing.delegate_count.with_noun("delegate", "delegates")}"
-    </small>
+  <li>
+    <a class="card stack" href="/summits/{listing.code}">
+      <h3>{listing.title}</h3>
+      <small class="muted">
+        "Hosted by {listing.host} · {listing.delegate_count.with_noun("delegate", "delegates")}"
+      </small>
+    </a>
   </li>
 }

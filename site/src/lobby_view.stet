@@ -1,0 +1,98 @@
+// A summit before it begins: how to invite people, who has come, and the terms.
+import browser { window }
+import icons { Icon }
+import router
+import widgets/dialog
+import widgets/toasts
+import ../../share/terms { max_delegates }
+import ../../src/chamber { Chamber }
+import ../../src/lobby
+import ./flag { Flag }
+import ./terms_card { TermsCard }
+
+pub view Lobby(room: Chamber) {
+  <title>{room.terms.title}</title>
+  <header class="row">
+    <hgroup>
+      <h1>{room.terms.title}</h1>
+      <p>"Hosted by {room.host}. The delegates are arriving."</p>
+    </hgroup>
+    if room.is_host { <CancelButton code={room.code}/> }
+  </header>
+  <Invite code={room.code}/>
+  <div class="halves">
+    <Arrivals room={room}/>
+    <TermsCard room={room}/>
+  </div>
+}
+
+view CancelButton(code: Text) {
+  <button
+    class="ghost end"
+    on.click={
+      if await dialog.confirm(
+        "Cancel this summit?",
+        accept: "Cancel it",
+        decline: "Keep it",
+        is_destructive: true,
+      ) {
+        await Server.lobby.cancel(code)
+        router.push("/")
+      }
+    }
+  >
+    "Cancel summit"
+  </button>
+}
+
+view Invite(code: Text) {
+  <section class="invite baize row">
+    <div>
+      <p class="eyebrow">"Invite your friends with this code"</p>
+      <p class="code">"{code[..4]} {code[4..]}"</p>
+    </div>
+    <button
+      class="end"
+      on.click={
+        if await Clipboard.write("{window.origin}/summits/{code}") {
+          toasts.show("The link has been copied.", kind: :success)
+        } else {
+          toasts.show("It couldn't be copied. Send this page's address instead.", kind: :warning)
+        }
+      }
+    >
+      <Icon name={icons.link}/>
+      "Copy the link"
+    </button>
+  </section>
+}
+
+view Arrivals(room: Chamber) {
+  <section class="card stack">
+    <h2>"Delegates " <small class="muted">"{room.seats.size} of {max_delegates} seats"</small></h2>
+    <ol class="list arrivals" tabindex="-1">
+      for seat in room.seats {
+        <li>
+          <Flag nation={seat.nation}/>
+          <div><strong>{seat.name}</strong><small>{seat.nation.title}</small></div>
+          if seat.is_you {
+            <button class="ghost small" on.click={await Server.lobby.give_up_seat(room.code)}>
+              if room.is_host { "Just watch" } else { "Give up my seat" }
+            </button>
+          } else if room.is_host {
+            <button
+              class="ghost small"
+              aria-label="Remove {seat.name}"
+              on.click={await Server.lobby.unseat(room.code, seat.id)}
+            >
+              "Remove"
+            </button>
+          }
+        </li>
+      }
+    </ol>
+    if not room.seats.any(seat => seat.is_you) {
+      <button on.click={await Server.lobby.take_seat(room.code)}>"Take a seat"</button>
+    }
+  </section>
+}

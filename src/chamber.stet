@@ -1,0 +1,43 @@
+// What someone sees when they open a summit.
+import server/backend { User }
+import ../share/nations { Nation }
+import ../share/terms { Terms }
+import ./access
+import ./account
+import ./state { State }
+
+pub type Visit = outside(Invitation) | inside(Chamber)
+
+// All that's shown to someone who only has the code. `obstacle` says why they can't take a seat.
+pub data Invitation { title: Text, host: Text, obstacle: Text? }
+
+pub data Chamber { code: Text, terms: Terms, host: Text, is_host: Bool, seats: List<Seat> }
+
+pub data Seat { key id: Text, name: Text, nation: Nation, is_you: Bool }
+
+export query visit(user: User, db: State, code: Text) -> Visit {
+  summit = access.invited_to(db, code)
+  if summit.has_member(user.id) { return :inside(chamber_for(db, user, code)) }
+
+  :outside(Invitation {
+    title: summit.terms.title,
+    host: account.name_of(db, summit.host_id),
+    obstacle: summit.obstacle_to_seating(),
+  })
+}
+
+fn chamber_for(db: State, user: User, code: Str) -> Chamber {
+  summit = access.as_member(db, user.id, code)
+  Chamber {
+    code,
+    terms: summit.terms,
+    host: account.name_of(db, summit.host_id),
+    is_host: summit.host_id == user.id,
+    seats: summit.delegates.map(delegate => Seat {
+      id: delegate.id,
+      name: account.name_of(db, delegate.id),
+      nation: delegate.nation,
+      is_you: delegate.id == user.id,
+    }),
+  }
+}

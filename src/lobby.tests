@@ -1,0 +1,112 @@
+import tasks
+import test_tabs { css, open_tab }
+import server/scenarios { TestClient, becomes_true, wait }
+import ./account { join_by_form, joined, signed_in }
+import ./chamber { Chamber, Invitation }
+import ./main { play }
+import ./summits { convened, sample_terms }
+
+with scenarios
+
+pub fn room_of(member: TestClient, code: Str) -> Chamber {
+  :inside(room) = member.send(Server.chamber.visit(code)) else panic("they aren't a member")
+  room
+}
+
+test "a code shows only an invitation, even to an admin, until they take a seat" {
+  play(() => {
+    (ann, admin) = (joined("ann"), signed_in("admin"))
+    code = convened(ann)
+    expect admin.send(Server.chamber.visit(code))
+      == :outside(Invitation { title: "Talks", host: "ann", obstacle: none })
+
+    admin.send(Server.lobby.take_seat(code))
+    admin.send(Server.lobby.take_seat(code))
+    expect room_of(admin, code).seats.map(seat => seat.name) == ["ann", "Admin"]
+  })
+}
+
+test "nine people race for seven seats, and each who gets one has a nation of their own" {
+  play(() => {
+    ann = joined("ann")
+    code = convened(ann)
+    guests = List.filled_by(9, i => joined("guest{i}"))
+    replies = tasks.map_index(9, i => guests[i].post_call(Server.lobby.take_seat(code)))
+    expect replies.count(reply => reply.status() == 200) == 7
+    expect replies.count(reply => reply.contains("Every seat has been taken.")) == 2
+    expect Set.of(room_of(ann, code).seats.map(seat => seat.nation)).size == 8
+  })
+}
+
+test "only the host can remove a delegate, change the terms or cancel" {
+  play(() => {
+    (ann, bo, mal) = (joined("ann"), joined("bo"), joined("mal"))
+    code = convened(ann)
+    bo.send(Server.lobby.take_seat(code))
+    ann_id = room_of(ann, code).seats[0].id
+    change = Edit.of(sample_terms(), sample_terms(title: "Mine"))
+    for (caller, kind) in [
+      (bo, calls.CallErrorKind.forbidden),
+      (mal, calls.CallErrorKind.not_found),
+    ] {
+      expect caller.send(Server.lobby.unseat(code, ann_id)) fails e and e.kind == kind
+      expect caller.send(Server.lobby.change_terms(code, change)) fails e and e.kind == kind
+      expect caller.send(Server.lobby.cancel(code)) fails e and e.kind == kind
+    }
+  })
+}
+
+// ## Through the page
+
+test "a newcomer follows the host's link, joins, sits down and is removed" with test_tabs {
+  play(() => {
+    ann = joined("ann")
+    code = convened(ann)
+    host = ann.open_tab("/summits/{code}")
+    host.click("Copy the link")
+    link = host.copied() else panic("nothing was copied")
+    expect link.starts_with("http") and link.ends_with("/summits/{code}")
+
+    guest = open_tab("/summits/{code}", browser: "phone")
+    join_by_form(guest, "bo")
+    guest.click("Take a seat")
+    expect becomes_true(2s, () => host.texts(css(".arrivals strong")) == ["ann", "bo"])
+    expect host.is_visible("2 of 8 seats") and not guest.is_visible("Remove ann")
+
+    wait(1s)
+    host.click("Remove bo")
+    expect becomes_true(2s, () => guest.is_visible("Take a seat"))
+  })
+}
+
+test "a code can be typed in any case, and a wrong one is explained" with test_tabs {
+  play(() => {
+    code = convened(joined("ann"))
+    tab = joined("bo").open_tab("/")
+    tab.type("Summit code", "NOPE")
+    tab.click("Join")
+    expect tab.is_visible("There's no summit with that code. It may have been canceled.")
+    tab.type("Summit code", " {code[..4].lower_ascii()} {code[4..]}")
+    tab.click("Join")
+    expect tab.is_visible("Take a seat")
+  })
+}
+
+test "a host changes the terms, gives up their seat to watch, and then cancels" with test_tabs {
+  play(() => {
+    ann = joined("ann")
+    tab = ann.open_tab("/summits/{convened(ann)}")
+    tab.click("Change")
+    tab.type("Rounds", "5")
+    tab.type("Meanings", sample_terms().meanings + "\n a  wet sock ")
+    tab.click("Save")
+    expect tab.is_visible("5 rounds, with a word for each of these 9 meanings.")
+    expect tab.texts(css(".tags li")).last() == "a wet sock"
+
+    tab.click("Just watch")
+    expect tab.is_visible("0 of 8 seats") and ann.send(Server.summits.mine()).size == 1
+    tab.click("Cancel summit")
+    tab.click("Cancel it")
+    expect tab.address() == "/" and ann.send(Server.summits.mine()).is_empty()
+  })
+}
