@@ -1,0 +1,51 @@
+// The score, which is added up from the rulings.
+import ./rulings { Ruling, Verdict }
+
+pub const starting_reputation = 10
+
+// What a speaker wins from each challenger.
+table speakers_gain(verdict: Verdict) -> Int {
+  :accepted => 0
+  :upheld   => 1
+  :exposed  => -1
+}
+
+pub fn change(ruling: Ruling, delegate_id: Str) -> Int {
+  spec is_speaker = delegate_id == ruling.turn.speaker_id
+  spec stakes = ruling.challenger_ids.size
+  spec is_challenger = not is_speaker and ruling.challenger_ids.has(delegate_id)
+  claim if is_speaker and ruling.verdict is :upheld { result == stakes }
+  claim if is_speaker and ruling.verdict is :exposed { result == -stakes }
+  claim if is_challenger and ruling.verdict is :upheld { result == -1 }
+  claim if is_challenger and ruling.verdict is :exposed { result == 1 }
+
+  // Nobody wins or loses a point that wasn't staked.
+  claim if ruling.verdict is :accepted or not (is_speaker or is_challenger) { result == 0 }
+
+  gain = speakers_gain(ruling.verdict)
+  if delegate_id == ruling.turn.speaker_id { return gain * ruling.challenger_ids.size }
+  if ruling.challenger_ids.has(delegate_id) { -gain } else { 0 }
+}
+
+// Whatever a speaker wins, the challengers lose between them, and the other way around.
+pub proof fn points_only_change_hands(ruling: Ruling) {
+  require not ruling.challenger_ids.has(ruling.turn.speaker_id)
+  claim change(ruling, ruling.turn.speaker_id) + ruling.challenger_ids.sum(id => change(ruling, id))
+    == 0
+}
+
+pub fn of(rulings: [Ruling], delegate_id: Str) -> Int {
+  starting_reputation + rulings.sum(ruling => change(ruling, delegate_id))
+}
+
+// Returns those of the contenders who have the best reputation.
+pub fn leaders(rulings: [Ruling], contender_ids: [Text]) -> List<Text> {
+  claim every id: Text {
+    result.has(id)
+      == (contender_ids.has(id)
+        and every rival in contender_ids { of(rulings, rival) <= of(rulings, id) })
+  }
+
+  best = contender_ids.map(id => of(rulings, id)).max() else return []
+  contender_ids.filter(id => of(rulings, id) == best)
+}

@@ -1,0 +1,30 @@
+import ./rulings { Turn }
+
+fn ruled(speaker_id: Str, verdict: Verdict, challenger_ids: List<Text>) -> Ruling {
+  Ruling {
+    turn: Turn { number: 0, speaker_id, word: "zub" },
+    answer: "hat",
+    challenger_ids,
+    verdict,
+  }
+}
+
+const everyone: List<Text> = ["ann", "bo", "cy"]
+
+test "each challenger stakes one point against one of the speaker's" {
+  history = [
+    ruled("ann", :upheld, ["bo", "cy"]),
+    ruled("bo", :exposed, ["cy"]),
+    ruled("cy", :accepted, []),
+  ]
+  expect everyone.map(id => of(history, id)) == [12, 8, 10]
+  expect leaders(history, everyone) == ["ann"]
+}
+
+test "reputation can fall below zero, and a tie is shared" {
+  history = List.filled(6, ruled("ann", :exposed, ["bo", "cy"]))
+  expect everyone.map(id => of(history, id)) == [-2, 16, 16]
+  expect leaders(history, everyone) == ["bo", "cy"]
+  expect leaders(history, ["ann"]) == ["ann"]
+  expect leaders([], everyone) == everyone and leaders(history, []).is_empty()
+}

@@ -1,0 +1,75 @@
+// How an answer is judged, and what that does to the language. The phrasebook isn't saved. It's
+// read off the rulings, so the two can't disagree.
+import ../share/terms { Meaning, meaning_key }
+
+// Turns are numbered from 0.
+pub data Turn { number: Size, speaker_id: Text, word: Text }
+
+pub data Speech { turn: Turn, answer: Meaning }
+
+pub type Response = accept | challenge
+
+// An answer that's challenged is upheld if it was right, and exposed if it was wrong.
+pub type Verdict = accepted | upheld | exposed
+
+pub data Ruling { turn: Turn, answer: Meaning, challenger_ids: List<Text>, verdict: Verdict }
+
+pub fn is_same_meaning(one: Str, other: Str) -> Bool { meaning_key(one) == meaning_key(other) }
+
+// Returns the ruling that gave the word its place in the phrasebook, if it has one.
+pub fn phrasebook_entry(rulings: [Ruling], word: Str) -> Ruling? {
+  claim (result is none) == (every ruling in rulings { not is_acceptance(ruling, word) })
+  claim every i in 0..rulings.size {
+    if is_last_acceptance(rulings, i, word) { result == rulings[i] }
+  }
+
+  rulings.last_where(ruling => ruling.turn.word == word and ruling.verdict is :accepted)
+}
+
+// `original` is what the word meant when the summit began.
+pub fn judge(earlier: [Ruling], speech: Speech, original: Str, challenger_ids: [Text]) -> Ruling {
+  spec word = speech.turn.word
+  spec is_challenged = not challenger_ids.is_empty()
+  claim (result.verdict is :accepted) == not is_challenged
+
+  // If the word is in the phrasebook, its original meaning counts for nothing.
+  claim every i in 0..earlier.size {
+    if is_challenged and is_last_acceptance(earlier, i, word) {
+      (result.verdict is :upheld) == is_same_meaning(speech.answer, earlier[i].answer)
+    }
+  }
+
+  claim if is_challenged and (every ruling in earlier { not is_acceptance(ruling, word) }) {
+    (result.verdict is :upheld) == is_same_meaning(speech.answer, original)
+  }
+
+  // Nobody is ever exposed for reading from the phrasebook.
+  claim if phrasebook_entry(earlier, word)?.answer == speech.answer {
+    result.verdict is not :exposed
+  }
+
+  Speech { turn, answer } = speech
+  is_right = match phrasebook_entry(earlier, turn.word) {
+    some(entry) => is_same_meaning(answer, entry.answer)
+    none => is_same_meaning(answer, original)
+  }
+
+  verdict = verdict_for(is_challenged: not challenger_ids.is_empty(), is_right: is_right)
+  Ruling { turn, answer, challenger_ids, verdict }
+}
+
+table verdict_for(is_challenged: Bool, is_right: Bool) -> Verdict {
+  false | _     => :accepted
+  true  | true  => :upheld
+  true  | false => :exposed
+}
+
+spec fn is_acceptance(ruling: Ruling, word: Str) -> Bool {
+  ruling.verdict == :accepted and ruling.turn.word == word
+}
+
+spec fn is_last_acceptance(rulings: [Ruling], at: Int, word: Str) -> Bool {
+  0 <= at < rulings.size
+    and is_acceptance(rulings[at], word)
+    and every later in at + 1..rulings.size { not is_acceptance(rulings[later], word) }
+}
