@@ -2,6 +2,8 @@
 // test the user themselves.
 import calls
 import server/backend { User }
+import server/private_rows { Private }
+import ./language { Entry }
 import ./state { State }
 import ./summit { Summit }
 
@@ -30,4 +32,21 @@ pub fn as_host(db: State, user_id: Str, code: Str) -> Summit {
   summit = as_member(db, user_id, code)
   if summit.host_id != user_id { fail calls.forbidden("Only the host can do that.") }
   summit
+}
+
+// ## Secrets
+
+// Returns none if the row is someone else's.
+pub fn own<T>(user: User, stored: Private<T>) -> read T? {
+  from stored
+
+  claim (result is not none) == (stored.owner == user.id)
+
+  stored.read(private_rows.read_as(user.id))
+}
+
+// This is empty before the summit begins, and for a host who only watches.
+pub fn vocabulary(db: State, user: User, code: Str) -> List<Entry> {
+  stored = db.vocabularies.get((code, user.id)) else return []
+  own(user, stored)?.entries else []
 }

@@ -4,14 +4,24 @@ import ../share/nations { Nation }
 import ../share/terms { Terms }
 import ./access
 import ./account
+import ./language { Entry }
 import ./state { State }
+import ./summit { Stage }
 
 pub type Visit = outside(Invitation) | inside(Chamber)
 
 // All that's shown to someone who only has the code. `obstacle` says why they can't take a seat.
 pub data Invitation { title: Text, host: Text, obstacle: Text? }
 
-pub data Chamber { code: Text, terms: Terms, host: Text, is_host: Bool, seats: List<Seat> }
+pub data Chamber {
+  code: Text,
+  terms: Terms,
+  host: Text,
+  is_host: Bool,
+  seats: List<Seat>,
+  stage: Stage,
+  vocabulary: List<Entry>,
+}
 
 pub data Seat { key id: Text, name: Text, nation: Nation, is_you: Bool }
 
@@ -39,5 +49,7 @@ fn chamber_for(db: State, user: User, code: Str) -> Chamber {
       nation: delegate.nation,
       is_you: delegate.id == user.id,
     }),
+    stage: summit.stage,
+    vocabulary: access.vocabulary(db, user, code),
   }
 }

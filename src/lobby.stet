@@ -1,8 +1,10 @@
 // What happens while delegates gather, before a summit begins.
-import calls { Edit }
-import server/backend { Tx, User }
-import ../share/terms { TypedTerms }
+import calls { Edit, Seen }
+import server/backend { After, Tx, User }
+import server/private_rows { Private }
+import ../share/terms { Terms, TypedTerms, max_delegates, min_delegates }
 import ./access
+import ./deal { Deal }
 import ./state { State }
 import ./typed_terms
 
@@ -31,12 +33,46 @@ export mutation change_terms(
   change: Edit<TypedTerms>,
 ) -> TypedTerms {
   var summit = access.as_host(db, tx.user_id, code)
+  summit.check_gathering()
   summit.terms = typed_terms.parse(change.over(summit.terms.as_typed()))
   db.summits.put(code, summit)
   summit.terms.as_typed()
 }
 
 export mutation cancel(edit db: State, edit tx: Tx, code: Text) {
-  _ = access.as_host(db, tx.user_id, code)
+  access.as_host(db, tx.user_id, code).check_gathering()
   db.summits.remove(code)
+}
+
+// ## Beginning
+
+pub data Lineup { terms: Terms, delegate_ids: List<Text> }
+
+// A transaction can't draw random numbers. So the deal is made first, for the lineup that the host
+// saw, and is only saved if that's still the lineup.
+export mutation begin(_user: User, code: Text, seen: Seen<Lineup>) -> After<Beginning, ()> {
+  Lineup { terms, delegate_ids } = seen.value
+  if not (min_delegates <= delegate_ids.size <= max_delegates) {
+    fail calls.invalid("A summit needs {min_delegates} to {max_delegates} delegates.")
+  }
+
+  After(Beginning { code, seen, deal: Deal(terms, delegate_ids) })
+}
+
+data Beginning { code: Text, seen: Seen<Lineup>, deal: Deal }
+
+Beginning is backend.Change {
+  fn save(self, _user: User, edit db: State, edit tx: Tx) {
+    var summit = access.as_host(db, tx.user_id, @code)
+    summit.check_gathering()
+    @seen.check_unchanged(Lineup { terms: summit.terms, delegate_ids: summit.delegate_ids() })
+
+    db.scripts.insert(@code, Private(@code, @deal.script))
+    for delegate_id, vocabulary in @deal.vocabularies {
+      db.vocabularies.insert((@code, delegate_id), Private(delegate_id, vocabulary))
+    }
+
+    summit.stage = :translating(@deal.script.turns[0])
+    db.summits.put(@code, summit)
+  }
 }

@@ -13,6 +13,11 @@ pub fn room_of(member: TestClient, code: Str) -> Chamber {
   room
 }
 
+pub fn lineup_of(member: TestClient, code: Str) -> Seen<Lineup> {
+  room = room_of(member, code)
+  Seen.of(Lineup { terms: room.terms, delegate_ids: room.seats.map(seat => seat.id) })
+}
+
 test "a code shows only an invitation, even to an admin, until they take a seat" {
   play(() => {
     (ann, admin) = (joined("ann"), signed_in("admin"))
@@ -38,7 +43,7 @@ test "nine people race for seven seats, and each who gets one has a nation of th
   })
 }
 
-test "only the host can remove a delegate, change the terms or cancel" {
+test "only the host can remove a delegate, change the terms, begin or cancel" {
   play(() => {
     (ann, bo, mal) = (joined("ann"), joined("bo"), joined("mal"))
     code = convened(ann)
@@ -51,8 +56,49 @@ test "only the host can remove a delegate, change the terms or cancel" {
     ] {
       expect caller.send(Server.lobby.unseat(code, ann_id)) fails e and e.kind == kind
       expect caller.send(Server.lobby.change_terms(code, change)) fails e and e.kind == kind
+      expect caller.send(Server.lobby.begin(code, lineup_of(ann, code))) fails e and e.kind == kind
       expect caller.send(Server.lobby.cancel(code)) fails e and e.kind == kind
     }
+  })
+}
+
+test "a summit doesn't begin with one delegate, or without one who has just arrived" {
+  play(() => {
+    ann = joined("ann")
+    code = convened(ann)
+    expect ann.send(Server.lobby.begin(code, lineup_of(ann, code))) fails e
+      and e.message == "A summit needs 2 to 8 delegates."
+
+    joined("bo").send(Server.lobby.take_seat(code))
+    without_cy = lineup_of(ann, code)
+    joined("cy").send(Server.lobby.take_seat(code))
+    expect ann.send(Server.lobby.begin(code, without_cy)) fails e and e.code == "changed_elsewhere"
+  })
+}
+
+test "beginning teaches the delegates but not a host who watches, and closes the lobby" {
+  play(() => {
+    (ann, bo, cy) = (joined("ann"), joined("bo"), joined("cy"))
+    code = convened(ann)
+    ann.send(Server.lobby.give_up_seat(code))
+    bo.send(Server.lobby.take_seat(code))
+    cy.send(Server.lobby.take_seat(code))
+    ann.send(Server.lobby.begin(code, lineup_of(ann, code)))
+    room = room_of(bo, code)
+    expect room.vocabulary.size == 4 and room_of(ann, code).vocabulary.is_empty()
+    expect room.stage is :translating(turn) and turn.speaker_id == room.seats[0].id
+
+    change = Edit.of(sample_terms(), sample_terms(rounds: 1))
+    too_late = [
+      ann.post_call(Server.lobby.begin(code, lineup_of(ann, code))),
+      ann.post_call(Server.lobby.take_seat(code)),
+      ann.post_call(Server.lobby.unseat(code, room.seats[0].id)),
+      ann.post_call(Server.lobby.change_terms(code, change)),
+      ann.post_call(Server.lobby.cancel(code)),
+      bo.post_call(Server.lobby.give_up_seat(code)),
+    ]
+    for reply in too_late { expect reply.contains("This summit has already begun.") }
+    expect room_of(bo, code) == room
   })
 }
 

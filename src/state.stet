@@ -1,10 +1,13 @@
 // What the server saves, and the rules that it follows. Rows are held in memory, and each change is
 // synced to a log on disk before the reply is sent.
 import server/members
+import server/private_rows { Private }
 import server/saved_state
 import server/store
+import ./deal { Script, Vocabulary }
 import ./roles { Role }
 import ./summit { Summit }
+import ./summit_rules
 
 // A form shows the message that follows each `where`.
 pub type UserName = Text
@@ -23,6 +26,12 @@ pub type State {
   // By user id. Show these to others, and not email addresses.
   pub names: store.Table<Text, UserName> = store.Table(),
   pub summits: store.Table<Text, Summit, store.InMemory, SummitIndexes> = store.Table(),  // by code
+
+  // By code. A script's owner is that code, so it's no user's.
+  pub scripts: store.Table<Text, Private<Script>> = store.Table(),
+
+  // By code and delegate.
+  pub vocabularies: store.Table<(Text, Text), Private<Vocabulary>> = store.Table(),
 }
 
 pub State is store.Tables
@@ -46,10 +55,11 @@ pub State is saved_state.Stored {
   staff_role = Role.staff.rank()  // The lowest rank for an export that takes `Staff`.
 
   // This runs after every change, whichever mutation, job or sign-up made it. If a rule is broken,
-  // nothing is saved. To add a rule, copy one of these, and test it in state.tests.
+  // nothing is saved. `stet prove` also shows that no mutation breaks one that has a
+  // `proved require`.
   fn rules(before: State, after: State, edit tx: saved_state.Tx) {
     // A new table won't compile until it's listed here. Give it a rule, or write `name: _`.
-    State { names, summits } = after
+    State { names, summits, scripts, vocabularies } = after
 
     only_own_name = names.all_changes(before.names, (member_id, _, _) => member_id == tx.user_id)
     tx.guard_rule(
@@ -57,7 +67,48 @@ pub State is saved_state.Stored {
       only_own_name or tx.role >= Role.staff.rank(),
     )
 
-    is_own_summit = summits.all_new_values(before.summits, it => it.host_id, id => id == tx.user_id)
-    tx.guard_rule("nobody is made a host by someone else", is_own_summit)
+    by_host = summits.all_changes(before.summits, (_, was, now) => {
+      summit_rules.comes_and_goes_by_host(was, now, tx.user_id)
+    })
+
+    kept_hosting =
+      tx.keeps_rule("a summit is only added or removed by its host, before it begins", by_host)
+    proved require kept_hosting
+
+    in_charge = all_edits(
+      before,
+      after,
+      (_, was, now) => summit_rules.host_is_in_charge(was, now, tx.user_id),
+    )
+    kept_charge = tx.keeps_rule("only the host runs a summit", in_charge)
+    proved require kept_charge
+
+    own_seat = all_edits(
+      before,
+      after,
+      (_, was, now) => summit_rules.seats_are_personal(was, now, tx.user_id),
+    )
+    kept_seats = tx.keeps_rule(
+      "delegates come and go by their own choice, or are removed by the host",
+      own_seat,
+    )
+    proved require kept_seats
+
+    same_lineup = all_edits(before, after, (_, was, now) => summit_rules.lineup_is_fixed(was, now))
+    kept_lineup = tx.keeps_rule("the terms and seats are fixed once a summit begins", same_lineup)
+    proved require kept_lineup
+
+    same_deal = scripts.all_old_rows(before.scripts, _ => false)
+      and vocabularies.all_old_rows(before.vocabularies, _ => false)
+    kept_deal = tx.keeps_rule("what was dealt never changes", same_deal)
+    proved require kept_deal
   }
+}
+
+// Tests each summit that a change has edited, given its code, what it was and what it is now.
+fn all_edits(before: State, after: State, rule: fn(Text, Summit, Summit) -> Bool) -> Bool {
+  after.summits.all_changes(before.summits, (code, old_summit, new_summit) => {
+    (some(was), some(now)) = (old_summit, new_summit) else return true
+    rule(code, was, now)
+  })
 }

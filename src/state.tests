@@ -1,6 +1,6 @@
 // These tests break each rule in `State.rules` on purpose. The mutations never do, so nothing else
 // would notice if a rule were weakened or removed.
-import ./summit { gathering }
+import ./summit { first_turn, gathering }
 
 // Returns the name of the rule that stops `user_id` from making this edit, if any does.
 fn broken_rule(before: State, user_id: Str, role: Int = 0, make_edit: fn(edit State)) -> Text? {
@@ -17,8 +17,53 @@ test "only staff can set someone else's name" {
     == "only staff can set someone else's name"
 }
 
-test "nobody is made a host by someone else" {
+// Ann hosts the summit "S", at which she, Bo and Cy are seated.
+fn at_stage(take stage: summit.Stage) -> State {
+  var db = State {}
+  db.summits.insert("S", Summit { ..gathering(["ann", "bo", "cy"]), stage })
+  db
+}
+
+fn broken_by_edit(before: State, user_id: Str, make_edit: fn(edit Summit)) -> Text? {
+  broken_rule(before, user_id, db => { _ = db.summits.update("S", it => make_edit(edit it)) })
+}
+
+test "a summit is only added or removed by its host, before it begins" {
+  rule = "a summit is only added or removed by its host, before it begins"
   expect broken_rule(State {}, "ann", db => db.summits.put("S", gathering(["ann"]))) is none
-  expect broken_rule(State {}, "bo", db => db.summits.put("S", gathering([])))
-    == "nobody is made a host by someone else"
+  expect broken_rule(State {}, "bo", db => db.summits.put("S", gathering(["ann"]))) == rule
+  expect broken_rule(State {}, "ann", db => db.summits.put("S", gathering(["ann", "bo"]))) == rule
+  expect broken_rule(at_stage(:gathering), "bo", db => db.summits.remove("S")) == rule
+  expect broken_rule(at_stage(:translating(first_turn)), "ann", db => db.summits.remove("S"))
+    == rule
+}
+
+test "only the host runs a summit" {
+  (rule, lobby) = ("only the host runs a summit", at_stage(:gathering))
+  expect broken_by_edit(lobby, "bo", it => { it.host_id = "bo" }) == rule
+  expect broken_by_edit(lobby, "bo", it => { it.terms.rounds = 5 }) == rule
+  expect broken_by_edit(lobby, "bo", it => { it.stage = :translating(first_turn) }) == rule
+}
+
+test "nobody is seated by someone else, or removed by another delegate" {
+  rule = "delegates come and go by their own choice, or are removed by the host"
+  expect broken_by_edit(at_stage(:gathering), "ann", it => { it.delegates[2].id = "di" }) == rule
+  expect broken_by_edit(at_stage(:gathering), "bo", it => it.delegates.truncate(2)) == rule
+}
+
+test "not even the host can change the terms or the seats once a summit begins" {
+  rule = "the terms and seats are fixed once a summit begins"
+  begun = at_stage(:translating(first_turn))
+  expect broken_by_edit(begun, "ann", it => { it.terms.rounds = 5 }) == rule
+  expect broken_by_edit(begun, "ann", it => it.delegates.truncate(2)) == rule
+  expect broken_by_edit(begun, "ann", it => { it.stage = :gathering }) == rule
+}
+
+test "what was dealt never changes" {
+  var dealt = at_stage(:translating(first_turn))
+  dealt.scripts.insert("S", Private("S", Script { dictionary: [], turns: [] }))
+  dealt.vocabularies.insert(("S", "ann"), Private("ann", Vocabulary { entries: [] }))
+  rule = "what was dealt never changes"
+  expect broken_rule(dealt, "ann", db => db.scripts.remove("S")) == rule
+  expect broken_rule(dealt, "ann", db => db.vocabularies.remove(("S", "ann"))) == rule
 }

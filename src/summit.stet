@@ -2,14 +2,18 @@
 import calls
 import ../share/nations { Nation }
 import ../share/terms { Terms, max_delegates }
+import ./rulings { Turn }
 
 pub data Delegate { id: Text, nation: Nation }
+
+pub type Stage = gathering | translating(Turn)
 
 pub data Summit {
   host_id: Text,
   convened_at: Moment,
   terms: Terms,
   delegates: List<Delegate>,  // in the order that they speak
+  stage: Stage = :gathering,
 }
 
 pub fn Summit.new(host_id: Str, take terms: Terms, now: Moment) -> Summit {
@@ -22,9 +26,18 @@ pub fn Summit.is_seated(self, user_id: Str) -> Bool {
 
 pub fn Summit.has_member(self, user_id: Str) -> Bool { @host_id == user_id or @is_seated(user_id) }
 
+pub fn Summit.delegate_ids(self) -> List<Text> { @delegates.map(delegate => delegate.id) }
+
 // ## Seating
 
+const already_begun = "This summit has already begun."
+
+pub fn Summit.check_gathering(self) {
+  if @stage is not :gathering { fail calls.invalid(already_begun) }
+}
+
 pub fn Summit.obstacle_to_seating(self) -> Text? {
+  if @stage is not :gathering { return already_begun }
   if @delegates.size >= max_delegates { "Every seat has been taken." } else { none }
 }
 
@@ -38,5 +51,6 @@ pub fn Summit.seat(edit self, user_id: Str) {
 }
 
 pub fn Summit.unseat(edit self, user_id: Str) {
+  @check_gathering()
   @delegates.retain(delegate => delegate.id != user_id)
 }

@@ -3,6 +3,8 @@ import ../share/terms { Meanings }
 
 pub const sample_meanings: Meanings = ["soup", "hat", "rain", "goat", "key", "bed", "tea", "map"]
 
+pub const first_turn = Turn { number: 0, speaker_id: "ann", word: "zub" }
+
 // Ann is its host.
 pub fn gathering(ids: [Str]) -> Summit {
   Summit {
