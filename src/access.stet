@@ -4,6 +4,7 @@ import calls
 import server/backend { User }
 import server/private_rows { Private }
 import ./language { Entry }
+import ./rulings { Response, Turn }
 import ./state { State }
 import ./summit { Summit }
 
@@ -34,6 +35,22 @@ pub fn as_host(db: State, user_id: Str, code: Str) -> Summit {
   summit
 }
 
+pub fn as_delegate(db: State, user_id: Str, code: Str) -> Summit {
+  summit = as_member(db, user_id, code)
+  if not summit.is_seated(user_id) { fail calls.forbidden("You're only watching this summit.") }
+  summit
+}
+
+pub fn check_speaker(turn: Turn, user_id: Str) {
+  if turn.speaker_id != user_id { fail calls.forbidden("It isn't your turn to translate.") }
+}
+
+pub fn check_listener(turn: Turn, user_id: Str) {
+  if turn.speaker_id == user_id {
+    fail calls.forbidden("You can't respond to your own answer.")
+  }
+}
+
 // ## Secrets
 
 // Returns none if the row is someone else's.
@@ -49,4 +66,9 @@ pub fn own<T>(user: User, stored: Private<T>) -> read T? {
 pub fn vocabulary(db: State, user: User, code: Str) -> List<Entry> {
   stored = db.vocabularies.get((code, user.id)) else return []
   own(user, stored)?.entries else []
+}
+
+pub fn response(db: State, user: User, code: Str, turn: Turn) -> Response? {
+  stored = try db.responses.get((code, turn.number, user.id))
+  own(user, stored)
 }

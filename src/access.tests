@@ -1,12 +1,13 @@
 import calls { Edit }
 import server/access_test { Customer }
-import server/scenarios { anonymous }
+import server/scenarios { TestClient, anonymous }
 import server/two_worlds
 import ./account { joined, signed_in }
 import ./main { play }
 import ./people { invited }
 import ./summits { convened, sample_terms }
-import ./lobby
+import ./floor
+import ./lobby { lineup_of }
 
 // This fails if a user can see or change what's another's, or use what's only for staff. It finds
 // each export by itself. What the app is meant to share is listed here.
@@ -50,14 +51,25 @@ fn set_up_users(name: Str) -> Customer {
   ((clerk, _), (leaver, leaver_id)) =
     (invited("clerk-{name}", :staff), invited("left-{name}", :staff))
   admin.send(Server.people.invite("New", "new-{name}@example.com", :member))
-  title: Text = "The {name} talks"
-  change = Edit.of(sample_terms(title), sample_terms(title, rounds: 3))
-  _ = user.send(Server.lobby.change_terms(convened(user, title), change))
+  friend = joined("friend-{name}")
+  play_a_turn(user, friend, title: "The {name} talks")
   Customer {
-    people: [user],
+    people: [user, friend],
     staff: [copy admin, copy clerk],  // They may see every user's data.
     staff_only: ["/_calls/people/*"],
     refused: [(signed_out, "/_calls/account/my_name"), (clerk, only_for_admins)],
     leavers: [(leaver, admin.new_call(Server.people.set_disabled(leaver_id, true)))],
   }
+}
+
+// Sends the calls that the access test can't make up by itself.
+fn play_a_turn(host: TestClient, friend: TestClient, title: Str) {
+  change = Edit.of(sample_terms(title), sample_terms(title, rounds: 3))
+  _ = host.send(Server.lobby.change_terms(convened(host, title), change))
+
+  code = convened(host, title)
+  friend.send(Server.lobby.take_seat(code))
+  host.send(Server.lobby.begin(code, lineup_of(host, code)))
+  host.send(Server.floor.translate(code, 0, "hat"))
+  friend.send(Server.floor.respond(code, 0, :accept))
 }

@@ -5,6 +5,8 @@ import ../share/terms { Terms }
 import ./access
 import ./account
 import ./language { Entry }
+import ./reputation
+import ./rulings { Response, Ruling }
 import ./state { State }
 import ./summit { Stage }
 
@@ -21,9 +23,18 @@ pub data Chamber {
   seats: List<Seat>,
   stage: Stage,
   vocabulary: List<Entry>,
+  your_response: Response?,
+  rulings: List<Ruling>,
 }
 
-pub data Seat { key id: Text, name: Text, nation: Nation, is_you: Bool }
+pub data Seat {
+  key id: Text,
+  name: Text,
+  nation: Nation,
+  is_you: Bool,
+  is_awaited: Bool,
+  reputation: Int,
+}
 
 export query visit(user: User, db: State, code: Text) -> Visit {
   summit = access.invited_to(db, code)
@@ -38,6 +49,7 @@ export query visit(user: User, db: State, code: Text) -> Visit {
 
 fn chamber_for(db: State, user: User, code: Str) -> Chamber {
   summit = access.as_member(db, user.id, code)
+  awaited_ids = db.awaited_ids(code, summit)
   Chamber {
     code,
     terms: summit.terms,
@@ -48,8 +60,16 @@ fn chamber_for(db: State, user: User, code: Str) -> Chamber {
       name: account.name_of(db, delegate.id),
       nation: delegate.nation,
       is_you: delegate.id == user.id,
+      is_awaited: awaited_ids.has(delegate.id),
+      reputation: reputation.of(summit.rulings, delegate.id),
     }),
     stage: summit.stage,
     vocabulary: access.vocabulary(db, user, code),
+    your_response: if summit.stage.turn() is some(turn) {
+      access.response(db, user, code, turn)
+    } else {
+      none
+    },
+    rulings: summit.rulings,
   }
 }

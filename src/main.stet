@@ -14,11 +14,12 @@ import server/private_rows
 import server/saved_state
 import ./access
 import ./people
+import ./referee
 import ./routes
 import ./state { database }
 
 // Nothing else can look inside a private row.
-claim never uses private_rows.read_as except [access.own]
+claim never uses private_rows.read_as except [access.own, referee.rule_if_due]
 
 fn main() {
   system.private_file_modes()  // so that this machine's other users can't read what it saves

@@ -6,6 +6,7 @@ import server/saved_state
 import server/store
 import ./deal { Script, Vocabulary }
 import ./roles { Role }
+import ./rulings { Response, Turn }
 import ./summit { Summit }
 import ./summit_rules
 
@@ -32,9 +33,27 @@ pub type State {
 
   // By code and delegate.
   pub vocabularies: store.Table<(Text, Text), Private<Vocabulary>> = store.Table(),
+
+  // By code, turn and delegate. That there's a row says that they've responded, but not how.
+  pub responses: store.Table<(Text, Int, Text), Private<Response>> = store.Table(),
 }
 
 pub State is store.Tables
+
+pub fn State.has_responded(self, code: Str, turn: Turn, delegate_id: Str) -> Bool {
+  @responses.has((code, turn.number, delegate_id))
+}
+
+// The delegates whom the summit is waiting for.
+pub fn State.awaited_ids(self, code: Str, summit: Summit) -> List<Text> {
+  match summit.stage {
+    :translating(turn) => [turn.speaker_id]
+    :responding(speech) => summit.delegate_ids().filter(id => {
+      id != speech.turn.speaker_id and not @has_responded(code, speech.turn, id)
+    })
+    :gathering | :over => []
+  }
+}
 
 pub const database = saved_state.Database<State>.new()
 
@@ -59,7 +78,7 @@ pub State is saved_state.Stored {
   // `proved require`.
   fn rules(before: State, after: State, edit tx: saved_state.Tx) {
     // A new table won't compile until it's listed here. Give it a rule, or write `name: _`.
-    State { names, summits, scripts, vocabularies } = after
+    State { names, summits, scripts, vocabularies, responses } = after
 
     only_own_name = names.all_changes(before.names, (member_id, _, _) => member_id == tx.user_id)
     tx.guard_rule(
@@ -102,6 +121,12 @@ pub State is saved_state.Stored {
       and vocabularies.all_old_rows(before.vocabularies, _ => false)
     kept_deal = tx.keeps_rule("what was dealt never changes", same_deal)
     proved require kept_deal
+
+    kept_responses = tx.keeps_rule(
+      "a response is never taken back",
+      responses.all_old_rows(before.responses, _ => false),
+    )
+    proved require kept_responses
   }
 }
 

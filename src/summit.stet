@@ -2,11 +2,19 @@
 import calls
 import ../share/nations { Nation }
 import ../share/terms { Terms, max_delegates }
-import ./rulings { Turn }
+import ./rulings { Ruling, Speech, Turn }
 
 pub data Delegate { id: Text, nation: Nation }
 
-pub type Stage = gathering | translating(Turn)
+pub type Stage = gathering | translating(Turn) | responding(Speech) | over
+
+pub fn Stage.turn(self) -> Turn? {
+  match self {
+    :translating(turn) => turn
+    :responding(speech) => speech.turn
+    :gathering | :over => none
+  }
+}
 
 pub data Summit {
   host_id: Text,
@@ -14,6 +22,7 @@ pub data Summit {
   terms: Terms,
   delegates: List<Delegate>,  // in the order that they speak
   stage: Stage = :gathering,
+  rulings: List<Ruling> = [],
 }
 
 pub fn Summit.new(host_id: Str, take terms: Terms, now: Moment) -> Summit {
@@ -53,4 +62,17 @@ pub fn Summit.seat(edit self, user_id: Str) {
 pub fn Summit.unseat(edit self, user_id: Str) {
   @check_gathering()
   @delegates.retain(delegate => delegate.id != user_id)
+}
+
+// ## Play
+
+// Returns the turn that's on the floor, and refuses a call that's meant for any other.
+pub fn Summit.open_turn(self, number: Int) -> Turn {
+  if @stage is :gathering { fail calls.invalid("This summit hasn't begun yet.") }
+  turn = @stage.turn() else fail calls.invalid("This summit is over.")
+  if turn.number != number {
+    fail calls.invalid("The summit has moved on to another turn.")
+  }
+
+  turn
 }

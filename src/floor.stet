@@ -1,0 +1,46 @@
+// What delegates do once a summit has begun. A call names the turn that it's for, so one that
+// arrives late, or from a screen that's behind, can't land on a word that its sender never saw.
+import calls
+import server/backend { Tx }
+import server/private_rows { Private }
+import ../share/terms { Meaning, tidy }
+import ./access
+import ./referee
+import ./rulings { Response, Speech }
+import ./state { State }
+
+export mutation translate(
+  edit db: State,
+  edit tx: Tx,
+  code: Text,
+  turn_number: Int,
+  answer: Meaning,
+) {
+  var summit = access.as_delegate(db, tx.user_id, code)
+  turn = summit.open_turn(turn_number)
+  access.check_speaker(turn, tx.user_id)
+  if summit.stage is :responding(_) { fail calls.invalid("You've already given your answer.") }
+
+  tidied = Meaning.of(tidy(answer)) else fail calls.invalid("Say what the word means.")
+  summit.stage = :responding(Speech { turn, answer: tidied })
+  db.summits.put(code, summit)
+}
+
+export mutation respond(
+  edit db: State,
+  edit tx: Tx,
+  code: Text,
+  turn_number: Int,
+  response: Response,
+) {
+  summit = access.as_delegate(db, tx.user_id, code)
+  turn = summit.open_turn(turn_number)
+  access.check_listener(turn, tx.user_id)
+  if summit.stage is not :responding(_) { fail calls.invalid("The speaker hasn't answered yet.") }
+  if db.has_responded(code, turn, tx.user_id) {
+    fail calls.invalid("You've already responded, and can't take that back.")
+  }
+
+  db.responses.insert((code, turn.number, tx.user_id), Private(tx.user_id, response))
+  referee.rule_if_due(edit db, code)
+}

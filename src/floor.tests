@@ -1,0 +1,129 @@
+import tasks
+import server/scenarios { kill, start, wait }
+import ./account { joined }
+import ./main { play }
+import ./players { begin_game }
+
+with scenarios
+
+test "a ruling waits for the last response, however long that takes" {
+  play(() => {
+    game = begin_game()
+    game.translate("ann", "a unicorn")
+    game.respond("bo", :accept)
+    kill()
+    start([])
+    wait(2h)
+    expect game.room("ann").rulings.is_empty() and game.awaited() == ["cy"]
+
+    game.respond("cy", :accept)
+    expect game.verdicts() == [:accepted] and game.reputations() == [10, 10, 10]
+    expect game.awaited() == ["bo"]
+  })
+}
+
+test "a bluff that's challenged costs the speaker a point for each challenger" {
+  play(() => {
+    game = begin_game()
+    game.play_turn("a unicorn", challengers: ["cy"])
+    expect game.reputations() == [9, 10, 11]
+    game.play_turn("a unicorn", challengers: ["ann", "cy"])
+    expect game.reputations() == [10, 8, 12] and game.verdicts() == [:exposed, :exposed]
+  })
+}
+
+test "a speaker who gives what they were taught wins a point from each challenger" {
+  play(() => {
+    game = begin_game().redealt_until(it => it.taught_meaning("ann") is not none)
+    game.play_turn(game.taught_meaning("ann") else "", challengers: ["bo", "cy"])
+    expect game.verdicts() == [:upheld] and game.reputations() == [12, 9, 9]
+  })
+}
+
+test "an accepted invention overrules what the next speaker was taught" {
+  is_trusting_notes = each(true, false)
+  play(() => {
+    // This finds a deal in which a word that Ann was taught comes back to her.
+    game = begin_game(["ann", "bo"]).redealt_until(it => {
+      first_word = it.turn().word
+      if it.taught_meaning("ann") is none { return false }
+      it.play_turn("a unicorn")
+      it.play_turn("a dragon")
+      it.turn().word == first_word
+    })
+
+    if is_trusting_notes {
+      game.play_turn(game.taught_meaning("ann") else "", challengers: ["bo"])
+      expect game.reputations() == [9, 11]
+    } else {
+      game.play_turn("A  Unicorn", challengers: ["bo"])
+      expect game.reputations() == [11, 9]
+    }
+  })
+}
+
+test "each call that's out of turn is refused, with the reason" {
+  play(() => {
+    game = begin_game()
+    expect game.translate("bo", "hat") fails e and e.message == "It isn't your turn to translate."
+    expect game.respond("bo", :accept) fails e and e.message == "The speaker hasn't answered yet."
+    blank: Text = `{"code":"` + game.code + `","turn_number":0,"answer":" \ufeff"}`
+    refusal = game.client("ann").post("/_calls/floor/translate", blank)
+    expect refusal.contains("Enter a meaning of up to 60 characters.")
+
+    game.translate("ann", "hat")
+    game.respond("bo", :challenge)
+    expect game.translate("ann", "tea") fails e and e.message == "You've already given your answer."
+    expect game.respond("ann", :accept) fails e
+      and e.message == "You can't respond to your own answer."
+    expect game.respond("bo", :accept) fails e and e.message.starts_with("You've already responded")
+    expect joined("mal").send(Server.floor.respond(game.code, 0, :accept)) fails e
+      and e.message == "You have no seat at this summit."
+  })
+}
+
+test "a response that arrives a turn late doesn't count for the next answer" {
+  play(() => {
+    game = begin_game()
+    game.play_turn("hat")
+    game.translate("bo", "tea")
+    expect game.client("cy").send(Server.floor.respond(game.code, 0, :challenge)) fails e
+      and e.message == "The summit has moved on to another turn."
+    expect game.awaited() == ["ann", "cy"]
+  })
+}
+
+test "seven challenges at once, each sent twice, bring one ruling" {
+  play(() => {
+    names: List<Text> = ["ann", "bo", "cy", "di", "ed", "flo", "gus", "hal"]
+    game = begin_game(names)
+    game.translate("ann", "a unicorn")
+    challenge = Server.floor.respond(game.code, 0, :challenge)
+    replies = tasks.map_index(14, i => game.client(names[1 + i % 7]).post_call(challenge))
+    expect replies.count(reply => reply.status() == 200) == 7
+    expect game.verdicts() == [:exposed] and game.reputations() == [3, 11, 11, 11, 11, 11, 11, 11]
+  })
+}
+
+test "the last response brings one ruling, even if the server crashes or its disk fails" {
+  set_time_limit(5m)
+  play(() => {
+    game = begin_game(["ann", "bo"])
+    game.translate("ann", "a unicorn")
+    same_call = game.client("bo").with_header("idempotency-key", "k1")
+    challenge = Server.floor.respond(game.code, 0, :challenge)
+    _ = simulate(() => same_call.post_call(challenge))
+    same_call.send(challenge)
+    expect game.verdicts() == [:exposed] and game.reputations() == [9, 11]
+  })
+}
+
+test "a summit is over when everyone has had all their turns" {
+  play(() => {
+    game = begin_game()
+    for _ in 0..6 { game.play_turn("hat") }
+    expect game.room("ann").stage is :over
+    expect game.client("ann").send(Server.floor.translate(game.code, 6, "hat")) fails e
+      and e.message == "This summit is over."
+  })
+}

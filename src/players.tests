@@ -1,0 +1,78 @@
+// Lets a scene play a summit by its delegates' names. It knows only what they could, so to be sure
+// of a wrong answer, a scene gives one that isn't on the list.
+import server/scenarios { TestClient }
+import ./account { joined }
+import ./chamber { Chamber }
+import ./floor
+import ./lobby { lineup_of, room_of }
+import ./rulings { Response, Turn, Verdict }
+import ./summits { convened }
+
+// The first of the clients is the host.
+pub data Game { code: Text, clients: Map<Text, TestClient> }
+
+// It has two rounds.
+pub fn begin_game(names: List<Text> = ["ann", "bo", "cy"]) -> Game {
+  var clients = Map<Text, TestClient>()
+  for name in names { clients[name] = joined(name) }
+  begin_with(clients)
+}
+
+fn begin_with(take clients: Map<Text, TestClient>) -> Game {
+  host = copy clients.values()[0]
+  code = convened(host)
+  for _, client in clients { client.send(Server.lobby.take_seat(code)) }
+  host.send(Server.lobby.begin(code, lineup_of(host, code)))
+  Game { code, clients }
+}
+
+// Begins new summits with the same people until one has the luck that a scene needs.
+pub fn Game.redealt_until<E>(self, is_lucky: fn(Game) -> Bool fails E) -> Game {
+  for _ in 0..300 {
+    game = begin_with(@clients)
+    if is_lucky(game) { return game }
+  }
+
+  panic("no deal had that luck")
+}
+
+// ## Looking
+
+pub fn Game.client(self, name: Str) -> TestClient {
+  @clients.get(name) else panic("no such player")
+}
+
+pub fn Game.room(self, name: Str) -> Chamber { room_of(@client(name), @code) }
+fn Game.hosts_room(self) -> Chamber { @room(@clients.keys()[0]) }
+
+pub fn Game.turn(self) -> Turn { @hosts_room().stage.turn() else panic("no turn is open") }
+pub fn Game.reputations(self) -> List<Int> { @hosts_room().seats.map(seat => seat.reputation) }
+pub fn Game.verdicts(self) -> List<Verdict> { @hosts_room().rulings.map(ruling => ruling.verdict) }
+
+pub fn Game.awaited(self) -> List<Text> {
+  @hosts_room().seats.filter(seat => seat.is_awaited).map(seat => seat.name)
+}
+
+// What they were taught that the word on the floor means.
+pub fn Game.taught_meaning(self, name: Str) -> Text? {
+  word = @turn().word
+  @room(name).vocabulary.first_where(entry => entry.word == word)?.meaning
+}
+
+// ## Playing
+
+pub fn Game.translate(self, name: Str, answer: Str) {
+  @client(name).send(Server.floor.translate(@code, @turn().number, answer))
+}
+
+pub fn Game.respond(self, name: Str, response: Response) {
+  @client(name).send(Server.floor.respond(@code, @turn().number, response))
+}
+
+// The speaker answers, and everyone but the challengers accepts.
+pub fn Game.play_turn(self, answer: Str, challengers: List<Text> = []) {
+  @translate(@awaited()[0], answer)
+  for name in @awaited() {
+    @respond(name, if challengers.has(name) { :challenge } else { :accept })
+  }
+}
