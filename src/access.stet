@@ -38,6 +38,10 @@ pub fn as_host(db: State, user_id: Str, code: Str) -> Summit {
 pub fn as_delegate(db: State, user_id: Str, code: Str) -> Summit {
   summit = as_member(db, user_id, code)
   if not summit.is_seated(user_id) { fail calls.forbidden("You're only watching this summit.") }
+  if not summit.present_ids().has(user_id) {
+    fail calls.forbidden("You've walked out of this summit.")
+  }
+
   summit
 }
 

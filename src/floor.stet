@@ -42,5 +42,18 @@ export mutation respond(
   }
 
   db.responses.insert((code, turn.number, tx.user_id), Private(tx.user_id, response))
-  referee.rule_if_due(edit db, code)
+  referee.move_on(edit db, code)
+}
+
+export mutation walk_out(edit db: State, edit tx: Tx, code: Text) {
+  var summit = access.as_delegate(db, tx.user_id, code)
+  summit.walk_out(tx.user_id)
+  db.summits.put(code, summit)
+  referee.move_on(edit db, code)
+}
+
+export mutation adjourn(edit db: State, edit tx: Tx, code: Text) {
+  var summit = access.as_host(db, tx.user_id, code)
+  summit.adjourn()
+  db.summits.put(code, summit)
 }

@@ -122,8 +122,66 @@ test "a summit is over when everyone has had all their turns" {
   play(() => {
     game = begin_game()
     for _ in 0..6 { game.play_turn("hat") }
-    expect game.room("ann").stage is :over
+    expect game.room("ann").stage is :over(:completed)
     expect game.client("ann").send(Server.floor.translate(game.code, 6, "hat")) fails e
       and e.message == "This summit is over."
+  })
+}
+
+// ## Leaving early
+
+test "a delegate who walks out isn't waited for, has no more turns, and can't respond" {
+  play(() => {
+    game = begin_game()
+    game.translate("ann", "hat")
+    game.respond("cy", :accept)
+    game.walk_out("bo")
+    expect game.verdicts() == [:accepted] and game.awaited() == ["cy"]
+
+    game.translate("cy", "tea")
+    expect game.awaited() == ["ann"]
+    expect game.respond("bo", :challenge) fails e
+      and e.message == "You've walked out of this summit."
+  })
+}
+
+test "walking out doesn't take back an answer or a challenge" {
+  play(() => {
+    game = begin_game(["ann", "bo", "cy", "di"])
+    game.translate("ann", "a unicorn")
+    game.respond("bo", :challenge)
+    game.walk_out("ann")
+    game.walk_out("bo")
+    expect game.awaited() == ["cy", "di"]
+    game.respond("cy", :challenge)
+    game.respond("di", :accept)
+    expect game.reputations() == [8, 11, 11, 10]
+  })
+}
+
+test "a turn passes if its speaker walks out, and a summit ends when one delegate is left" {
+  play(() => {
+    game = begin_game(["ann", "bo", "cy", "di"])
+    first_turn = game.turn()
+    game.walk_out("di")
+    expect game.turn() == first_turn
+    game.walk_out("ann")
+    expect game.awaited() == ["bo"] and game.verdicts().is_empty()
+    game.walk_out("cy")
+    expect game.room("bo").stage is :over(:deserted)
+  })
+}
+
+test "only the host can end a summit early, and no ruling is made on half the responses" {
+  play(() => {
+    game = begin_game()
+    game.translate("ann", "a unicorn")
+    game.respond("bo", :challenge)
+    adjourn = Server.floor.adjourn(game.code)
+    expect game.client("bo").send(adjourn) fails e and e.message == "Only the host can do that."
+
+    game.client("ann").send(adjourn)
+    expect game.room("bo").stage is :over(:adjourned) and game.reputations() == [10, 10, 10]
+    expect game.walk_out("bo") fails e and e.message == "This summit is over."
   })
 }

@@ -5,6 +5,7 @@ import ./account { join_by_form, joined, signed_in }
 import ./chamber { Chamber, Invitation }
 import ./main { play }
 import ./summits { convened, sample_terms }
+import ./floor
 
 with scenarios
 
@@ -98,6 +99,8 @@ test "beginning teaches the delegates but not a host who watches, and closes the
       bo.post_call(Server.lobby.give_up_seat(code)),
     ]
     for reply in too_late { expect reply.contains("This summit has already begun.") }
+    expect ann.send(Server.floor.respond(code, 0, :accept)) fails e
+      and e.message == "You're only watching this summit."
     expect room_of(bo, code) == room
   })
 }

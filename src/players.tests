@@ -69,6 +69,8 @@ pub fn Game.respond(self, name: Str, response: Response) {
   @client(name).send(Server.floor.respond(@code, @turn().number, response))
 }
 
+pub fn Game.walk_out(self, name: Str) { @client(name).send(Server.floor.walk_out(@code)) }
+
 // The speaker answers, and everyone but the challengers accepts.
 pub fn Game.play_turn(self, answer: Str, challengers: List<Text> = []) {
   @translate(@awaited()[0], answer)

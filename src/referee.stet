@@ -1,32 +1,44 @@
 // Makes the rulings, and hands out the next word. It reads the secrets to do so, but returns
 // nothing, so no query can get at them through it.
 import server/private_rows
+import ../share/terms { min_delegates }
 import ./deal { Script }
 import ./rulings
 import ./state { State }
-import ./summit { Stage }
+import ./summit { Stage, Summit }
 
-// Rules on the answer that's on the floor, if nobody's response is still missing.
-pub fn rule_if_due(edit db: State, code: Str) {
+// Call this when someone has responded or walked out, since the summit may have been waiting for
+// only them.
+pub fn move_on(edit db: State, code: Str) {
   var summit = db.summits.get(code) else return
-  :responding(speech) = copy summit.stage else return
-  turn = speech.turn
-  if not db.awaited_ids(code, summit).is_empty() { return }
-
   stored = db.scripts.get(code) else panic("beginning saves a script")
   script = stored.read(private_rows.read_as(code)) else panic("a script's owner is its code")
-  original = script.original_meaning(turn.word) else panic("every word is in the dictionary")
-  challenger_ids = summit.delegate_ids().filter(id => {
-    sealed = db.responses.get((code, turn.number, id)) else return false
-    sealed.read(private_rows.read_as(id)) is some(:challenge)
-  })
 
-  summit.rulings.push(rulings.judge(summit.rulings, speech, original, challenger_ids))
-  summit.stage = stage_after(turn.number, script)
+  match copy summit.stage {
+    :translating(turn) => summit.stage = stage_from(turn.number, summit, script)
+    :responding(speech) if db.awaited_ids(code, summit).is_empty() => {
+      turn = speech.turn
+      original = script.original_meaning(turn.word) else panic("every word is in the dictionary")
+      challenger_ids = summit.delegate_ids().filter(id => {
+        sealed = db.responses.get((code, turn.number, id)) else return false
+        sealed.read(private_rows.read_as(id)) is some(:challenge)
+      })
+
+      summit.rulings.push(rulings.judge(summit.rulings, speech, original, challenger_ids))
+      summit.stage = stage_from(turn.number + 1, summit, script)
+    }
+    else => return
+  }
+
   db.summits.put(code, summit)
 }
 
-fn stage_after(turn_number: Int, script: Script) -> Stage {
-  next = script.turns.first_where(turn => turn.number > turn_number) else return :over
+// Finds the first turn, from this one on, whose speaker is still at the table.
+fn stage_from(turn_number: Int, summit: Summit, script: Script) -> Stage {
+  to_come = script.turns.filter(turn => turn.number >= turn_number)
+  present_ids = summit.present_ids()
+  if present_ids.size < min_delegates and not to_come.is_empty() { return :over(:deserted) }
+
+  next = to_come.first_where(turn => present_ids.has(turn.speaker_id)) else return :over(:completed)
   :translating(next)
 }

@@ -48,10 +48,10 @@ pub fn State.has_responded(self, code: Str, turn: Turn, delegate_id: Str) -> Boo
 pub fn State.awaited_ids(self, code: Str, summit: Summit) -> List<Text> {
   match summit.stage {
     :translating(turn) => [turn.speaker_id]
-    :responding(speech) => summit.delegate_ids().filter(id => {
+    :responding(speech) => summit.present_ids().filter(id => {
       id != speech.turn.speaker_id and not @has_responded(code, speech.turn, id)
     })
-    :gathering | :over => []
+    :gathering | :over(_) => []
   }
 }
 

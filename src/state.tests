@@ -43,12 +43,18 @@ test "only the host runs a summit" {
   expect broken_by_edit(lobby, "bo", it => { it.host_id = "bo" }) == rule
   expect broken_by_edit(lobby, "bo", it => { it.terms.rounds = 5 }) == rule
   expect broken_by_edit(lobby, "bo", it => { it.stage = :translating(first_turn) }) == rule
+
+  begun = at_stage(:translating(first_turn))
+  expect broken_by_edit(begun, "bo", it => { it.stage = :over(:adjourned) }) == rule
 }
 
 test "nobody is seated by someone else, or removed by another delegate" {
   rule = "delegates come and go by their own choice, or are removed by the host"
   expect broken_by_edit(at_stage(:gathering), "ann", it => { it.delegates[2].id = "di" }) == rule
   expect broken_by_edit(at_stage(:gathering), "bo", it => it.delegates.truncate(2)) == rule
+
+  begun = at_stage(:translating(first_turn))
+  expect broken_by_edit(begun, "ann", it => { it.delegates[1].has_left = true }) == rule
 }
 
 test "not even the host can change the terms or the seats once a summit begins" {

@@ -4,15 +4,18 @@ import ../share/nations { Nation }
 import ../share/terms { Terms, max_delegates }
 import ./rulings { Ruling, Speech, Turn }
 
-pub data Delegate { id: Text, nation: Nation }
+pub data Delegate { id: Text, nation: Nation, has_left: Bool = false }
 
-pub type Stage = gathering | translating(Turn) | responding(Speech) | over
+// A summit is adjourned if its host ends it early, and deserted if too few delegates are left.
+pub type Ending = completed | adjourned | deserted
+
+pub type Stage = gathering | translating(Turn) | responding(Speech) | over(Ending)
 
 pub fn Stage.turn(self) -> Turn? {
   match self {
     :translating(turn) => turn
     :responding(speech) => speech.turn
-    :gathering | :over => none
+    :gathering | :over(_) => none
   }
 }
 
@@ -36,6 +39,11 @@ pub fn Summit.is_seated(self, user_id: Str) -> Bool {
 pub fn Summit.has_member(self, user_id: Str) -> Bool { @host_id == user_id or @is_seated(user_id) }
 
 pub fn Summit.delegate_ids(self) -> List<Text> { @delegates.map(delegate => delegate.id) }
+
+// The delegates who haven't walked out.
+pub fn Summit.present_ids(self) -> List<Text> {
+  @delegates.filter(delegate => not delegate.has_left).map(delegate => delegate.id)
+}
 
 // ## Seating
 
@@ -66,13 +74,28 @@ pub fn Summit.unseat(edit self, user_id: Str) {
 
 // ## Play
 
+pub fn Summit.current_turn(self) -> Turn {
+  if @stage is :gathering { fail calls.invalid("This summit hasn't begun yet.") }
+  @stage.turn() else fail calls.invalid("This summit is over.")
+}
+
 // Returns the turn that's on the floor, and refuses a call that's meant for any other.
 pub fn Summit.open_turn(self, number: Int) -> Turn {
-  if @stage is :gathering { fail calls.invalid("This summit hasn't begun yet.") }
-  turn = @stage.turn() else fail calls.invalid("This summit is over.")
+  turn = @current_turn()
   if turn.number != number {
     fail calls.invalid("The summit has moved on to another turn.")
   }
 
   turn
+}
+
+pub fn Summit.walk_out(edit self, user_id: Str) {
+  _ = @current_turn()
+  seat = @delegates.find_where(delegate => delegate.id == user_id) else return
+  @delegates[seat].has_left = true
+}
+
+pub fn Summit.adjourn(edit self) {
+  _ = @current_turn()
+  @stage = :over(:adjourned)
 }

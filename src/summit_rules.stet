@@ -12,7 +12,8 @@ pub fn comes_and_goes_by_host(was: Summit?, now: Summit?, user_id: Str) -> Bool 
 
 pub fn host_is_in_charge(was: Summit, now: Summit, user_id: Str) -> Bool {
   is_begun = was.stage is :gathering and now.stage is not :gathering
-  needs_host = is_begun or now.terms != was.terms
+  is_adjourned = now.stage is :over(:adjourned) and now.stage != was.stage
+  needs_host = is_begun or is_adjourned or now.terms != was.terms
   now.host_id == was.host_id and (user_id == was.host_id or not needs_host)
 }
 
