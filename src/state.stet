@@ -5,6 +5,7 @@ import server/private_rows { Private }
 import server/saved_state
 import server/store
 import ./deal { Script, Vocabulary }
+import ./play_rules
 import ./roles { Role }
 import ./rulings { Response, Turn }
 import ./summit { Summit }
@@ -127,6 +128,63 @@ pub State is saved_state.Stored {
       responses.all_old_rows(before.responses, _ => false),
     )
     proved require kept_responses
+
+    own_response = responses.all_changes(before.responses, (key, _, added) => {
+      (code, turn_number, delegate_id) = key
+      delegate_id == tx.user_id
+        and added?.owner == tx.user_id
+        and play_rules.may_respond(before.summits.get(code), turn_number, tx.user_id)
+    })
+
+    kept_listeners = tx.keeps_rule("the other delegates each respond for themselves", own_response)
+    proved require kept_listeners
+
+    own_answer = all_edits(before, after, (_, was, now) => {
+      play_rules.speaker_answers_once(was, now, tx.user_id)
+    })
+
+    kept_answers = tx.keeps_rule("only the speaker answers, and only once", own_answer)
+    proved require kept_answers
+
+    same_history = all_edits(before, after, (_, was, now) => play_rules.history_is_kept(was, now))
+    kept_history = tx.keeps_rule("rulings and endings are final", same_history)
+    proved require kept_history
+
+    has_waited = all_edits(before, after, (code, was, now) => {
+      play_rules.ruling_has_waited(after, code, was, now)
+    })
+
+    kept_waiting = tx.keeps_rule("a ruling waits for everyone's response", has_waited)
+    proved require kept_waiting
+
+    is_fair = all_edits(
+      before,
+      after,
+      (code, was, now) => play_rules.ruling_is_fair(
+        was,
+        now,
+        word => {
+          stored = try scripts.get(code)
+          (try stored.read(private_rows.read_as(code))).original_meaning(word)
+        },
+        (turn_number, id) => {
+          stored = try responses.get((code, turn_number, id))
+          copy stored.read(private_rows.read_as(id))
+        },
+      ),
+    )
+    kept_fairness =
+      tx.keeps_rule("a ruling follows from the responses and the word's meaning", is_fair)
+    proved require kept_fairness
+  }
+
+  fn invariants(before: State, after: State, edit checks: saved_state.Checks) {
+    are_distinct = after.summits.all_new_values(
+      before.summits,
+      summit => summit.delegate_ids(),
+      ids => Set.of(ids).size == ids.size,
+    )
+    checks.guard_rule("nobody has two seats", are_distinct)
   }
 }
 

@@ -1,5 +1,7 @@
 // These tests break each rule in `State.rules` on purpose. The mutations never do, so nothing else
 // would notice if a rule were weakened or removed.
+import ./language { Entry }
+import ./rulings { Ruling, Speech, Verdict }
 import ./summit { first_turn, gathering }
 
 // Returns the name of the rule that stops `user_id` from making this edit, if any does.
@@ -72,4 +74,84 @@ test "what was dealt never changes" {
   rule = "what was dealt never changes"
   expect broken_rule(dealt, "ann", db => db.scripts.remove("S")) == rule
   expect broken_rule(dealt, "ann", db => db.vocabularies.remove(("S", "ann"))) == rule
+}
+
+test "nobody has two seats, or comes back after walking out" {
+  var db = at_stage(:gathering)
+  expect broken_by_edit(db, "bo", it => it.delegates.push(copy it.delegates[1]))
+    == "nobody has two seats"
+
+  db = at_stage(:translating(first_turn))
+  _ = db.summits.update("S", it => it.walk_out("bo"))
+  expect broken_by_edit(db, "bo", it => { it.delegates[1].has_left = false })
+    == "the terms and seats are fixed once a summit begins"
+}
+
+// ## Play
+
+const bluff = Speech { turn: first_turn, answer: "hat" }
+
+// Ann has said that a word for soup means hat, and these delegates have challenged her.
+fn challenged_by(ids: [Str]) -> State {
+  var db = at_stage(:responding(bluff))
+  script = Script { dictionary: [Entry { word: "zub", meaning: "soup" }], turns: [first_turn] }
+  db.scripts.insert("S", Private("S", script))
+  for id in ids { put_response(edit db, id, :challenge) }
+  db
+}
+
+fn put_response(edit db: State, id: Str, response: Response, turn_number: Int = 0) {
+  db.responses.put(("S", turn_number, id), Private(id, response))
+}
+
+fn force_ruling(edit edited: Summit, verdict: Verdict, challenger_ids: List<Text>) {
+  edited.rulings.push(Ruling { turn: first_turn, answer: "hat", challenger_ids, verdict })
+  edited.stage = :over(:completed)
+}
+
+test "the other delegates each respond for themselves, once" {
+  (rule, db) = ("the other delegates each respond for themselves", challenged_by(["cy"]))
+  expect broken_rule(db, "bo", it => put_response(edit it, "bo", :accept)) is none
+  expect broken_rule(db, "cy", it => put_response(edit it, "bo", :accept)) == rule
+  expect broken_rule(db, "ann", it => put_response(edit it, "ann", :accept)) == rule
+  expect broken_rule(db, "mal", it => put_response(edit it, "mal", :accept)) == rule
+  expect broken_rule(db, "bo", it => put_response(edit it, "bo", :accept, turn_number: 1)) == rule
+  expect broken_rule(db, "cy", it => put_response(edit it, "cy", :accept))
+    == "a response is never taken back"
+}
+
+test "only the speaker answers, and only once" {
+  (rule, waiting) = ("only the speaker answers, and only once", at_stage(:translating(first_turn)))
+  expect broken_by_edit(waiting, "ann", it => { it.stage = :responding(bluff) }) is none
+  expect broken_by_edit(waiting, "bo", it => { it.stage = :responding(bluff) }) == rule
+
+  amended = Speech { ..bluff, answer: "tea" }
+  expect broken_by_edit(challenged_by([]), "ann", it => { it.stage = :responding(amended) }) == rule
+  expect broken_by_edit(challenged_by([]), "ann", it => { it.stage = :translating(first_turn) })
+    == rule
+}
+
+test "a ruling waits for everyone's response" {
+  expect broken_by_edit(challenged_by(["bo"]), "bo", it => force_ruling(edit it, :exposed, ["bo"]))
+    == "a ruling waits for everyone's response"
+}
+
+test "a ruling follows from the responses and the word's meaning" {
+  rule = "a ruling follows from the responses and the word's meaning"
+  db = challenged_by(["bo", "cy"])
+  expect broken_by_edit(db, "cy", it => force_ruling(edit it, :exposed, ["bo", "cy"])) is none
+  expect broken_by_edit(db, "cy", it => force_ruling(edit it, :upheld, ["bo", "cy"])) == rule
+  expect broken_by_edit(db, "cy", it => force_ruling(edit it, :exposed, ["cy"])) == rule
+  expect broken_by_edit(db, "cy", it => force_ruling(edit it, :accepted, [])) == rule
+}
+
+test "rulings and endings are final" {
+  var db = at_stage(:gathering)
+  _ = db.summits.update("S", it => force_ruling(edit it, :exposed, ["bo"]))
+  rule = "rulings and endings are final"
+  expect broken_by_edit(db, "ann", it => { it.stage = :translating(first_turn) }) == rule
+
+  _ = db.summits.update("S", it => { it.stage = :translating(first_turn) })
+  expect broken_by_edit(db, "ann", it => { it.rulings[0].verdict = :upheld }) == rule
+  expect broken_by_edit(db, "ann", it => it.rulings.clear()) == rule
 }

@@ -28,4 +28,5 @@ pub fn lineup_is_fixed(was: Summit, now: Summit) -> Bool {
   now.stage is not :gathering
     and now.terms == was.terms
     and now.delegate_ids() == was.delegate_ids()
+    and was.delegates.all(it => not it.has_left or now.delegates.has(it))
 }
