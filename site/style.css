@@ -41,6 +41,9 @@ h2 { font-size: 1.35rem }
 .baize { border-radius: 12px; background: radial-gradient(ellipse at 50% 20%, #226350, var(--baize) 85%); color: var(--paper) }
 .eyebrow { color: var(--muted-foreground); font-size: .78rem; font-weight: 600; letter-spacing: .12em; text-transform: uppercase }
 .baize .eyebrow { color: var(--brass) }
+.baize :focus-visible { outline-color: var(--brass) }
+.brass { border-color: transparent; background: var(--brass); color: var(--ink); font-weight: 700 }
+.brass:hover { background: #efd08a }
 h2 small { font: .85rem var(--font-sans) }
 
 .tags { display: flex; flex-wrap: wrap; gap: .4rem; padding: 0; list-style: none }

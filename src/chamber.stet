@@ -10,6 +10,8 @@ import ./rulings { Response, Ruling }
 import ./state { State }
 import ./summit { Stage }
 
+pub type Turn = rulings.Turn
+
 pub type Visit = outside(Invitation) | inside(Chamber)
 
 // All that's shown to someone who only has the code. `obstacle` says why they can't take a seat.
@@ -33,6 +35,7 @@ pub data Seat {
   nation: Nation,
   is_you: Bool,
   is_awaited: Bool,
+  has_left: Bool,
   reputation: Int,
 }
 
@@ -61,6 +64,7 @@ fn chamber_for(db: State, user: User, code: Str) -> Chamber {
       nation: delegate.nation,
       is_you: delegate.id == user.id,
       is_awaited: awaited_ids.has(delegate.id),
+      has_left: delegate.has_left,
       reputation: reputation.of(summit.rulings, delegate.id),
     }),
     stage: summit.stage,

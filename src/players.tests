@@ -1,5 +1,6 @@
 // Lets a scene play a summit by its delegates' names. It knows only what they could, so to be sure
 // of a wrong answer, a scene gives one that isn't on the list.
+import test_tabs { BrowserTab }
 import server/scenarios { TestClient }
 import ./account { joined }
 import ./chamber { Chamber }
@@ -43,6 +44,7 @@ pub fn Game.client(self, name: Str) -> TestClient {
 }
 
 pub fn Game.room(self, name: Str) -> Chamber { room_of(@client(name), @code) }
+pub fn Game.open(self, name: Str) -> BrowserTab { @client(name).open_tab("/summits/{@code}") }
 fn Game.hosts_room(self) -> Chamber { @room(@clients.keys()[0]) }
 
 pub fn Game.turn(self) -> Turn { @hosts_room().stage.turn() else panic("no turn is open") }

@@ -1,10 +1,11 @@
 // A summit before it begins: how to invite people, who has come, and the terms.
 import browser { window }
+import calls { Seen }
 import icons { Icon }
 import router
 import widgets/dialog
 import widgets/toasts
-import ../../share/terms { max_delegates }
+import ../../share/terms { max_delegates, min_delegates }
 import ../../src/chamber { Chamber }
 import ../../src/lobby
 import ./flag { Flag }
@@ -94,5 +95,26 @@ view Arrivals(room: Chamber) {
     if not room.seats.any(seat => seat.is_you) {
       <button on.click={await Server.lobby.take_seat(room.code)}>"Take a seat"</button>
     }
+    if room.is_host {
+      <BeginButton room={room}/>
+    } else {
+      <p class="muted">"{room.host} will begin when everyone is here."</p>
+    }
   </section>
+}
+
+view BeginButton(room: Chamber) {
+  live lineup = lobby.Lineup { terms: room.terms, delegate_ids: room.seats.map(seat => seat.id) }
+  live are_too_few = room.seats.size < min_delegates
+
+  <button
+    class="primary"
+    disabled={@are_too_few}
+    on.click={await Server.lobby.begin(room.code, Seen.of(@lineup))}
+  >
+    "Begin the summit"
+  </button>
+  if @are_too_few {
+    <small class="muted">"It takes two delegates, and is best with three to six."</small>
+  }
 }

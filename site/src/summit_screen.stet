@@ -4,13 +4,19 @@ import ../../src/chamber { Invitation }
 import ../../src/lobby
 import ./layout { Shell }
 import ./lobby_view { Lobby }
+import ./session_view { Session }
 
 view SummitScreen(code: Text) at "/summits/{code}" in Shell {
   live visit = await Server.chamber.visit(code)
 
   match @visit {
     :outside(invitation) => <InvitationCard code={code} invitation={invitation}/>
-    :inside(room) => <Lobby room={room}/>
+    :inside(room) => match room.stage {
+      :gathering => <Lobby room={room}/>
+      :translating(turn) => <Session room={room} turn={turn}/>
+      :responding(speech) => <Session room={room} turn={speech.turn} answer={speech.answer}/>
+      :over(_) => <h1>"{room.terms.title} is over"</h1>
+    }
   }
 }
 

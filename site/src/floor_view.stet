@@ -1,0 +1,103 @@
+// The word that's on the floor, and whatever the user has to do about it.
+import icons { Icon }
+import ../../share/terms { meaning_key }
+import ../../src/chamber { Chamber, Turn }
+import ../../src/floor
+import ./wording { and_list, name_of }
+
+pub view Floor(room: Chamber, turn: Turn, answer: Text?) {
+  live speaker = name_of(room.seats, turn.speaker_id)
+  live is_speaker = room.seats.any(seat => seat.is_you and seat.id == turn.speaker_id)
+  live is_your_move = room.seats.any(seat => seat.is_you and seat.is_awaited)
+
+  <section class="floor baize" aria-label="The floor" tabindex="-1">
+    <p class="eyebrow">
+      if @is_speaker { "You've been handed" } else { "{@speaker} has been handed" }
+    </p>
+    <h2 class="slip">{turn.word}</h2>
+    <p class="speech" role="status">
+      if answer is some(meaning) {
+        if @is_speaker { "You say it means " } else { "{@speaker} says it means " }
+        <strong>"“{meaning}”"</strong>
+      }
+    </p>
+    if not @is_your_move {
+      <Waiting room={room}/>
+    } else if answer is none {
+      <AnswerForm room={room} turn={turn}/>
+    } else {
+      <ResponseButtons code={room.code} turn={turn}/>
+    }
+  </section>
+}
+
+view Waiting(room: Chamber) {
+  live names = room.seats.filter(seat => seat.is_awaited).map(seat => seat.name)
+
+  <p class="waiting">
+    match room.your_response {
+      some(:accept) => "You've accepted, in secret. "
+      some(:challenge) => "You've challenged, in secret. "
+      none => ""
+    }
+    "Waiting for {and_list(@names)}."
+  </p>
+}
+
+view AnswerForm(room: Chamber, turn: Turn) {
+  var answer = ""
+  live choices = room.terms.meanings
+  live chosen = @choices.first_where(choice => meaning_key(choice) == meaning_key(@answer))
+
+  <form on.submit={await Server.floor.translate(room.code, turn.number, form)}>
+    <div class="choices" role="group" aria-label="Meanings">
+      for choice in @choices {
+        <button
+          type="button"
+          class="plain"
+          aria-pressed={@chosen == choice}
+          on.click={@answer = choice}
+        >
+          {choice}
+        </button>
+      }
+    </div>
+    <div class="answer">
+      <div>
+        <input
+          name="answer"
+          aria-label="Your translation"
+          placeholder="Pick one, or invent your own"
+          value={edit @answer}
+          autocomplete="off"
+          required
+        />
+      </div>
+      <button class="brass">"Declare it"</button>
+    </div>
+    if @chosen is none and not @answer.is_blank() {
+      <p class="waiting">"That isn't on the list, so it will only stand if nobody challenges."</p>
+    }
+  </form>
+}
+
+view ResponseButtons(code: Text, turn: Turn) {
+  <div class="responses">
+    <button
+      class="plain accept"
+      aria-label="Accept"
+      on.click={await Server.floor.respond(code, turn.number, :accept)}
+    >
+      <strong><Icon name={icons.handshake}/>"Accept"</strong>
+      <small>"If everyone does, it becomes true"</small>
+    </button>
+    <button
+      class="plain challenge"
+      aria-label="Challenge"
+      on.click={await Server.floor.respond(code, turn.number, :challenge)}
+    >
+      <strong><Icon name={icons.swords}/>"Challenge"</strong>
+      <small>"Stake a point that it's wrong"</small>
+    </button>
+  </div>
+}

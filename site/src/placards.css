@@ -1,0 +1,29 @@
+.placards { display: grid; grid-template-columns: repeat(auto-fit, minmax(13.5rem, 1fr)); gap: .6rem; padding: 0; list-style: none }
+.placards li {
+  display: grid;
+  grid-template-columns: minmax(0, 1fr) auto;
+  column-gap: .5rem;
+  margin: 0;
+  padding: .55rem .8rem;
+  border: 1px solid var(--border);
+  border-bottom-width: 4px;
+  border-radius: var(--radius);
+  background: var(--card);
+}
+.placards .speaker { border-color: light-dark(#b98d2f, var(--brass)) }
+.placards .gone { border-style: dashed; background: none; filter: grayscale(1) }
+
+.nation, .name strong { overflow: hidden; text-overflow: ellipsis; white-space: nowrap }
+.nation, .doing { color: var(--muted-foreground); font-size: .8rem }
+.name { display: flex; align-items: baseline; gap: .3rem }
+.name strong { font: 700 1.15rem/1.4 var(--font-heading) }
+.awaited .doing { color: var(--primary-text); font-weight: 700 }
+.score { grid-area: 1 / 2 / span 3; align-self: center; font: 2rem var(--font-heading); font-variant-numeric: lining-nums }
+
+@media (max-width: 40rem) {
+  .placards { grid-template-columns: repeat(2, minmax(0, 1fr)); gap: .4rem }
+  .placards li { padding: .25rem .6rem }
+  .nation { display: none }
+  .name strong { font-size: 1rem }
+  .score { font-size: 1.5rem }
+}

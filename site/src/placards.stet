@@ -1,0 +1,29 @@
+// The delegates around the table, each with their reputation and what they're doing.
+import ../../src/chamber { Seat }
+import ./flag { Flag }
+
+pub view Placards(seats: List<Seat>, speaker_id: Str, is_answered: Bool) {
+  <ol class="placards" aria-label="Delegates">
+    for seat in seats {
+      is_speaker = seat.id == speaker_id
+      <li class.speaker={is_speaker} class.awaited={seat.is_awaited} class.gone={seat.has_left}>
+        <p class="nation"><Flag nation={seat.nation}/>" {seat.nation.title}"</p>
+        <p class="name">
+          <strong>{seat.name}</strong>
+          if seat.is_you { <small class="muted">"(you)"</small> }
+        </p>
+        <p class="doing">{activity(seat.has_left, is_speaker, is_answered, seat.is_awaited)}</p>
+        <p class="score"><span class="sr-only">"Reputation "</span><b>"{seat.reputation}"</b></p>
+      </li>
+    }
+  </ol>
+}
+
+table activity(has_left: Bool, is_speaker: Bool, is_answered: Bool, is_awaited: Bool) -> Str {
+  true | _     | _     | _     => "Walked out"
+  _    | true  | false | _     => "Translating…"
+  _    | true  | true  | _     => "Has spoken"
+  _    | false | false | _     => "Listening"
+  _    | false | true  | true  => "Deciding…"
+  _    | false | true  | false => "Has responded"
+}

@@ -1,0 +1,60 @@
+// A summit that's under way.
+import widgets/dialog
+import ../../src/chamber { Chamber }
+import ../../src/floor
+import ./floor_view { Floor }
+import ./placards { Placards }
+
+pub view Session(room: Chamber, turn: chamber.Turn, answer: Text? = none) {
+  live you = room.seats.first_where(seat => seat.is_you)
+  live round = turn.number / room.seats.size + 1
+
+  <title>
+    if @you?.is_awaited == true { "Your move · {room.terms.title}" } else { "{room.terms.title}" }
+  </title>
+  <header class="row">
+    <hgroup>
+      <h1>{room.terms.title}</h1>
+      <p>"Round {@round} of {room.terms.rounds}"</p>
+    </hgroup>
+    <div class="row end">
+      if @you?.has_left == false { <WalkOutButton code={room.code}/> }
+      if room.is_host { <AdjournButton code={room.code}/> }
+    </div>
+  </header>
+  <Placards seats={room.seats} speaker_id={turn.speaker_id} is_answered={answer is not none}/>
+  <Floor key={turn.number} room={room} turn={turn} answer={answer}/>
+}
+
+view WalkOutButton(code: Text) {
+  <button
+    class="ghost small"
+    on.click={
+      detail = "You can keep watching, but you can't come back or win."
+      if await dialog.confirm("Walk out?", detail, accept: "Yes, walk out", is_destructive: true) {
+        await Server.floor.walk_out(code)
+      }
+    }
+  >
+    "Walk out"
+  </button>
+}
+
+view AdjournButton(code: Text) {
+  <button
+    class="ghost small"
+    on.click={
+      detail = "This turn is dropped, and the best reputation so far wins."
+      if await dialog.confirm(
+        "End the summit?",
+        detail,
+        accept: "End it now",
+        is_destructive: true,
+      ) {
+        await Server.floor.adjourn(code)
+      }
+    }
+  >
+    "End early"
+  </button>
+}
