@@ -13,6 +13,7 @@
   --ink: #26211a;
   --brass: #e2bd6b;
   --wax: #a82c25;
+  --red-ink: light-dark(#a82c25, #f59a90);
 }
 
 body { background: var(--desk) }
@@ -38,6 +39,15 @@ h2 { font-size: 1.35rem }
 .page { display: grid; grid-template-columns: minmax(0, 1fr); gap: 1.25rem; max-width: 72rem; margin-inline: auto; padding: 1.5rem 1rem 4rem }
 .sheet { width: 100%; max-width: 38rem; margin-inline: auto }
 .halves { display: grid; grid-template-columns: repeat(auto-fit, minmax(min(100%, 22rem), 1fr)); gap: 1.25rem; align-items: start }
+
+/* The floor and then the minutes, with a delegate's papers beside them if there's room. */
+.desk { display: grid; grid-template-columns: minmax(0, 1fr); gap: 1rem 1.25rem; align-items: start }
+@media (min-width: 58rem) {
+  .desk { grid-template: auto 1fr / minmax(0, 1fr) 24rem }
+  .desk > aside { grid-area: 1 / 2 / span 2 }
+}
+
+.word { color: var(--foreground); font: italic 700 1.15rem var(--font-heading) }
 .baize { border-radius: 12px; background: radial-gradient(ellipse at 50% 20%, #226350, var(--baize) 85%); color: var(--paper) }
 .eyebrow { color: var(--muted-foreground); font-size: .78rem; font-weight: 600; letter-spacing: .12em; text-transform: uppercase }
 .baize .eyebrow { color: var(--brass) }

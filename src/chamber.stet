@@ -4,12 +4,15 @@ import ../share/nations { Nation }
 import ../share/terms { Terms }
 import ./access
 import ./account
-import ./language { Entry }
+import ./phrasebook
 import ./reputation
-import ./rulings { Response, Ruling }
+import ./rulings { Response }
 import ./state { State }
 import ./summit { Stage }
 
+// The page knows these by the names that they have here.
+pub type Note = phrasebook.Note
+pub type Ruling = rulings.Ruling
 pub type Turn = rulings.Turn
 
 pub type Visit = outside(Invitation) | inside(Chamber)
@@ -24,9 +27,10 @@ pub data Chamber {
   is_host: Bool,
   seats: List<Seat>,
   stage: Stage,
-  vocabulary: List<Entry>,
+  your_notes: List<Note>,
   your_response: Response?,
   rulings: List<Ruling>,
+  phrasebook: List<Ruling>,
 }
 
 pub data Seat {
@@ -68,12 +72,13 @@ fn chamber_for(db: State, user: User, code: Str) -> Chamber {
       reputation: reputation.of(summit.rulings, delegate.id),
     }),
     stage: summit.stage,
-    vocabulary: access.vocabulary(db, user, code),
+    your_notes: phrasebook.notes(summit.rulings, access.vocabulary(db, user, code)),
     your_response: if summit.stage.turn() is some(turn) {
       access.response(db, user, code, turn)
     } else {
       none
     },
     rulings: summit.rulings,
+    phrasebook: phrasebook.entries(summit.rulings),
   }
 }

@@ -3,7 +3,7 @@ import test_tabs { css }
 import server/scenarios { becomes_true, wait }
 import ./account { joined }
 import ./main { play }
-import ./players { begin_game }
+import ./players { begin_game, game_with_overruled_word }
 import ./summits { convened }
 
 with scenarios, test_tabs
@@ -97,5 +97,67 @@ test "a delegate who walks out goes on watching" {
     tab.click("Yes, walk out")
     expect tab.texts(css(".doing")) == ["Walked out", "Translating…", "Listening"]
     expect not tab.is_visible("Walk out")
+  })
+}
+
+// ## Papers
+
+test "each delegate's page lists their own notes" {
+  play(() => {
+    game = begin_game(["ann", "bo"])
+    for name in ["ann", "bo"] {
+      (tab, notes) = (game.open(name), game.room(name).your_notes)
+      expect tab.texts(css(".notes dt")) == notes.map(note => note.word)
+      expect tab.texts(css(".notes dd")) == notes.map(note => note.taught)
+    }
+  })
+}
+
+test "an accepted bluff enters the phrasebook, and strikes out what another delegate was taught" {
+  play(() => {
+    game = begin_game(["ann", "bo"]).redealt_until(it => {
+      it.taught_meaning("ann") is none and it.taught_meaning("bo") is not none
+    })
+
+    (word, taught, bo) = (game.turn().word, game.taught_meaning("bo") else "", game.open("bo"))
+    expect game.open("ann").texts(css(".clue")) == ["You weren't taught this word."]
+    expect bo.texts(css(".clue")) == ["Your notes say “{taught}”."]
+
+    game.play_turn("a unicorn")
+    wait(2s)
+    expect bo.texts(css(".phrasebook td:not(:empty)")) == [word, "a unicorn", "ann"]
+    expect bo.texts(css(".notes del")) == [taught]
+    expect bo.texts(css(".notes ins")) == ["now a unicorn"]
+  })
+}
+
+test "when an overruled word comes back, its speaker is told, and offered the new meaning" {
+  play(() => {
+    tab = game_with_overruled_word().open("ann")
+    expect tab.texts(css(".clue"))
+      == ["The phrasebook says “a unicorn”, which overrules your notes."]
+    tab.click(css(".choices button", text: "a unicorn"))
+    expect tab.value("Your translation") == "a unicorn"
+      and not tab.screen().contains("isn't on the list")
+  })
+}
+
+test "the minutes say who won what from whom, newest first" {
+  play(() => {
+    game = begin_game().redealt_until(it => it.taught_meaning("ann") is not none)
+    game.play_turn(game.taught_meaning("ann") else "", challengers: ["bo", "cy"])
+    game.play_turn("a unicorn", challengers: ["cy"])
+    word = game.turn().word
+    game.play_turn("a dragon")
+
+    tab = game.open("bo")
+    expect tab.texts(css(".latest p")) == ["cy said {word} means “a dragon”."]
+    expect tab.texts(css(".minutes .stamp")) == ["accepted", "exposed", "upheld"]
+    expect tab.texts(css(".minutes small")) == [
+      "Nobody challenged, so it went into the phrasebook.",
+      "That was wrong. cy won a point from bo.",
+      "That was right. ann won a point each from bo and cy.",
+    ]
+    expect tab.texts(css(".score b")) == ["12", "8", "10"]
   })
 }

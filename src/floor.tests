@@ -2,7 +2,7 @@ import tasks
 import server/scenarios { kill, start, wait }
 import ./account { joined }
 import ./main { play }
-import ./players { begin_game }
+import ./players { begin_game, game_with_overruled_word }
 
 with scenarios
 
@@ -43,15 +43,7 @@ test "a speaker who gives what they were taught wins a point from each challenge
 test "an accepted invention overrules what the next speaker was taught" {
   is_trusting_notes = each(true, false)
   play(() => {
-    // This finds a deal in which a word that Ann was taught comes back to her.
-    game = begin_game(["ann", "bo"]).redealt_until(it => {
-      first_word = it.turn().word
-      if it.taught_meaning("ann") is none { return false }
-      it.play_turn("a unicorn")
-      it.play_turn("a dragon")
-      it.turn().word == first_word
-    })
-
+    game = game_with_overruled_word()
     if is_trusting_notes {
       game.play_turn(game.taught_meaning("ann") else "", challengers: ["bo"])
       expect game.reputations() == [9, 11]

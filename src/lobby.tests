@@ -86,7 +86,7 @@ test "beginning teaches the delegates but not a host who watches, and closes the
     cy.send(Server.lobby.take_seat(code))
     ann.send(Server.lobby.begin(code, lineup_of(ann, code)))
     room = room_of(bo, code)
-    expect room.vocabulary.size == 4 and room_of(ann, code).vocabulary.is_empty()
+    expect room.your_notes.size == 4 and room_of(ann, code).your_notes.is_empty()
     expect room.stage is :translating(turn) and turn.speaker_id == room.seats[0].id
 
     change = Edit.of(sample_terms(), sample_terms(rounds: 1))

@@ -37,6 +37,17 @@ pub fn Game.redealt_until<E>(self, is_lucky: fn(Game) -> Bool fails E) -> Game {
   panic("no deal had that luck")
 }
 
+// Ann has just been handed a word that she was taught, but that the phrasebook says is "a unicorn".
+pub fn game_with_overruled_word() -> Game {
+  begin_game(["ann", "bo"]).redealt_until(game => {
+    first_word = game.turn().word
+    if game.taught_meaning("ann") is none { return false }
+    game.play_turn("a unicorn")
+    game.play_turn("a dragon")
+    game.turn().word == first_word
+  })
+}
+
 // ## Looking
 
 pub fn Game.client(self, name: Str) -> TestClient {
@@ -58,7 +69,7 @@ pub fn Game.awaited(self) -> List<Text> {
 // What they were taught that the word on the floor means.
 pub fn Game.taught_meaning(self, name: Str) -> Text? {
   word = @turn().word
-  @room(name).vocabulary.first_where(entry => entry.word == word)?.meaning
+  @room(name).your_notes.first_where(note => note.word == word)?.taught
 }
 
 // ## Playing

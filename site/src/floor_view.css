@@ -15,6 +15,7 @@
 .speech { font: 1.2rem var(--font-heading) }
 .speech:empty { margin-top: -1.1rem }
 .speech strong { display: block; font-size: clamp(1.6rem, 5vw, 2.1rem); line-height: 1.3 }
+.clue { display: flex; align-items: center; gap: .5rem; padding: .35rem .9rem; border-radius: 6px; background: #0004; font-size: .92rem }
 .waiting { color: var(--brass) }
 
 form { width: 100%; max-width: none; justify-items: center }

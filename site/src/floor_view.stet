@@ -3,7 +3,7 @@ import icons { Icon }
 import ../../share/terms { meaning_key }
 import ../../src/chamber { Chamber, Turn }
 import ../../src/floor
-import ./wording { and_list, name_of }
+import ./wording { and_list, clue, name_of, phrasebook_meaning }
 
 pub view Floor(room: Chamber, turn: Turn, answer: Text?) {
   live speaker = name_of(room.seats, turn.speaker_id)
@@ -21,6 +21,7 @@ pub view Floor(room: Chamber, turn: Turn, answer: Text?) {
         <strong>"“{meaning}”"</strong>
       }
     </p>
+    <p class="clue"><Icon name={icons.eye_off}/>{clue(room, turn.word)}</p>
     if not @is_your_move {
       <Waiting room={room}/>
     } else if answer is none {
@@ -44,9 +45,20 @@ view Waiting(room: Chamber) {
   </p>
 }
 
+// The host's list, and any invention that the phrasebook has made right for this word.
+fn possible_meanings(room: Chamber, word: Str) -> List<Text> {
+  listed = room.terms.meanings.map(meaning => Text(meaning))
+  accepted = phrasebook_meaning(room, word) else return listed
+  if listed.any(it => meaning_key(it) == meaning_key(accepted)) {
+    listed
+  } else {
+    listed + [accepted]
+  }
+}
+
 view AnswerForm(room: Chamber, turn: Turn) {
   var answer = ""
-  live choices = room.terms.meanings
+  live choices = possible_meanings(room, turn.word)
   live chosen = @choices.first_where(choice => meaning_key(choice) == meaning_key(@answer))
 
   <form on.submit={await Server.floor.translate(room.code, turn.number, form)}>

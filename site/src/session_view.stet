@@ -3,9 +3,11 @@ import widgets/dialog
 import ../../src/chamber { Chamber }
 import ../../src/floor
 import ./floor_view { Floor }
+import ./minutes { LatestRuling, Minutes }
+import ./papers { MeaningList, Notes, Phrasebook }
 import ./placards { Placards }
 
-pub view Session(room: Chamber, turn: chamber.Turn, answer: Text? = none) {
+pub view Session(room: Chamber, turn: chamber.Turn, answer: Text?) {
   live you = room.seats.first_where(seat => seat.is_you)
   live round = turn.number / room.seats.size + 1
 
@@ -23,7 +25,18 @@ pub view Session(room: Chamber, turn: chamber.Turn, answer: Text? = none) {
     </div>
   </header>
   <Placards seats={room.seats} speaker_id={turn.speaker_id} is_answered={answer is not none}/>
-  <Floor key={turn.number} room={room} turn={turn} answer={answer}/>
+  <div class="desk">
+    <div class="stack">
+      <LatestRuling room={room}/>
+      <Floor key={turn.number} room={room} turn={turn} answer={answer}/>
+    </div>
+    <aside class="stack">
+      if not room.your_notes.is_empty() { <Notes notes={room.your_notes}/> }
+      <Phrasebook room={room}/>
+      <MeaningList room={room}/>
+    </aside>
+    <Minutes room={room}/>
+  </div>
 }
 
 view WalkOutButton(code: Text) {

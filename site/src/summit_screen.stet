@@ -1,6 +1,6 @@
 // A summit has one address, which is also its invitation.
 import icons { Icon }
-import ../../src/chamber { Invitation }
+import ../../src/chamber { Chamber, Invitation, Turn }
 import ../../src/lobby
 import ./layout { Shell }
 import ./lobby_view { Lobby }
@@ -11,12 +11,26 @@ view SummitScreen(code: Text) at "/summits/{code}" in Shell {
 
   match @visit {
     :outside(invitation) => <InvitationCard code={code} invitation={invitation}/>
-    :inside(room) => match room.stage {
-      :gathering => <Lobby room={room}/>
-      :translating(turn) => <Session room={room} turn={turn}/>
-      :responding(speech) => <Session room={room} turn={speech.turn} answer={speech.answer}/>
-      :over(_) => <h1>"{room.terms.title} is over"</h1>
-    }
+    :inside(room) => <Room room={room}/>
+  }
+}
+
+// One Session is drawn for both halves of a turn, so that it doesn't start over between them.
+view Room(room: Chamber) {
+  if on_the_floor(room) is some((turn, answer)) {
+    <Session room={room} turn={turn} answer={answer}/>
+  } else if room.stage is :gathering {
+    <Lobby room={room}/>
+  } else {
+    <h1>"{room.terms.title} is over"</h1>
+  }
+}
+
+fn on_the_floor(room: Chamber) -> (Turn, Text?)? {
+  match room.stage {
+    :translating(turn) => (turn, none)
+    :responding(speech) => (speech.turn, speech.answer)
+    :gathering | :over(_) => none
   }
 }
 

@@ -1,0 +1,77 @@
+// What a delegate has in front of them: their own notes, the phrasebook and the list of meanings.
+import fields
+import icons { Icon }
+import extra/data_table
+import ../../src/chamber { Chamber, Note }
+import ./wording { name_of }
+
+pub view Notes(notes: List<Note>) {
+  <section class="notes card stack">
+    <header class="row">
+      <h2>"Your notes"</h2>
+      <span class="badge danger end"><Icon name={icons.lock}/>"Your eyes only"</span>
+    </header>
+    <dl>
+      for note in notes {
+        <div>
+          <dt class="word">{note.word}</dt>
+          <dd>
+            if note.overruled_by is some(meaning) {
+              <del>{note.taught}</del>
+              <ins>" now {meaning}"</ins>
+            } else {
+              {note.taught}
+            }
+          </dd>
+        </div>
+      }
+    </dl>
+  </section>
+}
+
+data Phrase { word: Text, meaning: Text, author: Text }
+
+Phrase is fields.Fields
+
+pub view Phrasebook(room: Chamber) {
+  live phrases = room.phrasebook.map(entry => Phrase {
+    word: entry.turn.word,
+    meaning: entry.answer,
+    author: name_of(room.seats, entry.turn.speaker_id),
+  })
+
+  live columns = [
+    data_table.column("word", "Word", cell_class: "word"),
+    data_table.column("meaning", "Meaning", cell_class: "wrap"),
+    data_table.column("author", "Says", cell_class: "wrap"),
+  ]
+  live table = data_table.table(@phrases, phrase => phrase.word, @columns, is_paged: false)
+
+  <section class="phrasebook card stack">
+    <header class="row">
+      <h2>"The phrasebook"</h2>
+      <span class="badge end"><Icon name={icons.book_open}/>"Public"</span>
+    </header>
+    if @phrases.is_empty() {
+      <p class="muted">
+        "An answer that nobody challenges is written here, and overrules everyone's notes."
+      </p>
+    } else {
+      <data_table.Table
+        table={@table}
+        label="The phrasebook"
+        cards={false}
+        style.max-height="26rem"
+      />
+    }
+  </section>
+}
+
+pub view MeaningList(room: Chamber) {
+  <details class="card">
+    <summary>"The {room.terms.meanings.size} meanings on the list"</summary>
+    <ul class="tags">
+      for meaning in room.terms.meanings { <li>{meaning}</li> }
+    </ul>
+  </details>
+}
