@@ -76,3 +76,19 @@ pub fn response(db: State, user: User, code: Str, turn: Turn) -> Response? {
   stored = try db.responses.get((code, turn.number, user.id))
   own(user, stored)
 }
+
+// The original meanings of the words that were ruled on, which are secret until the summit is over.
+pub fn original_meanings(db: State, user: User, code: Str) -> List<Entry>? {
+  claim if result is some(entries) {
+    db.summits.row(code) is some(saved)
+      and saved.has_member(user.id)
+      and saved.stage is :over(_)
+      and every entry in entries { saved.rulings.any(ruling => ruling.turn.word == entry.word) }
+  }
+
+  summit = try db.summits.get(code)
+  if not summit.has_member(user.id) or summit.stage is not :over(_) { return none }
+  stored = try db.scripts.get(code)
+  script = try stored.read(private_rows.read_as(code))
+  script.dictionary.filter(entry => summit.rulings.any(ruling => ruling.turn.word == entry.word))
+}

@@ -6,13 +6,16 @@ import ./access
 import ./account
 import ./phrasebook
 import ./reputation
+import ./results
 import ./rulings { Response }
 import ./state { State }
 import ./summit { Stage }
 
 // The page knows these by the names that they have here.
 pub type Note = phrasebook.Note
+pub type Results = results.Results
 pub type Ruling = rulings.Ruling
+pub type Standing = results.Standing
 pub type Turn = rulings.Turn
 
 pub type Visit = outside(Invitation) | inside(Chamber)
@@ -31,6 +34,7 @@ pub data Chamber {
   your_response: Response?,
   rulings: List<Ruling>,
   phrasebook: List<Ruling>,
+  results: Results?,
 }
 
 pub data Seat {
@@ -80,5 +84,6 @@ fn chamber_for(db: State, user: User, code: Str) -> Chamber {
     },
     rulings: summit.rulings,
     phrasebook: phrasebook.entries(summit.rulings),
+    results: access.original_meanings(db, user, code).map(it => results.Results(summit, it)),
   }
 }

@@ -19,7 +19,12 @@ import ./routes
 import ./state { database }
 
 // Nothing else can look inside a private row.
-claim never uses private_rows.read_as except [access.own, referee.move_on, state.State.rules]
+claim never uses private_rows.read_as except [
+  access.own,
+  access.original_meanings,
+  referee.move_on,
+  state.State.rules,
+]
 
 fn main() {
   system.private_file_modes()  // so that this machine's other users can't read what it saves

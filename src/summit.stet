@@ -2,6 +2,7 @@
 import calls
 import ../share/nations { Nation }
 import ../share/terms { Terms, max_delegates }
+import ./reputation
 import ./rulings { Ruling, Speech, Turn }
 
 pub data Delegate { id: Text, nation: Nation, has_left: Bool = false }
@@ -43,6 +44,10 @@ pub fn Summit.delegate_ids(self) -> List<Text> { @delegates.map(delegate => dele
 // The delegates who haven't walked out.
 pub fn Summit.present_ids(self) -> List<Text> {
   @delegates.filter(delegate => not delegate.has_left).map(delegate => delegate.id)
+}
+
+pub fn Summit.winner_ids(self) -> List<Text> {
+  if @stage is :over(_) { reputation.leaders(@rulings, @present_ids()) } else { [] }
 }
 
 // ## Seating

@@ -4,6 +4,7 @@ import ../../src/chamber { Chamber, Invitation, Turn }
 import ../../src/lobby
 import ./layout { Shell }
 import ./lobby_view { Lobby }
+import ./results_view { Finale }
 import ./session_view { Session }
 
 view SummitScreen(code: Text) at "/summits/{code}" in Shell {
@@ -19,10 +20,10 @@ view SummitScreen(code: Text) at "/summits/{code}" in Shell {
 view Room(room: Chamber) {
   if on_the_floor(room) is some((turn, answer)) {
     <Session room={room} turn={turn} answer={answer}/>
-  } else if room.stage is :gathering {
-    <Lobby room={room}/>
+  } else if room.results is some(results) {
+    <Finale room={room} results={results}/>
   } else {
-    <h1>"{room.terms.title} is over"</h1>
+    <Lobby room={room}/>
   }
 }
 

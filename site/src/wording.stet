@@ -1,10 +1,11 @@
 // Puts a summit's people and figures into words.
 import ../../src/chamber { Chamber, Ruling, Seat }
 
-pub fn name_of(seats: [Seat], id: Str) -> Text {
-  seats.first_where(seat => seat.id == id)?.name
-    else panic("every speaker and challenger has a seat")
+pub fn seat_of(seats: [Seat], id: Str) -> Seat {
+  seats.first_where(seat => seat.id == id) else panic("seats are fixed once a summit begins")
 }
+
+pub fn name_of(seats: [Seat], id: Str) -> Text { seat_of(seats, id).name }
 
 pub fn and_list(names: [Text]) -> Text {
   last = names.last() else return ""

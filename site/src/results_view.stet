@@ -1,0 +1,109 @@
+// A summit that's over: who won, and what the words meant before the delegates got at them.
+import fields
+import icons { Icon }
+import extra/data_table
+import ../../src/chamber { Chamber, Results, Seat, Standing }
+import ./flag { Flag }
+import ./minutes { LatestRuling, Minutes }
+import ./papers { Notes, Phrasebook }
+import ./wording { and_list, name_of, seat_of }
+
+pub view Finale(room: Chamber, results: Results) {
+  live winners = results.standings.filter(it => it.is_winner).map(it => name_of(room.seats, it.id))
+
+  <title>{room.terms.title}</title>
+  <hgroup>
+    <h1>{room.terms.title}</h1>
+    <p>
+      match room.stage {
+        :over(:adjourned) => "{room.host} ended the summit early."
+        :over(:deserted) => "Too few delegates were left to go on."
+        else => "The summit has concluded."
+      }
+    </p>
+  </hgroup>
+  <div class="desk">
+    <div class="stack">
+      if room.stage is :over(:completed) { <LatestRuling room={room}/> }
+      <section class="finale baize">
+        <Icon name={icons.award}/>
+        <h2>
+          match @winners.size {
+            0 => "Everyone walked out"
+            1 => "{and_list(@winners)} wins"
+            else => "{and_list(@winners)} share the win"
+          }
+        </h2>
+        <ol class="standings">
+          for standing in results.standings {
+            <StandingRow standing={standing} seat={seat_of(room.seats, standing.id)}/>
+          }
+        </ol>
+      </section>
+      if not results.words.is_empty() { <Truth results={results}/> }
+    </div>
+    <aside class="stack">
+      <Phrasebook room={room}/>
+      if not room.your_notes.is_empty() { <Notes notes={room.your_notes}/> }
+    </aside>
+    <Minutes room={room}/>
+  </div>
+}
+
+view StandingRow(standing: Standing, seat: Seat) {
+  <li class.winner={standing.is_winner}>
+    <span class="place">
+      if standing.place is some(place) { "{place}" } else { "–" }
+    </span>
+    <Flag nation={seat.nation}/>
+    <div>
+      <strong>{seat.name}</strong>
+      <small>
+        if seat.has_left { "Walked out · " }
+        "{standing.inventions.with_noun("invention", "inventions")} · "
+        "{standing.catches.with_noun("bluff", "bluffs")} caught"
+      </small>
+    </div>
+    <span class="sr-only">"Reputation "</span>
+    <b>"{seat.reputation}"</b>
+  </li>
+}
+
+data TruthRow { word: Text, original: Text, now: Text? }
+
+TruthRow is fields.Fields
+
+view Truth(results: Results) {
+  live rows =
+    results.words.map(it => TruthRow { word: it.word, original: it.original, now: it.overruled_by })
+  live columns = [
+    data_table.column("word", "Word", cell_class: "word"),
+    data_table.column("original", "It used to mean", cell_class: "wrap"),
+    data_table.column("now", "It now means", cell_class: "wrap"),
+  ]
+  live table =
+    data_table.table(@rows, row => row.word, @columns, default_sort: "now", is_paged: false)
+
+  <section class="truth card stack">
+    <hgroup>
+      <h2>"The interpreter has recovered"</h2>
+      <p>"And would like a word about what you've done to the language."</p>
+    </hgroup>
+    <data_table.Table
+      table={@table}
+      label="Original meanings"
+      cards={false}
+      style.max-height="40rem"
+    >
+      view cell(row, field) {
+        if field != "now" {
+          {@table.cell_text(row, field)}
+        } else if row.now is some(meaning) {
+          <strong class="changed">{meaning}</strong>
+        } else {
+          <span class="muted">"the same"</span>
+        }
+      }
+    </data_table.Table>
+  </section>
+}

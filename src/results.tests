@@ -1,0 +1,75 @@
+import test_tabs { css }
+import server/scenarios
+import ./main { play }
+import ./players { begin_game }
+import ./rulings { Turn, Verdict }
+import ./summit { gathering }
+import ./floor
+
+fn ruled(
+  speaker_id: Str,
+  answer: Str,
+  verdict: Verdict,
+  challenger_ids: List<Text> = [],
+) -> Ruling {
+  Ruling { turn: Turn { number: 0, speaker_id, word: "zub" }, answer, challenger_ids, verdict }
+}
+
+test "ties share a place, a leader who walked out has none, and only a new meaning is an invention" {
+  var ended = Summit { ..gathering(["ann", "bo", "cy", "di"]), stage: :over(:completed) }
+  ended.delegates[1].has_left = true
+  ended.rulings = [
+    ruled("ann", "soup", :accepted),
+    ruled("cy", "hat", :accepted),
+    ruled("di", "HAT", :accepted),
+    ruled("ann", "soup", :exposed, ["bo"]),
+    ruled("bo", "hat", :upheld, ["ann"]),
+  ]
+
+  Results { standings, words } = Results(ended, [Entry { word: "zub", meaning: "soup" }])
+  expect words == [WordFate { word: "zub", original: "soup", overruled_by: "HAT" }]
+  expect standings == [
+    Standing { id: "cy", place: 1, is_winner: true, inventions: 1, catches: 0 },
+    Standing { id: "di", place: 1, is_winner: true, inventions: 0, catches: 0 },
+    Standing { id: "ann", place: 3, is_winner: false, inventions: 0, catches: 0 },
+    Standing { id: "bo", place: none, is_winner: false, inventions: 0, catches: 1 },
+  ]
+}
+
+test "the end names the winner, and reveals just the words that were ruled on"
+    with scenarios, test_tabs {
+  set_time_limit(2m)
+  play(() => {
+    game = begin_game().redealt_until(it => it.taught_meaning("ann") is not none)
+    (word, original) = (game.turn().word, game.taught_meaning("ann") else "")
+    game.play_turn("a unicorn")
+    game.play_turn("a dragon", challengers: ["cy"])
+    expect game.room("bo").results is none
+    game.client("ann").send(Server.floor.adjourn(game.code))
+
+    tab = game.open("bo")
+    expect tab.texts(css(".finale h2")) == ["cy wins"]
+    expect tab.texts(css(".standings strong")) == ["cy", "ann", "bo"]
+    expect tab.texts(css(".standings .place")) == ["1", "2", "3"]
+    expect tab.texts(css(".standings b")) == ["11", "10", "9"]
+    expect tab.texts(css(".standings small")) == [
+      "0 inventions · 1 bluff caught",
+      "1 invention · 0 bluffs caught",
+      "0 inventions · 0 bluffs caught",
+    ]
+
+    cells = tab.texts(css(".truth td:not(:empty)"))
+    expect cells.size == 6
+      and cells[..3] == [word, original, "a unicorn"]
+      and cells[5] == "the same"
+  })
+}
+
+test "a summit in which nobody challenges is shared by all" with scenarios, test_tabs {
+  set_time_limit(2m)
+  play(() => {
+    game = begin_game()
+    for _ in 0..6 { game.play_turn("hat") }
+    expect game.open("bo").texts(css(".finale h2")) == ["ann, bo and cy share the win"]
+  })
+}
