@@ -42,3 +42,18 @@ test "a host is told what's wrong with their list, and mends it" with scenarios,
     expect tab.texts(css(".summits h3")) == ["The Soup Accords"]
   })
 }
+
+test "ready-made lists add to what was typed, with no repeats, up to the limit"
+    with scenarios, test_tabs {
+  play(() => {
+    tab = joined("ann").open_tab("/convene")
+    tab.type("Title", "Talks")
+    tab.type("Meanings", "soup\nA WET SOCK")
+    tab.click("At home")
+    expect tab.is_visible("One to a line, from 8 to 40. You have 19.")
+    tab.click("Abroad")
+    tab.click("At work")
+    tab.click("Convene")
+    expect tab.is_visible("3 rounds, with a word for each of these 40 meanings.")
+  })
+}

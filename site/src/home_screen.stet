@@ -3,6 +3,7 @@ import icons { Icon }
 import router
 import ../../src/chamber
 import ../../src/summits { Listing }
+import ./how_to_play { HowToPlay }
 import ./layout { Shell }
 
 view HomeScreen() at "/" in Shell {
@@ -21,6 +22,8 @@ view HomeScreen() at "/" in Shell {
   <ul class="summits">
     for listing in @listings { <SummitCard listing={listing}/> }
   </ul>
+  <h2>"How to play"</h2>
+  <HowToPlay/>
 }
 
 view JoinForm() {

@@ -9,6 +9,7 @@ import ../../share/terms { max_delegates, min_delegates }
 import ../../src/chamber { Chamber }
 import ../../src/lobby
 import ./flag { Flag }
+import ./how_to_play { HowToPlay }
 import ./terms_card { TermsCard }
 
 pub view Lobby(room: Chamber) {
@@ -25,6 +26,7 @@ pub view Lobby(room: Chamber) {
     <Arrivals room={room}/>
     <TermsCard room={room}/>
   </div>
+  <HowToPlay/>
 }
 
 view CancelButton(code: Text) {

@@ -3,6 +3,7 @@ import widgets/dialog
 import ../../src/chamber { Chamber }
 import ../../src/floor
 import ./floor_view { Floor }
+import ./how_to_play { HowToPlayButton }
 import ./minutes { LatestRuling, Minutes }
 import ./papers { MeaningList, Notes, Phrasebook }
 import ./placards { Placards }
@@ -20,6 +21,7 @@ pub view Session(room: Chamber, turn: chamber.Turn, answer: Text?) {
       <p>"Round {@round} of {room.terms.rounds}"</p>
     </hgroup>
     <div class="row end">
+      <HowToPlayButton/>
       if @you?.has_left == false { <WalkOutButton code={room.code}/> }
       if room.is_host { <AdjournButton code={room.code}/> }
     </div>

@@ -1,10 +1,24 @@
 // The fields in which a host types a summit's terms.
 import editing { Draft }
-import ../../share/terms { TypedTerms, filled_lines, max_meanings, max_rounds, min_meanings }
+import ../../share/terms {
+  TypedTerms, filled_lines, max_meanings, max_rounds, meaning_key, min_meanings,
+}
 import ./layout { Field }
+import ./sample_lists { sample_lists }
 
 pub view TermsFields(edit draft: Draft<TypedTerms>) {
   live count = filled_lines(@draft.meanings.text()).size
+
+  // This keeps what the host has typed, and stops when the list is full.
+  fn add_meanings(more: [Text]) {
+    var lines = filled_lines(@draft.meanings.text())
+    for meaning in more {
+      is_listed = lines.any(line => meaning_key(line) == meaning_key(meaning))
+      if not is_listed and lines.size < max_meanings { lines.push(meaning) }
+    }
+
+    @draft.meanings.set(lines.join("\n"))
+  }
 
   <Field label="Title" value={edit @draft.title} placeholder="The Kitchen Table Accords" required/>
   <div>
@@ -20,6 +34,14 @@ pub view TermsFields(edit draft: Draft<TypedTerms>) {
     <small class="muted">
       "One to a line, from {min_meanings} to {max_meanings}. You have {@count}."
     </small>
+  </div>
+  <div class="row">
+    <small class="muted">"Add a ready-made list:"</small>
+    for list in sample_lists {
+      <button type="button" class="small" on.click={add_meanings(list.meanings)}>
+        {list.name}
+      </button>
+    }
   </div>
   <label>
     "Rounds"
