@@ -16,10 +16,12 @@
   --red-ink: light-dark(#a82c25, #f59a90);
 }
 
-body { background: var(--desk) }
-h1, h2, h3 { overflow-wrap: anywhere; letter-spacing: 0 }
+html, body { background: var(--desk) }
+/* Spacing comes from the gap of whatever these are in. */
+:where(.page) :where(h2, h3, p, ol, ul, .card > header) { margin-block: 0 }
+h1, h2, h3 { font-family: var(--font-heading); overflow-wrap: anywhere; letter-spacing: 0 }
 h1 { font-size: clamp(1.6rem, 4vw, 2.2rem) }
-h2 { font-size: 1.35rem }
+h2 { font-size: 1.4rem }
 
 .masthead {
   display: flex;
@@ -47,6 +49,9 @@ h2 { font-size: 1.35rem }
   .desk > aside { grid-area: 1 / 2 / span 2 }
 }
 
+.card td { padding-block: .4rem; overflow-wrap: anywhere }
+details.card { padding-block: .4rem }
+details.card .tags { margin-bottom: .75rem }
 .word { color: var(--foreground); font: italic 700 1.15rem var(--font-heading) }
 .baize { border-radius: 12px; background: radial-gradient(ellipse at 50% 20%, #226350, var(--baize) 85%); color: var(--paper) }
 .eyebrow { color: var(--muted-foreground); font-size: .78rem; font-weight: 600; letter-spacing: .12em; text-transform: uppercase }

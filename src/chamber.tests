@@ -125,7 +125,7 @@ test "an accepted bluff enters the phrasebook, and strikes out what another dele
 
     game.play_turn("a unicorn")
     wait(2s)
-    expect bo.texts(css(".phrasebook td:not(:empty)")) == [word, "a unicorn", "ann"]
+    expect bo.texts(css(".phrasebook td:not(:empty)")) == [word, "a unicorn according to ann"]
     expect bo.texts(css(".notes del")) == [taught]
     expect bo.texts(css(".notes ins")) == ["now a unicorn"]
   })

@@ -8,7 +8,7 @@
   box-shadow: 0 0 0 1px #8886;
   vertical-align: -.12em;
 }
-.flag-vesk { background: linear-gradient(#c23b30 33%, #fff6e0 0 67%, #25365e 0) }
+.flag-vesk { background: conic-gradient(from 142deg at 50% 22%, #fff6e0 76deg, #c23b30 0) }
 .flag-marzipania { background: radial-gradient(circle, #fff6e0 32%, #dd6f96 34%) }
 .flag-orlop { background: repeating-linear-gradient(#1f6fb2 0 20%, #fff6e0 0 40%) }
 .flag-quill { background: linear-gradient(146deg, #efbf36 39%, #26211a 41% 59%, #efbf36 61%) }

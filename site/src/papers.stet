@@ -41,9 +41,8 @@ pub view Phrasebook(room: Chamber) {
   })
 
   live columns = [
-    data_table.column("word", "Word", cell_class: "word"),
+    data_table.column("word", "Word", width: 130, cell_class: "word"),
     data_table.column("meaning", "Meaning", cell_class: "wrap"),
-    data_table.column("author", "Says", cell_class: "wrap"),
   ]
   live table = data_table.table(@phrases, phrase => phrase.word, @columns, is_paged: false)
 
@@ -61,8 +60,17 @@ pub view Phrasebook(room: Chamber) {
         table={@table}
         label="The phrasebook"
         cards={false}
-        style.max-height="26rem"
-      />
+        style.max-height="30rem"
+      >
+        view cell(phrase, field) {
+          if field == "word" {
+            {phrase.word}
+          } else {
+            {phrase.meaning}
+            <small class="author muted">" according to {phrase.author}"</small>
+          }
+        }
+      </data_table.Table>
     }
   </section>
 }

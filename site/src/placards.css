@@ -18,12 +18,14 @@
 .name { display: flex; align-items: baseline; gap: .3rem }
 .name strong { font: 700 1.15rem/1.4 var(--font-heading) }
 .awaited .doing { color: var(--primary-text); font-weight: 700 }
-.score { grid-area: 1 / 2 / span 3; align-self: center; font: 2rem var(--font-heading); font-variant-numeric: lining-nums }
+.score { grid-area: 1 / 2 / span 3; align-self: center; text-align: end; font: 2rem/1 var(--font-heading); font-variant-numeric: lining-nums }
+.score small { display: block; color: var(--muted-foreground); font: .7rem var(--font-sans) }
 
 @media (max-width: 40rem) {
   .placards { grid-template-columns: repeat(2, minmax(0, 1fr)); gap: .4rem }
   .placards li { padding: .25rem .6rem }
   .nation { display: none }
   .name strong { font-size: 1rem }
-  .score { font-size: 1.5rem }
+  .doing { font-size: .75rem }
+  .score { font-size: 1.4rem }
 }

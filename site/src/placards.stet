@@ -13,7 +13,7 @@ pub view Placards(seats: List<Seat>, speaker_id: Str, is_answered: Bool) {
           if seat.is_you { <small class="muted">"(you)"</small> }
         </p>
         <p class="doing">{activity(seat.has_left, is_speaker, is_answered, seat.is_awaited)}</p>
-        <p class="score"><span class="sr-only">"Reputation "</span><b>"{seat.reputation}"</b></p>
+        <p class="score"><b>"{seat.reputation}"</b><small>" reputation"</small></p>
       </li>
     }
   </ol>

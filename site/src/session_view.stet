@@ -27,7 +27,7 @@ pub view Session(room: Chamber, turn: chamber.Turn, answer: Text?) {
     </div>
   </header>
   <Placards seats={room.seats} speaker_id={turn.speaker_id} is_answered={answer is not none}/>
-  <div class="desk">
+  <div class="desk" class.answered={answer is not none}>
     <div class="stack">
       <LatestRuling room={room}/>
       <Floor key={turn.number} room={room} turn={turn} answer={answer}/>
