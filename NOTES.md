@@ -44,3 +44,4 @@ The brief leaves these open. Each says what the app does today.
 - A delegate who walks out can watch, but can't come back or win, and their turns are skipped. An answer or a challenge that they've already made still counts. The summit ends when fewer than two are left.
 - If the host ends a summit early, the turn on the floor is dropped, and reputations stand.
 - A summit can only be canceled before it begins.
+- The first screen lists up to 60 of someone's summits, with those that aren't over first. An older one still opens by its link.

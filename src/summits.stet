@@ -9,18 +9,39 @@ import ./state { State }
 import ./summit { Summit }
 import ./typed_terms
 
-pub data Listing { key code: Text, title: Text, host: Text, delegate_count: Int }
+pub type Progress = your_move | under_way | gathering | won | over
 
-// Gives the newest first.
+pub data Listing {
+  key code: Text,
+  title: Text,
+  convened_at: Moment,
+  delegates: List<Text>,
+  progress: Progress,
+}
+
+const max_listed = 60
+
+// Gives those that aren't over first, and then the newest first.
 export query mine(user: User, db: State) -> List<Listing> {
-  newest_first =
-    access.summits_of(db, user).sorted_by(((_, summit)) => summit.convened_at).reversed()
-  newest_first.map(((code, summit)) => Listing {
+  var listings = access.summits_of(db, user).map(((code, summit)) => Listing {
     code,
     title: summit.terms.title,
-    host: account.name_of(db, summit.host_id),
-    delegate_count: summit.delegates.size,
+    convened_at: summit.convened_at,
+    delegates: summit.delegates.map(delegate => account.name_of(db, delegate.id)),
+    progress: progress_for(db, user, code, summit),
   })
+
+  listings.sort_by(it => (it.progress is :won | :over, -it.convened_at.ms()))
+  listings.truncate(max_listed)
+  listings
+}
+
+fn progress_for(db: State, user: User, code: Str, summit: Summit) -> Progress {
+  match summit.stage {
+    :gathering => :gathering
+    :over(_) => if summit.winner_ids().has(user.id) { :won } else { :over }
+    else => if db.awaited_ids(code, summit).has(user.id) { :your_move } else { :under_way }
+  }
 }
 
 // Returns the new summit's code.

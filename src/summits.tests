@@ -1,7 +1,8 @@
 import test_tabs { css, open_tab }
-import server/scenarios { TestClient, anonymous, kill, start }
+import server/scenarios { TestClient, anonymous, kill, start, wait }
 import ./account { join_by_form, joined }
 import ./main { play }
+import ./players { begin_game }
 import ./summit { sample_meanings }
 
 pub fn sample_terms(title: Str = "Talks", rounds: Int = 2) -> TypedTerms {
@@ -55,5 +56,25 @@ test "ready-made lists add to what was typed, with no repeats, up to the limit"
     tab.click("At work")
     tab.click("Convene")
     expect tab.is_visible("3 rounds, with a word for each of these 40 meanings.")
+  })
+}
+
+test "the first screen says how each summit stands, and lists those that are over last"
+    with scenarios, test_tabs {
+  play(() => {
+    game = begin_game(["ann", "bo"])
+    (ann, bo) = (game.client("ann").open_tab("/"), game.client("bo").open_tab("/"))
+    wait(1s)
+    _ = convened(game.client("ann"), title: "Later")
+    wait(2s)
+    expect ann.texts(css(".summits .badge")) == ["Gathering", "Your move"]
+    expect ann.texts(css(".summits p")) == ["ann", "ann and bo"]
+    expect bo.texts(css(".summits .badge")) == ["Under way"]
+
+    newest = game.redealt_until(_ => true)
+    newest.walk_out("ann")
+    wait(2s)
+    expect ann.texts(css(".summits .badge")) == ["Gathering", "Your move", "Over"]
+    expect bo.texts(css(".summits .badge")) == ["Under way", "You won"]
   })
 }

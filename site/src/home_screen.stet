@@ -1,10 +1,12 @@
 // The first screen: a way into a new summit, and the user's own.
 import icons { Icon }
+import locale
 import router
 import ../../src/chamber
-import ../../src/summits { Listing }
+import ../../src/summits { Listing, Progress }
 import ./how_to_play { HowToPlay }
 import ./layout { Shell }
+import ./wording { and_list }
 
 view HomeScreen() at "/" in Shell {
   live listings = await Server.summits.mine()
@@ -53,10 +55,19 @@ view JoinForm() {
 view SummitCard(listing: Listing) {
   <li>
     <a class="card stack" href="/summits/{listing.code}">
+      <span class="badge {badge(listing.progress).0}">{badge(listing.progress).1}</span>
       <h3>{listing.title}</h3>
-      <small class="muted">
-        "Hosted by {listing.host} · {listing.delegate_count.with_noun("delegate", "delegates")}"
-      </small>
+      <p>{and_list(listing.delegates)}</p>
+      <small class="muted">{locale.date_time(listing.convened_at)}</small>
     </a>
   </li>
+}
+
+// Gives its class and its text.
+table badge(progress: Progress) -> (Literal, Str) {
+  :your_move => ("danger", "Your move")
+  :under_way => ("primary", "Under way")
+  :gathering => ("primary", "Gathering")
+  :won       => ("warning", "You won")
+  :over      => ("muted", "Over")
 }
