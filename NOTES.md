@@ -45,3 +45,4 @@ The brief leaves these open. Each says what the app does today.
 - If the host ends a summit early, the turn on the floor is dropped, and reputations stand.
 - A summit can only be canceled before it begins.
 - The first screen lists up to 60 of someone's summits, with those that aren't over first. An older one still opens by its link.
+- A rematch has the same terms and a new language. Only its host is seated until the others choose to join.

@@ -35,6 +35,7 @@ pub data Chamber {
   rulings: List<Ruling>,
   phrasebook: List<Ruling>,
   results: Results?,
+  rematch_code: Text?,
 }
 
 pub data Seat {
@@ -85,5 +86,6 @@ fn chamber_for(db: State, user: User, code: Str) -> Chamber {
     rulings: summit.rulings,
     phrasebook: phrasebook.entries(summit.rulings),
     results: access.original_meanings(db, user, code).map(it => results.Results(summit, it)),
+    rematch_code: db.rematch_of(code),
   }
 }

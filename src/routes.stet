@@ -7,6 +7,7 @@ import ./chamber
 import ./floor
 import ./lobby
 import ./people
+import ./rematch
 import ./reset
 import ./state { database }
 import ./summits
@@ -25,6 +26,7 @@ pub fn add(edit router: backend.Router) {
   floor.add_routes(edit router)
   lobby.add_routes(edit router)
   people.add_routes(edit router)
+  rematch.add_routes(edit router)
   reset.add_routes(edit router)
   summits.add_routes(edit router)
   backend.add_sign_out(edit router, database)

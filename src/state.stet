@@ -28,6 +28,7 @@ pub type State {
   // By user id. Show these to others, and not email addresses.
   pub names: store.Table<Text, UserName> = store.Table(),
   pub summits: store.Table<Text, Summit, store.InMemory, SummitIndexes> = store.Table(),  // by code
+  pub rematches: store.Table<Text, Text> = store.Table(),  // from one summit's code to the next
 
   // By code. A script's owner is that code, so it's no user's.
   pub scripts: store.Table<Text, Private<Script>> = store.Table(),
@@ -56,6 +57,12 @@ pub fn State.awaited_ids(self, code: Str, summit: Summit) -> List<Text> {
   }
 }
 
+// Returns none if no rematch was called, or if it was canceled.
+pub fn State.rematch_of(self, code: Str) -> Text? {
+  next = try @rematches.get(code)
+  if @summits.has(next) { next } else { none }
+}
+
 pub const database = saved_state.Database<State>.new()
 
 // Users sign in with an email address that they've shown is theirs. Their session is in a cookie.
@@ -79,7 +86,7 @@ pub State is saved_state.Stored {
   // `proved require`.
   fn rules(before: State, after: State, edit tx: saved_state.Tx) {
     // A new table won't compile until it's listed here. Give it a rule, or write `name: _`.
-    State { names, summits, scripts, vocabularies, responses } = after
+    State { names, summits, rematches, scripts, vocabularies, responses } = after
 
     only_own_name = names.all_changes(before.names, (member_id, _, _) => member_id == tx.user_id)
     tx.guard_rule(
@@ -102,6 +109,13 @@ pub State is saved_state.Stored {
     )
     kept_charge = tx.keeps_rule("only the host runs a summit", in_charge)
     proved require kept_charge
+
+    own_rematch = rematches.all_changes(before.rematches, (code, _, _) => {
+      before.summits.get(code)?.host_id == tx.user_id
+    })
+
+    kept_rematches = tx.keeps_rule("only the host calls a rematch", own_rematch)
+    proved require kept_rematches
 
     own_seat = all_edits(
       before,

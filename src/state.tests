@@ -50,6 +50,11 @@ test "only the host runs a summit" {
   expect broken_by_edit(begun, "bo", it => { it.stage = :over(:adjourned) }) == rule
 }
 
+test "only the host calls a rematch" {
+  expect broken_rule(at_stage(:over(:completed)), "bo", db => db.rematches.put("S", "T"))
+    == "only the host calls a rematch"
+}
+
 test "nobody is seated by someone else, or removed by another delegate" {
   rule = "delegates come and go by their own choice, or are removed by the host"
   expect broken_by_edit(at_stage(:gathering), "ann", it => { it.delegates[2].id = "di" }) == rule

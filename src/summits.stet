@@ -53,8 +53,13 @@ data Convening { code: Text, terms: Terms }
 
 Convening is backend.Change {
   fn save(self, _user: User, edit db: State, edit tx: Tx) -> Text {
-    if db.summits.has(@code) { fail calls.invalid("That didn't work. Please try again.") }
-    db.summits.insert(@code, Summit(tx.user_id, @terms, tx.now))
+    add(edit db, tx, @code, @terms)
     @code
   }
+}
+
+// Adds a summit whose host is the caller.
+pub fn add(edit db: State, tx: Tx, code: Str, take terms: Terms) {
+  if db.summits.has(code) { fail calls.invalid("That didn't work. Please try again.") }
+  db.summits.insert(code, Summit(tx.user_id, terms, tx.now))
 }

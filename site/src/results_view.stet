@@ -1,8 +1,11 @@
 // A summit that's over: who won, and what the words meant before the delegates got at them.
 import fields
 import icons { Icon }
+import router
 import extra/data_table
 import ../../src/chamber { Chamber, Results, Seat, Standing }
+import ../../src/lobby
+import ../../src/rematch
 import ./flag { Flag }
 import ./minutes { LatestRuling, Minutes }
 import ./papers { Notes, Phrasebook }
@@ -39,6 +42,7 @@ pub view Finale(room: Chamber, results: Results) {
             <StandingRow standing={standing} seat={seat_of(room.seats, standing.id)}/>
           }
         </ol>
+        <RematchButton room={room}/>
       </section>
       if not results.words.is_empty() { <Truth results={results}/> }
     </div>
@@ -48,6 +52,30 @@ pub view Finale(room: Chamber, results: Results) {
     </aside>
     <Minutes room={room}/>
   </div>
+}
+
+view RematchButton(room: Chamber) {
+  if room.is_host {
+    <button
+      class="brass"
+      on.click={
+        code = await Server.rematch.call(room.code)
+        router.push("/summits/{code}")
+      }
+    >
+      if room.rematch_code is none { "Call a rematch" } else { "Go to the rematch" }
+    </button>
+  } else if room.rematch_code is some(code) {
+    <button
+      class="brass"
+      on.click={
+        await Server.lobby.take_seat(code)
+        router.push("/summits/{code}")
+      }
+    >
+      "Join the rematch"
+    </button>
+  }
 }
 
 view StandingRow(standing: Standing, seat: Seat) {

@@ -1,0 +1,36 @@
+import test_tabs { css }
+import server/scenarios { wait }
+import ./lobby { room_of }
+import ./main { play }
+import ./players { begin_game }
+
+with scenarios
+
+test "only the host calls a rematch, after the end, and there's one unless it's canceled" {
+  play(() => {
+    game = begin_game(["ann", "bo"])
+    (ann, calling) = (game.client("ann"), Server.rematch.call(game.code))
+    expect ann.send(calling) fails e and e.message == "This summit isn't over yet."
+    game.walk_out("bo")
+    expect game.client("bo").send(calling) fails e and e.message == "Only the host can do that."
+
+    code = ann.send(calling)
+    expect ann.send(calling) == code and room_of(ann, code).terms == game.room("ann").terms
+    ann.send(Server.lobby.cancel(code))
+    expect game.room("bo").rematch_code is none and ann.send(calling) != code
+  })
+}
+
+test "a delegate follows the host into a rematch" with test_tabs {
+  set_time_limit(2m)
+  play(() => {
+    game = begin_game(["ann", "bo"])
+    game.walk_out("bo")
+    (ann, bo) = (game.open("ann"), game.open("bo"))
+    expect not bo.screen().contains("rematch")
+    ann.click("Call a rematch")
+    wait(2s)
+    bo.click("Join the rematch")
+    expect bo.address() == ann.address() and bo.texts(css(".arrivals strong")) == ["ann", "bo"]
+  })
+}
