@@ -5,6 +5,7 @@ import server/two_worlds
 import ./account { joined, signed_in }
 import ./main { play }
 import ./people { invited }
+import ./players { begin_game }
 import ./summits { convened, sample_terms }
 import ./floor
 import ./lobby { lineup_of }
@@ -33,6 +34,38 @@ test "only staff can tell what a member's email address is" with scenarios {
       outsiders: [bo, anonymous()],
       () => admin.post_call(Server.people.invite("Ann", "ann@example.com", :member)),
       () => admin.post_call(Server.people.invite("Ann", "amy@example.com", :member)),
+    )
+  })
+}
+
+test "nobody else can tell whether a delegate has accepted or challenged" with scenarios {
+  set_time_limit(5m)
+  two_worlds.run(play, worlds => {
+    // Di never responds, so there's no ruling, whatever the outsiders try.
+    game = begin_game(["ann", "bo", "cy", "di"])
+    bo = game.client("bo")
+    game.translate("ann", "hat")
+    _ = worlds.secretly_either(
+      owner: bo,
+      outsiders: [game.client("ann"), game.client("cy")],
+      () => bo.post_call(Server.floor.respond(game.code, 0, :accept)),
+      () => bo.post_call(Server.floor.respond(game.code, 0, :challenge)),
+    )
+
+    game.respond("cy", :challenge)
+  })
+}
+
+test "a stranger or an admin who has the code can't tell what was answered" with scenarios {
+  set_time_limit(5m)
+  two_worlds.run(play, worlds => {
+    game = begin_game(["ann", "bo"])
+    ann = game.client("ann")
+    _ = worlds.secretly_either(
+      owner: ann,
+      outsiders: [joined("mal"), signed_in("admin")],
+      () => ann.post_call(Server.floor.translate(game.code, 0, "hat")),
+      () => ann.post_call(Server.floor.translate(game.code, 0, "tea")),
     )
   })
 }

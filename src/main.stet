@@ -16,6 +16,7 @@ import ./access
 import ./people
 import ./referee
 import ./routes
+import ./secrecy  // so that a release proves it
 import ./state { database }
 
 // Nothing else can look inside a private row.

@@ -50,11 +50,17 @@ pub fn State.has_responded(self, code: Str, turn: Turn, delegate_id: Str) -> Boo
 pub fn State.awaited_ids(self, code: Str, summit: Summit) -> List<Text> {
   match summit.stage {
     :translating(turn) => [turn.speaker_id]
-    :responding(speech) => summit.present_ids().filter(id => {
-      id != speech.turn.speaker_id and not @has_responded(code, speech.turn, id)
-    })
+    :responding(speech) => {
+      // The table is read in a `map`, where secrecy.stet's proof can follow it.
+      roll = summit.present_ids().map(id => (id, @has_responded(code, speech.turn, id)))
+      yet_to_respond(roll, speech.turn)
+    }
     :gathering | :over(_) => []
   }
+}
+
+fn yet_to_respond(roll: [(Text, Bool)], turn: Turn) -> List<Text> {
+  roll.filter(((id, has_responded)) => id != turn.speaker_id and not has_responded).map(it => it.0)
 }
 
 // Returns none if no rematch was called, or if it was canceled.

@@ -112,7 +112,10 @@ view BeginButton(room: Chamber) {
   <button
     class="primary"
     disabled={@are_too_few}
-    on.click={await Server.lobby.begin(room.code, Seen.of(@lineup))}
+    on.click={
+      // allow(unchecked-edit): delegates are meant to keep arriving as the host watches.
+      await Server.lobby.begin(room.code, Seen.of(@lineup))
+    }
   >
     "Begin the summit"
   </button>
