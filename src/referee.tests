@@ -1,0 +1,77 @@
+// Plays generated summits through the real mutations, beside a plain model that keeps one meaning
+// for each word and one score for each delegate.
+import server/private_rows { Private }
+import server/saved_state
+import ./deal { Deal }
+import ./floor
+import ./reputation
+import ./summit { gathering, sample_meanings }
+
+type Luck = Int where 0 <= it < 24
+
+// What the delegate who is waited for does next.
+data Move { luck: Luck, is_bold: Bool }
+
+data Model { meanings: Map<Text, Text>, scores: Map<Text, Int>, challengers: List<Text> = [] }
+
+fn Model.rule_on(edit self, speech: rulings.Speech) {
+  is_right = @meanings.get(speech.turn.word) == speech.answer
+  if @challengers.is_empty() { @meanings[speech.turn.word] = speech.answer }
+  for challenger in replace(edit @challengers, []) {
+    @scores.get_or_insert(speech.turn.speaker_id, 0) += if is_right { 1 } else { -1 }
+    @scores.get_or_insert(challenger, 0) += if is_right { -1 } else { 1 }
+  }
+}
+
+fn saved(db: State) -> Summit { db.summits.get("S") else panic("it's never removed") }
+
+fn make_move(edit db: State, edit model: Model, move: Move) {
+  before = copy db
+  awaited = db.awaited_ids("S", saved(db))
+  expect not awaited.is_empty()
+  id = awaited[move.luck % awaited.size]
+  var tx = saved_state.fake_tx(id, Moment.epoch())
+
+  if move.luck == 13 {
+    floor.walk_out(edit db, edit tx, "S")
+  } else if saved(before).stage is :translating(turn) {
+    truth = model.meanings.get(turn.word) else panic("every word has a meaning")
+    answer: Text = if move.is_bold { sample_meanings[move.luck % 8] } else { truth }
+    floor.translate(edit db, edit tx, "S", turn.number, answer)
+  } else {
+    response: rulings.Response = if move.is_bold { :challenge } else { :accept }
+    floor.respond(edit db, edit tx, "S", saved(before).current_turn().number, response)
+    if move.is_bold { model.challengers.push(id) }
+  }
+
+  if saved(before).stage is :responding(speech) and awaited.size == 1 { model.rule_on(speech) }
+  saved_state.run_rules(before, db, edit tx)
+  expect tx.broken_rule is none
+}
+
+test "any summit comes to an end, with the scores of a plain model" (moves: List<Move>) {
+  everyone: List<Text> = ["ann", "bo", "cy", "di"]
+  ids = everyone[..each(2, 3, 4)]
+  var begun = gathering(ids)
+  begun.terms.rounds = 5
+  script = Deal(begun.terms, ids).script
+  begun.stage = :translating(script.turns[0])
+
+  var db = State {}
+  db.summits.insert("S", begun)
+  db.scripts.insert("S", Private("S", script))
+  var model = Model {
+    meanings: Map.of(script.dictionary, entry => (entry.word, Text(entry.meaning))),
+    scores: Map.of(ids, id => (id, 10)),
+  }
+
+  // The moves repeat. Each delegate makes at most one in each turn.
+  cycle = moves + [Move { luck: 0, is_bold: false }]
+  for i in 0..script.turns.size * ids.size {
+    if saved(db).stage is :over(_) { break }
+    make_move(edit db, edit model, cycle[i % cycle.size])
+    expect ids.map(id => reputation.of(saved(db).rulings, id)) == model.scores.values()
+  }
+
+  expect saved(db).stage is :over(_)
+}
