@@ -1,10 +1,45 @@
-// The rules of play, which `State.rules` holds every mutation to. Each is given a summit as it
-// `was` before a change and as it is `now`.
+// The rules of play, which `State.rules` holds every mutation to. `was` is a summit before a
+// change, and `now` is the same one after it.
+import server/saved_state
 import ./rulings { Response, Ruling, Speech }
-import ./state { State }
+import ./state { State, all_edits }
 import ./summit { Summit }
 
-pub fn speaker_answers_once(was: Summit, now: Summit, user_id: Str) -> Bool {
+pub fn keep(before: State, after: State, edit tx: saved_state.Tx) {
+  kept_responses = tx.keeps_rule(
+    "a response is never taken back",
+    after.responses.all_old_rows(before.responses, _ => false),
+  )
+  proved require kept_responses
+
+  own_response = after.responses.all_changes(before.responses, (key, _, added) => {
+    (code, turn_number, delegate_id) = key
+    delegate_id == tx.user_id
+      and added?.owner == tx.user_id
+      and may_respond(before.summits.get(code), turn_number, tx.user_id)
+  })
+
+  kept_listeners = tx.keeps_rule("the other delegates each respond for themselves", own_response)
+  proved require kept_listeners
+
+  own_answer =
+    all_edits(before, after, (_, was, now) => { speaker_answers_once(was, now, tx.user_id) })
+
+  kept_answers = tx.keeps_rule("only the speaker answers, and only once", own_answer)
+  proved require kept_answers
+
+  same_history = all_edits(before, after, (_, was, now) => history_is_kept(was, now))
+  kept_history = tx.keeps_rule("rulings and endings are final", same_history)
+  proved require kept_history
+
+  has_waited =
+    all_edits(before, after, (code, was, now) => { ruling_has_waited(after, code, was, now) })
+
+  kept_waiting = tx.keeps_rule("a ruling waits for everyone's response", has_waited)
+  proved require kept_waiting
+}
+
+fn speaker_answers_once(was: Summit, now: Summit, user_id: Str) -> Bool {
   if now.stage == was.stage { return true }
   if now.stage is :responding(speech) {
     return was.stage == :translating(speech.turn) and speech.turn.speaker_id == user_id
@@ -16,7 +51,7 @@ pub fn speaker_answers_once(was: Summit, now: Summit, user_id: Str) -> Bool {
     or now.stage is :over(:adjourned)
 }
 
-pub fn may_respond(was: Summit?, turn_number: Int, user_id: Str) -> Bool {
+fn may_respond(was: Summit?, turn_number: Int, user_id: Str) -> Bool {
   summit = was else return false
   :responding(speech) = summit.stage else return false
   speech.turn.number == turn_number
@@ -24,13 +59,13 @@ pub fn may_respond(was: Summit?, turn_number: Int, user_id: Str) -> Bool {
     and summit.present_ids().has(user_id)
 }
 
-pub fn history_is_kept(was: Summit, now: Summit) -> Bool {
+fn history_is_kept(was: Summit, now: Summit) -> Bool {
   if was.stage is :over(_) { return now == was }
   kept = was.rulings.size
   kept <= now.rulings.size <= kept + 1 and now.rulings[..kept] == was.rulings
 }
 
-pub fn ruling_has_waited(db: State, code: Str, was: Summit, now: Summit) -> Bool {
+fn ruling_has_waited(db: State, code: Str, was: Summit, now: Summit) -> Bool {
   turn = new_ruling(was, now)?.turn else return true
   now.delegates.all(delegate => {
     delegate.has_left

@@ -91,8 +91,8 @@ pub State is saved_state.Stored {
   // nothing is saved. `stet prove` also shows that no mutation breaks one that has a
   // `proved require`.
   fn rules(before: State, after: State, edit tx: saved_state.Tx) {
-    // A new table won't compile until it's listed here. Give it a rule, or write `name: _`.
-    State { names, summits, rematches, scripts, vocabularies, responses } = after
+    // A new table won't compile until it's listed here. Those with `_` are in summit_rules.stet.
+    State { names, summits: _, rematches: _, scripts, vocabularies: _, responses } = after
 
     only_own_name = names.all_changes(before.names, (member_id, _, _) => member_id == tx.user_id)
     tx.guard_rule(
@@ -100,83 +100,10 @@ pub State is saved_state.Stored {
       only_own_name or tx.role >= Role.staff.rank(),
     )
 
-    by_host = summits.all_changes(before.summits, (_, was, now) => {
-      summit_rules.comes_and_goes_by_host(was, now, tx.user_id)
-    })
+    summit_rules.keep(before, after, edit tx)
+    play_rules.keep(before, after, edit tx)
 
-    kept_hosting =
-      tx.keeps_rule("a summit is only added or removed by its host, before it begins", by_host)
-    proved require kept_hosting
-
-    in_charge = all_edits(
-      before,
-      after,
-      (_, was, now) => summit_rules.host_is_in_charge(was, now, tx.user_id),
-    )
-    kept_charge = tx.keeps_rule("only the host runs a summit", in_charge)
-    proved require kept_charge
-
-    own_rematch = rematches.all_changes(before.rematches, (code, _, _) => {
-      before.summits.get(code)?.host_id == tx.user_id
-    })
-
-    kept_rematches = tx.keeps_rule("only the host calls a rematch", own_rematch)
-    proved require kept_rematches
-
-    own_seat = all_edits(
-      before,
-      after,
-      (_, was, now) => summit_rules.seats_are_personal(was, now, tx.user_id),
-    )
-    kept_seats = tx.keeps_rule(
-      "delegates come and go by their own choice, or are removed by the host",
-      own_seat,
-    )
-    proved require kept_seats
-
-    same_lineup = all_edits(before, after, (_, was, now) => summit_rules.lineup_is_fixed(was, now))
-    kept_lineup = tx.keeps_rule("the terms and seats are fixed once a summit begins", same_lineup)
-    proved require kept_lineup
-
-    same_deal = scripts.all_old_rows(before.scripts, _ => false)
-      and vocabularies.all_old_rows(before.vocabularies, _ => false)
-    kept_deal = tx.keeps_rule("what was dealt never changes", same_deal)
-    proved require kept_deal
-
-    kept_responses = tx.keeps_rule(
-      "a response is never taken back",
-      responses.all_old_rows(before.responses, _ => false),
-    )
-    proved require kept_responses
-
-    own_response = responses.all_changes(before.responses, (key, _, added) => {
-      (code, turn_number, delegate_id) = key
-      delegate_id == tx.user_id
-        and added?.owner == tx.user_id
-        and play_rules.may_respond(before.summits.get(code), turn_number, tx.user_id)
-    })
-
-    kept_listeners = tx.keeps_rule("the other delegates each respond for themselves", own_response)
-    proved require kept_listeners
-
-    own_answer = all_edits(before, after, (_, was, now) => {
-      play_rules.speaker_answers_once(was, now, tx.user_id)
-    })
-
-    kept_answers = tx.keeps_rule("only the speaker answers, and only once", own_answer)
-    proved require kept_answers
-
-    same_history = all_edits(before, after, (_, was, now) => play_rules.history_is_kept(was, now))
-    kept_history = tx.keeps_rule("rulings and endings are final", same_history)
-    proved require kept_history
-
-    has_waited = all_edits(before, after, (code, was, now) => {
-      play_rules.ruling_has_waited(after, code, was, now)
-    })
-
-    kept_waiting = tx.keeps_rule("a ruling waits for everyone's response", has_waited)
-    proved require kept_waiting
-
+    // This one looks inside private rows, which main.stet allows here and not in a helper.
     is_fair = all_edits(
       before,
       after,
@@ -209,7 +136,7 @@ pub State is saved_state.Stored {
 }
 
 // Tests each summit that a change has edited, given its code, what it was and what it is now.
-fn all_edits(before: State, after: State, rule: fn(Text, Summit, Summit) -> Bool) -> Bool {
+pub fn all_edits(before: State, after: State, rule: fn(Text, Summit, Summit) -> Bool) -> Bool {
   after.summits.all_changes(before.summits, (code, old_summit, new_summit) => {
     (some(was), some(now)) = (old_summit, new_summit) else return true
     rule(code, was, now)

@@ -1,8 +1,45 @@
-// How a summit may change, from `was` to `now`, when `user_id` changes it. `State.rules` holds
-// every mutation to these.
+// Who may set a summit up, and what's fixed once it begins. `State.rules` holds every mutation to
+// these. `was` is a summit before a change, and `now` is the same one after it.
+import server/saved_state
+import ./state { State, all_edits }
 import ./summit { Summit }
 
-pub fn comes_and_goes_by_host(was: Summit?, now: Summit?, user_id: Str) -> Bool {
+pub fn keep(before: State, after: State, edit tx: saved_state.Tx) {
+  by_host = after.summits.all_changes(before.summits, (_, was, now) => {
+    comes_and_goes_by_host(was, now, tx.user_id)
+  })
+
+  kept_hosting =
+    tx.keeps_rule("a summit is only added or removed by its host, before it begins", by_host)
+  proved require kept_hosting
+
+  in_charge = all_edits(before, after, (_, was, now) => host_is_in_charge(was, now, tx.user_id))
+  kept_charge = tx.keeps_rule("only the host runs a summit", in_charge)
+  proved require kept_charge
+
+  own_rematch = after.rematches.all_changes(before.rematches, (code, _, _) => {
+    before.summits.get(code)?.host_id == tx.user_id
+  })
+
+  kept_rematches = tx.keeps_rule("only the host calls a rematch", own_rematch)
+  proved require kept_rematches
+
+  own_seat = all_edits(before, after, (_, was, now) => seats_are_personal(was, now, tx.user_id))
+  kept_seats =
+    tx.keeps_rule("delegates come and go by their own choice, or are removed by the host", own_seat)
+  proved require kept_seats
+
+  same_lineup = all_edits(before, after, (_, was, now) => lineup_is_fixed(was, now))
+  kept_lineup = tx.keeps_rule("the terms and seats are fixed once a summit begins", same_lineup)
+  proved require kept_lineup
+
+  same_deal = after.scripts.all_old_rows(before.scripts, _ => false)
+    and after.vocabularies.all_old_rows(before.vocabularies, _ => false)
+  kept_deal = tx.keeps_rule("what was dealt never changes", same_deal)
+  proved require kept_deal
+}
+
+fn comes_and_goes_by_host(was: Summit?, now: Summit?, user_id: Str) -> Bool {
   match (was, now) {
     (none, some(added)) => added == Summit(user_id, added.terms, added.convened_at)
     (some(removed), none) => removed.host_id == user_id and removed.stage is :gathering
@@ -10,20 +47,20 @@ pub fn comes_and_goes_by_host(was: Summit?, now: Summit?, user_id: Str) -> Bool 
   }
 }
 
-pub fn host_is_in_charge(was: Summit, now: Summit, user_id: Str) -> Bool {
+fn host_is_in_charge(was: Summit, now: Summit, user_id: Str) -> Bool {
   is_begun = was.stage is :gathering and now.stage is not :gathering
   is_adjourned = now.stage is :over(:adjourned) and now.stage != was.stage
   needs_host = is_begun or is_adjourned or now.terms != was.terms
   now.host_id == was.host_id and (user_id == was.host_id or not needs_host)
 }
 
-pub fn seats_are_personal(was: Summit, now: Summit, user_id: Str) -> Bool {
+fn seats_are_personal(was: Summit, now: Summit, user_id: Str) -> Bool {
   now.delegates.all(it => it.id == user_id or was.delegates.has(it))
     and (user_id == was.host_id
       or was.delegates.all(it => it.id == user_id or now.delegates.has(it)))
 }
 
-pub fn lineup_is_fixed(was: Summit, now: Summit) -> Bool {
+fn lineup_is_fixed(was: Summit, now: Summit) -> Bool {
   if was.stage is :gathering { return true }
   now.stage is not :gathering
     and now.terms == was.terms
