@@ -38,12 +38,29 @@ h2 { font-size: 1.4rem }
 .masthead .brand svg { color: var(--brass) }
 .masthead .account .wide-only { max-width: 12rem; overflow: hidden; text-overflow: ellipsis }
 
-.page { display: grid; grid-template-columns: minmax(0, 1fr); gap: 1.25rem; max-width: 72rem; margin-inline: auto; padding: 1.5rem 1rem 4rem }
+.page {
+  display: grid;
+  grid-template-columns: minmax(0, 1fr);
+  gap: 1.25rem;
+  max-width: 72rem;
+  margin-inline: auto;
+  padding: 1.5rem 1rem 4rem;
+}
 .sheet { width: 100%; max-width: 38rem; margin-inline: auto }
-.halves { display: grid; grid-template-columns: repeat(auto-fit, minmax(min(100%, 22rem), 1fr)); gap: 1.25rem; align-items: start }
+.halves {
+  display: grid;
+  grid-template-columns: repeat(auto-fit, minmax(min(100%, 22rem), 1fr));
+  gap: 1.25rem;
+  align-items: start;
+}
 
 /* The floor and then the minutes, with a delegate's papers beside them if there's room. */
-.desk { display: grid; grid-template-columns: minmax(0, 1fr); gap: 1rem 1.25rem; align-items: start }
+.desk {
+  display: grid;
+  grid-template-columns: minmax(0, 1fr);
+  gap: 1rem 1.25rem;
+  align-items: start;
+}
 @media (min-width: 58rem) {
   .desk { grid-template: auto 1fr / minmax(0, 1fr) 24rem }
   .desk > aside { grid-area: 1 / 2 / span 2 }
@@ -53,8 +70,18 @@ h2 { font-size: 1.4rem }
 details.card { padding-block: .4rem }
 details.card .tags { margin-bottom: .75rem }
 .word { color: var(--foreground); font: italic 700 1.15rem var(--font-heading) }
-.baize { border-radius: 12px; background: radial-gradient(ellipse at 50% 20%, #226350, var(--baize) 85%); color: var(--paper) }
-.eyebrow { color: var(--muted-foreground); font-size: .78rem; font-weight: 600; letter-spacing: .12em; text-transform: uppercase }
+.baize {
+  border-radius: 12px;
+  background: radial-gradient(ellipse at 50% 20%, #226350, var(--baize) 85%);
+  color: var(--paper);
+}
+.eyebrow {
+  color: var(--muted-foreground);
+  font-size: .78rem;
+  font-weight: 600;
+  letter-spacing: .12em;
+  text-transform: uppercase;
+}
 .baize .eyebrow { color: var(--brass) }
 .baize :focus-visible { outline-color: var(--brass) }
 .brass { border-color: transparent; background: var(--brass); color: var(--ink); font-weight: 700 }
@@ -62,7 +89,15 @@ details.card .tags { margin-bottom: .75rem }
 h2 small { font: .85rem var(--font-sans) }
 
 .tags { display: flex; flex-wrap: wrap; gap: .4rem; padding: 0; list-style: none }
-.tags li { margin: 0; padding: .15rem .7rem; border: 1px solid var(--border); border-radius: 1rem; background: var(--desk); font-size: .9rem; overflow-wrap: anywhere }
+.tags li {
+  margin: 0;
+  padding: .15rem .7rem;
+  border: 1px solid var(--border);
+  border-radius: 1rem;
+  background: var(--desk);
+  font-size: .9rem;
+  overflow-wrap: anywhere;
+}
 textarea[name=meanings] { min-height: 11rem; max-height: 20rem }
 
 .sign-in { width: 100%; max-width: 24rem; margin-inline: auto }

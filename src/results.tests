@@ -59,9 +59,8 @@ test "the end names the winner, and reveals just the words that were ruled on"
     ]
 
     cells = tab.texts(css(".truth td:not(:empty)"))
-    expect cells.size == 6
-      and cells[..3] == [word, original, "a unicorn"]
-      and cells[5] == "the same"
+    expect cells.size == 4 and cells[..2] == [word, "{original} now a unicorn"]
+    expect tab.texts(css(".truth del")) == [original]
   })
 }
 

@@ -1,4 +1,12 @@
-.floor { display: grid; justify-items: center; gap: 1.1rem; padding: 1.75rem clamp(1rem, 4vw, 2rem); text-align: center; overflow-wrap: anywhere; outline: none }
+.floor {
+  display: grid;
+  justify-items: center;
+  gap: 1.1rem;
+  padding: 1.75rem clamp(1rem, 4vw, 2rem);
+  text-align: center;
+  overflow-wrap: anywhere;
+  outline: none;
+}
 
 /* The slip of paper that the speaker was handed. */
 .slip {
@@ -15,23 +23,62 @@
 .speech { font: 1.2rem var(--font-heading) }
 .speech:empty { margin-top: -1.1rem }
 .speech strong { display: block; font-size: clamp(1.6rem, 5vw, 2.1rem); line-height: 1.3 }
-.clue { display: flex; align-items: center; gap: .5rem; padding: .35rem .9rem; border-radius: 6px; background: #0004; font-size: .92rem }
+.clue {
+  display: flex;
+  align-items: center;
+  gap: .5rem;
+  padding: .35rem .9rem;
+  border-radius: 6px;
+  background: #0004;
+  font-size: .92rem;
+}
 .waiting { color: var(--brass) }
 
 form { width: 100%; max-width: none; justify-items: center }
 .choices { display: flex; flex-wrap: wrap; justify-content: center; gap: .4rem }
-.choices button { width: auto; padding: .35rem .8rem; border: 1px solid #fff6; border-radius: 1.2rem; color: var(--paper); font-size: .92rem; white-space: normal }
+.choices button {
+  width: auto;
+  padding: .35rem .8rem;
+  border: 1px solid #fff6;
+  border-radius: 1.2rem;
+  color: var(--paper);
+  font-size: .92rem;
+  white-space: normal;
+}
 .choices button:hover { background: #fff2 }
 .choices button[aria-pressed=true] { background: var(--paper); color: var(--ink) }
-.answer { display: flex; align-items: start; gap: .5rem; width: min(100%, 28rem); margin-inline: auto; --destructive: #ffc2b8; --destructive-text: #ffc2b8 }
+.answer {
+  display: flex;
+  align-items: start;
+  gap: .5rem;
+  width: min(100%, 28rem);
+  margin-inline: auto;
+  --destructive: #ffc2b8;
+  --destructive-text: #ffc2b8;
+}
 .answer > div { flex: 1; min-width: 0 }
 .answer input { width: 100%; background: var(--paper); color: var(--ink) }
 .answer input::placeholder { color: #6b6254 }
 
 .responses { display: grid; grid-template-columns: 1fr 1fr; gap: .75rem; width: min(100%, 32rem) }
-.responses button { display: grid; justify-items: center; align-content: start; gap: .2rem; padding: .9rem .6rem; border-radius: 8px; box-shadow: 0 3px 0 #0005; text-align: center; white-space: normal }
+.responses button {
+  display: grid;
+  justify-items: center;
+  align-content: start;
+  gap: .2rem;
+  padding: .9rem .6rem;
+  border-radius: 8px;
+  box-shadow: 0 3px 0 #0005;
+  text-align: center;
+  white-space: normal;
+}
 .responses button:hover { translate: 0 -2px }
-.responses strong { display: flex; align-items: center; gap: .4rem; font: 700 1.35rem var(--font-heading) }
+.responses strong {
+  display: flex;
+  align-items: center;
+  gap: .4rem;
+  font: 700 1.35rem var(--font-heading);
+}
 .responses small { color: inherit }
 .accept { background: var(--paper); color: var(--ink) }
 .challenge { background: var(--wax); color: #fff }

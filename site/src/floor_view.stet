@@ -79,7 +79,7 @@ view AnswerForm(room: Chamber, turn: Turn) {
         <input
           name="answer"
           aria-label="Your translation"
-          placeholder="Pick one, or invent your own"
+          placeholder="Pick or invent one"
           value={edit @answer}
           autocomplete="off"
           required

@@ -15,18 +15,21 @@ pub view Notes(notes: List<Note>) {
       for note in notes {
         <div>
           <dt class="word">{note.word}</dt>
-          <dd>
-            if note.overruled_by is some(meaning) {
-              <del>{note.taught}</del>
-              <ins>" now {meaning}"</ins>
-            } else {
-              {note.taught}
-            }
-          </dd>
+          <dd><Correction original={note.taught} overruled_by={note.overruled_by}/></dd>
         </div>
       }
     </dl>
   </section>
+}
+
+// A meaning, which is struck out if the phrasebook has given its word another.
+pub view Correction(original: Str, overruled_by: Text?) {
+  if overruled_by is some(meaning) {
+    <del>{original}</del>
+    <ins>" now {meaning}"</ins>
+  } else {
+    {original}
+  }
 }
 
 data Phrase { word: Text, meaning: Text, author: Text }

@@ -1,4 +1,10 @@
-.placards { display: grid; grid-template-columns: repeat(auto-fit, minmax(13.5rem, 1fr)); gap: .6rem; padding: 0; list-style: none }
+.placards {
+  display: grid;
+  grid-template-columns: repeat(auto-fit, minmax(13.5rem, 1fr));
+  gap: .6rem;
+  padding: 0;
+  list-style: none;
+}
 .placards li {
   display: grid;
   grid-template-columns: minmax(0, 1fr) auto;
@@ -18,7 +24,13 @@
 .name { display: flex; align-items: baseline; gap: .3rem }
 .name strong { font: 700 1.15rem/1.4 var(--font-heading) }
 .awaited .doing { color: var(--primary-text); font-weight: 700 }
-.score { grid-area: 1 / 2 / span 3; align-self: center; text-align: end; font: 2rem/1 var(--font-heading); font-variant-numeric: lining-nums }
+.score {
+  grid-area: 1 / 2 / span 3;
+  align-self: center;
+  text-align: end;
+  font: 2rem/1 var(--font-heading);
+  font-variant-numeric: lining-nums;
+}
 .score small { display: block; color: var(--muted-foreground); font: .7rem var(--font-sans) }
 
 @media (max-width: 40rem) {

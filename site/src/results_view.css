@@ -3,8 +3,23 @@
 .finale h2 { font-size: clamp(1.8rem, 6vw, 2.6rem); text-align: center }
 
 .standings { width: min(100%, 32rem); padding: 0; list-style: none }
-.standings li { display: flex; align-items: center; gap: .8rem; margin: 0; padding: .55rem .8rem; border-top: 1px solid #fff3; font: 1.4rem var(--font-heading); font-variant-numeric: lining-nums }
-.standings .winner { margin-bottom: 2px; border: 0; border-radius: var(--radius); background: var(--paper); color: var(--ink) }
+.standings li {
+  display: flex;
+  align-items: center;
+  gap: .8rem;
+  margin: 0;
+  padding: .55rem .8rem;
+  border-top: 1px solid #fff3;
+  font: 1.4rem var(--font-heading);
+  font-variant-numeric: lining-nums;
+}
+.standings .winner {
+  margin-bottom: 2px;
+  border: 0;
+  border-radius: var(--radius);
+  background: var(--paper);
+  color: var(--ink);
+}
 .standings .winner + li { border: 0 }
 .standings div { flex: 1; min-width: 0; font-size: 1.15rem; overflow-wrap: anywhere }
 .standings small { display: block; color: inherit; font: .8rem var(--font-sans); opacity: .85 }

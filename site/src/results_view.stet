@@ -8,7 +8,7 @@ import ../../src/lobby
 import ../../src/rematch
 import ./flag { Flag }
 import ./minutes { LatestRuling, Minutes }
-import ./papers { Notes, Phrasebook }
+import ./papers { Correction, Notes, Phrasebook }
 import ./wording { and_list, name_of, seat_of }
 
 pub view Finale(room: Chamber, results: Results) {
@@ -105,9 +105,8 @@ view Truth(results: Results) {
   live rows =
     results.words.map(it => TruthRow { word: it.word, original: it.original, now: it.overruled_by })
   live columns = [
-    data_table.column("word", "Word", cell_class: "word"),
-    data_table.column("original", "It used to mean", cell_class: "wrap"),
-    data_table.column("now", "It now means", cell_class: "wrap"),
+    data_table.column("word", "Word", width: 130, cell_class: "word"),
+    data_table.column("now", "Meaning", cell_class: "wrap"),
   ]
   live table =
     data_table.table(@rows, row => row.word, @columns, default_sort: "now", is_paged: false)
@@ -124,12 +123,10 @@ view Truth(results: Results) {
       style.max-height="40rem"
     >
       view cell(row, field) {
-        if field != "now" {
-          {@table.cell_text(row, field)}
-        } else if row.now is some(meaning) {
-          <strong class="changed">{meaning}</strong>
+        if field == "word" {
+          {row.word}
         } else {
-          <span class="muted">"the same"</span>
+          <Correction original={row.original} overruled_by={row.now}/>
         }
       }
     </data_table.Table>

@@ -8,3 +8,4 @@
   outline-offset: -12px;
 }
 .invitation > :global(svg) { width: 2.5rem; height: 2.5rem; color: var(--primary-text) }
+.invitation > * { place-self: center }
