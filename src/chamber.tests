@@ -62,6 +62,18 @@ test "the round goes up when everyone has spoken" {
   })
 }
 
+test "a hidden tab's title says when it's the user's move" {
+  play(() => {
+    game = begin_game(["ann", "bo"])
+    tab = game.open("bo")
+    expect tab.title() == "Talks"
+    tab.hide()
+    game.translate("ann", "hat")
+    wait(20s)
+    expect tab.title() == "Your move · Talks"
+  })
+}
+
 test "a challenge counts once, whatever the network does" {
   play(() => {
     game = begin_game(["ann", "bo"])

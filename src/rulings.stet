@@ -30,6 +30,8 @@ pub fn phrasebook_entry(rulings: [Ruling], word: Str) -> Ruling? {
 pub fn judge(earlier: [Ruling], speech: Speech, original: Str, challenger_ids: [Text]) -> Ruling {
   spec word = speech.turn.word
   spec is_challenged = not challenger_ids.is_empty()
+  claim result.turn == speech.turn and result.answer == speech.answer
+  claim result.challenger_ids == challenger_ids
   claim (result.verdict is :accepted) == not is_challenged
 
   // If the word is in the phrasebook, its original meaning counts for nothing.
