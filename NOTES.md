@@ -20,7 +20,7 @@ The brief leaves these open. Each says what the app does today.
 
 ### Secrets
 - Nobody ever sees the words that someone else was taught.
-- Nobody sees an original meaning that they weren't taught until the summit is over, or a word before its turn.
+- Nobody sees an original meaning that they weren't taught until the summit is over, or which word a later turn will bring.
 - Nobody sees how someone else responded until the ruling.
 
 ### Play
