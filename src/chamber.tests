@@ -51,6 +51,19 @@ test "three people play a turn, and each screen keeps up" {
   })
 }
 
+test "a delegate sees which seat is theirs, the whole list, and that they've accepted" {
+  play(() => {
+    game = begin_game()
+    game.translate("ann", "hat")
+    tab = game.open("bo")
+    expect tab.texts(css(".placards .name:has(small) strong")) == ["bo"]
+    tab.click("The 8 meanings on the list")
+    expect tab.texts(css(".tags li")) == ["soup", "hat", "rain", "goat", "key", "bed", "tea", "map"]
+    tab.click("Accept")
+    expect tab.is_visible("You've accepted, in secret. Waiting for cy.")
+  })
+}
+
 test "the round goes up when everyone has spoken" {
   play(() => {
     game = begin_game(["ann", "bo"])
@@ -151,6 +164,21 @@ test "when an overruled word comes back, its speaker is told, and offered the ne
     tab.click(css(".choices button", text: "a unicorn"))
     expect tab.value("Your translation") == "a unicorn"
       and not tab.screen().contains("isn't on the list")
+  })
+}
+
+test "a speaker is sent to the minutes only for a word that's in them" {
+  is_repeat = each(true, false)
+  play(() => {
+    game = begin_game(["ann", "bo"]).redealt_until(it => {
+      it.play_turn("a unicorn", challengers: ["bo"])
+      it.play_turn("a dragon", challengers: ["ann"])
+      spoken = it.room("ann").rulings.map(ruling => ruling.turn.word)
+      it.taught_meaning("ann") is none and spoken.has(it.turn().word) == is_repeat
+    })
+
+    ending = if is_repeat { ", but it's in the minutes." } else { "." }
+    expect game.open("ann").texts(css(".clue")) == ["You weren't taught this word{ending}"]
   })
 }
 

@@ -112,6 +112,7 @@ test "a newcomer follows the host's link, joins, sits down and is removed" with 
     ann = joined("ann")
     code = convened(ann)
     host = ann.open_tab("/summits/{code}")
+    expect host.texts(css(".code"))[0].replace(" ", "") == code
     host.click("Copy the link")
     link = host.copied() else panic("nothing was copied")
     expect link.starts_with("http") and link.ends_with("/summits/{code}")

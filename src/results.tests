@@ -48,6 +48,7 @@ test "the end names the winner, and reveals just the words that were ruled on"
     game.client("ann").send(Server.floor.adjourn(game.code))
 
     tab = game.open("bo")
+    expect tab.is_visible("ann ended the summit early.")
     expect tab.texts(css(".finale h2")) == ["cy wins"]
     expect tab.texts(css(".standings strong")) == ["cy", "ann", "bo"]
     expect tab.texts(css(".standings .place")) == ["1", "2", "3"]
