@@ -6,7 +6,7 @@ A bluffing game for two to eight people, about a made-up language. A host lists 
     stet test           # needs Node 22.15 or later, and Chromium
     stet prove
 
-Create an account, with the code that `stet run` prints in place of mail. Then host a *summit*, and send its link to the others. To try it alone, use a second browser.
+Create an account, with the code that `stet run` prints in place of mail. Then host a *summit*, and send its link to the others. To try it alone, use a second browser. A built server also starts with no settings, but nobody can create an account until it has a mail relay, or `SMTP=log` to print the mail.
 
 ## What's proved
 **For every mutation** (src/summit_rules.stet, src/play_rules.stet and src/state.stet):
@@ -28,8 +28,8 @@ The proofs take Stet's store on trust, and are about calls that return. That nob
 ## What's only tested
 - That a summit moves on and ends, with the same scores as a plain model, over generated games.
 - The deal and its odds, the limits on a host's list, and the wording of refusals.
-- That the other routes give away no response, and that a stranger sees only an invitation.
-- Races, stale screens, lost replies, crashes and restarts.
+- That the other routes give away no response, and that a stranger sees only an invitation. That search skips a few writes, which `stet test` names.
+- Races, stale screens, lost replies, crashes and restarts, and the largest summit on the built server.
 - Everything that the page shows, and accounts.
 
 ## Finding your way
