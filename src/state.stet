@@ -10,6 +10,7 @@ import ./roles { Role }
 import ./rulings { Response, Turn }
 import ./summit { Summit }
 import ./summit_rules
+import ./turn_rules
 
 // A form shows the message that follows each `where`.
 pub type UserName = Text
@@ -103,7 +104,7 @@ pub State is saved_state.Stored {
     summit_rules.keep(before, after, edit tx)
     play_rules.keep(before, after, edit tx)
 
-    // This one looks inside private rows, which main.stet allows here and not in a helper.
+    // Rules may look inside private rows, since main.stet lists this function.
     is_fair = all_edits(
       before,
       after,
@@ -123,6 +124,8 @@ pub State is saved_state.Stored {
     kept_fairness =
       tx.keeps_rule("a ruling follows from the responses and the word's meaning", is_fair)
     proved require kept_fairness
+
+    turn_rules.keep(before, after, edit tx)
   }
 
   fn invariants(before: State, after: State, edit checks: saved_state.Checks) {

@@ -5,7 +5,7 @@ import ./rulings { Ruling, Speech, Verdict }
 import ./summit { first_turn, gathering }
 
 // Returns the name of the rule that stops `user_id` from making this edit, if any does.
-fn broken_rule(before: State, user_id: Str, role: Int = 0, make_edit: fn(edit State)) -> Text? {
+pub fn broken_rule(before: State, user_id: Str, role: Int = 0, make_edit: fn(edit State)) -> Text? {
   var after = copy before, tx = saved_state.fake_tx(user_id, Moment.epoch(), role)
   make_edit(edit after)
   saved_state.run_rules(before, after, edit tx)
@@ -20,13 +20,13 @@ test "only staff can set someone else's name" {
 }
 
 // Ann hosts the summit "S", at which she, Bo and Cy are seated.
-fn at_stage(take stage: summit.Stage) -> State {
+pub fn at_stage(take stage: summit.Stage) -> State {
   var db = State {}
   db.summits.insert("S", Summit { ..gathering(["ann", "bo", "cy"]), stage })
   db
 }
 
-fn broken_by_edit(before: State, user_id: Str, make_edit: fn(edit Summit)) -> Text? {
+pub fn broken_by_edit(before: State, user_id: Str, make_edit: fn(edit Summit)) -> Text? {
   broken_rule(before, user_id, db => { _ = db.summits.update("S", it => make_edit(edit it)) })
 }
 

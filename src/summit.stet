@@ -43,6 +43,10 @@ pub fn Summit.delegate_ids(self) -> List<Text> { @delegates.map(delegate => dele
 
 // The delegates who haven't walked out.
 pub fn Summit.present_ids(self) -> List<Text> {
+  claim every delegate in @delegates { delegate.has_left or result.has(delegate.id) }
+  claim every id in result { @delegates.any(it => it.id == id and not it.has_left) }
+  claim result.size == @delegates.count(it => not it.has_left)
+
   @delegates.filter(delegate => not delegate.has_left).map(delegate => delegate.id)
 }
 
