@@ -20,17 +20,36 @@ const endings: List<Text> = [
 
 claim stems.size >= max_meanings
 
+// No stem begins with another, so words with different stems are different.
+const are_stems_apart: Bool = every i, stem in stems {
+  every j, other in stems { i == j or not other.starts_with(stem) }
+}
+
+claim are_stems_apart
+
 // A word is drawn without looking at its meaning, so its spelling gives nothing away.
 pub fn invent(meanings: Meanings) -> List<Entry> {
+  claim result.map(entry => entry.meaning) == meanings
+  claim result.all_distinct(entry => entry.word)
+
   var dictionary = List<Entry>()
-  for i, stem in chance.sample(stems, meanings.size) {
+  drawn = chance.sample(stems, meanings.size)
+  for i, stem in drawn {
+    invariant dictionary.size == i and dictionary.all_distinct(entry => entry.word)
+    invariant every k in 0..i { dictionary[k].word.starts_with(drawn[k]) }
+
     word = stem + chance.pick(middles) + chance.pick(endings)
+    prove word.starts_with(stem)
+    prove every k in 0..i { dictionary[k].word != word } by { has_one_stem(word, drawn[k], stem) }
     dictionary.push(Entry { word, meaning: meanings[i] })
   }
 
   dictionary
 }
 
-test "no stem begins with another, so words with different stems are different" {
-  for stem in stems { expect stems.count(other => other.starts_with(stem)) == 1 }
+proof fn has_one_stem(word: Str, one: Text, other: Text) {
+  require stems.has(one) and stems.has(other)
+  claim if word.starts_with(one) and word.starts_with(other) { one == other }
+
+  prove are_stems_apart
 }
