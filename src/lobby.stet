@@ -59,7 +59,8 @@ export mutation begin(_user: User, code: Text, seen: Seen<Lineup>) -> After<Begi
   After(Beginning { code, seen, deal: Deal(terms, delegate_ids) })
 }
 
-data Beginning { code: Text, seen: Seen<Lineup>, deal: Deal }
+type Beginning { code: Text, seen: Seen<Lineup>, deal: Deal }
+  claim @deal.fits(@seen.value.terms, @seen.value.delegate_ids)
 
 Beginning is backend.Change {
   fn save(self, _user: User, edit db: State, edit tx: Tx) {
@@ -69,7 +70,18 @@ Beginning is backend.Change {
 
     db.scripts.insert(@code, Private(@code, @deal.script))
     for delegate_id, vocabulary in @deal.vocabularies {
+      invariant every id, taught in @deal.vocabularies {
+        _rest.has(id) or db.vocabularies.row((@code, id)) == Private(id, taught)
+      }
+
       db.vocabularies.insert((@code, delegate_id), Private(delegate_id, vocabulary))
+    }
+
+    prove @deal.script.fits(summit.terms, summit.delegate_ids())
+    prove every id in summit.delegate_ids() {
+      @deal.vocabularies.get(id) is some(taught)
+        and taught.agrees_with(@deal.script)
+        and db.vocabularies.row((@code, id)) == Private(id, taught)
     }
 
     summit.stage = :translating(@deal.script.turns[0])

@@ -5,6 +5,7 @@ import server/private_rows { Private }
 import server/saved_state
 import server/store
 import ./deal { Script, Vocabulary }
+import ./deal_rules
 import ./play_rules
 import ./roles { Role }
 import ./rulings { Response, Turn }
@@ -92,7 +93,7 @@ pub State is saved_state.Stored {
   // nothing is saved. `stet prove` also shows that no mutation breaks one that has a
   // `proved require`.
   fn rules(before: State, after: State, edit tx: saved_state.Tx) {
-    // A new table won't compile until it's listed here. Those with `_` are in summit_rules.stet.
+    // A new table won't compile until it's listed here. Those with `_` have rules in other files.
     State { names, summits: _, rematches: _, scripts, vocabularies: _, responses } = after
 
     only_own_name = names.all_changes(before.names, (member_id, _, _) => member_id == tx.user_id)
@@ -102,6 +103,7 @@ pub State is saved_state.Stored {
     )
 
     summit_rules.keep(before, after, edit tx)
+    deal_rules.keep(before, after, edit tx)
     play_rules.keep(before, after, edit tx)
 
     // Rules may look inside private rows, since main.stet lists this function.

@@ -32,11 +32,6 @@ pub fn keep(before: State, after: State, edit tx: saved_state.Tx) {
   same_lineup = all_edits(before, after, (_, was, now) => lineup_is_fixed(was, now))
   kept_lineup = tx.keeps_rule("the terms and seats are fixed once a summit begins", same_lineup)
   proved require kept_lineup
-
-  same_deal = after.scripts.all_old_rows(before.scripts, _ => false)
-    and after.vocabularies.all_old_rows(before.vocabularies, _ => false)
-  kept_deal = tx.keeps_rule("what was dealt never changes", same_deal)
-  proved require kept_deal
 }
 
 fn comes_and_goes_by_host(was: Summit?, now: Summit?, user_id: Str) -> Bool {

@@ -1,15 +1,12 @@
 // These tests break each rule on purpose, as state.tests does.
-import server/private_rows { Private }
-import ./deal { Deal }
-import ./state { at_stage, broken_by_edit }
-import ./summit { Ending, gathering }
+import ./deal_rules { begin_at, deal_for_three }
+import ./state { at_stage, broken_by_edit, broken_rule }
+import ./summit { Ending }
 
 // Ann, Bo and Cy have two turns each, and the one with this number is waiting for its answer.
 fn at_turn(number: Int) -> State {
-  table = gathering(["ann", "bo", "cy"])
-  script = Deal(table.terms, table.delegate_ids()).script
-  var db = at_stage(:translating(script.turns[number]))
-  db.scripts.insert("S", Private("S", script))
+  var db = at_stage(:gathering)
+  begin_at(edit db, deal_for_three(), number)
   db
 }
 
@@ -23,8 +20,13 @@ test "nobody can call a summit completed or deserted, with turns left and a full
 
 test "a summit doesn't end before it has begun" {
   ending = each(Ending.completed, :adjourned, :deserted)
-  expect broken_by_edit(at_stage(:gathering), "ann", it => { it.stage = :over(ending) })
-    == ends_when_due
+  dealt = deal_for_three()
+  broken = broken_rule(at_stage(:gathering), "ann", db => {
+    begin_at(edit db, dealt)
+    _ = db.summits.update("S", it => { it.stage = :over(ending) })
+  })
+
+  expect broken == ends_when_due
 }
 
 fn broken_by_leaving(db: State, user_id: Str, stage: summit.Stage) -> Text? {

@@ -1,0 +1,73 @@
+// These tests break each rule on purpose, as state.tests does.
+import server/private_rows { Private }
+import ./deal { Deal }
+import ./state { at_stage, broken_rule }
+import ./summit { gathering }
+
+pub fn deal_for_three() -> Deal {
+  summit = gathering(["ann", "bo", "cy"])
+  Deal(summit.terms, summit.delegate_ids())
+}
+
+// Saves a deal for the summit "S", and puts one of its turns on the floor.
+pub fn begin_at(edit db: State, dealt: Deal, turn_number: Int = 0) {
+  db.scripts.put("S", Private("S", dealt.script))
+  for id, taught in dealt.vocabularies { db.vocabularies.put(("S", id), Private(id, taught)) }
+  _ = db.summits.update("S", it => { it.stage = :translating(dealt.script.turns[turn_number]) })
+}
+
+fn broken_by_deal(spoil: fn(edit Deal)) -> Text? {
+  var dealt = deal_for_three()
+  spoil(edit dealt)
+  broken_rule(at_stage(:gathering), "ann", db => begin_at(edit db, dealt))
+}
+
+fn broken_by_teaching(spoil: fn(edit Vocabulary)) -> Text? {
+  broken_by_deal(it => if edit it.vocabularies.get("bo") is some(taught) { spoil(edit taught) })
+}
+
+const deal_fits = "a summit begins with a deal that fits it"
+
+test "a summit can begin with a deal as it was made" {
+  expect broken_by_deal(_ => {}) is none
+}
+
+test "nothing is dealt before a summit begins, or afterward" {
+  (rule, dealt) = ("nothing is dealt except as a summit begins", deal_for_three())
+  db = at_stage(each(summit.Stage.gathering, :translating(dealt.script.turns[0])))
+  taught = Private("bo", dealt.vocabularies.values()[1])
+  expect broken_rule(db, "ann", it => it.scripts.put("S", Private("S", dealt.script))) == rule
+  expect broken_rule(db, "ann", it => it.vocabularies.put(("S", "bo"), taught)) == rule
+  expect broken_rule(db, "ann", it => it.vocabularies.put(("T", "bo"), taught)) == rule
+}
+
+test "every delegate is taught, and nobody else" {
+  expect broken_by_deal(it => { _ = it.vocabularies.swap_remove("cy") }) == deal_fits
+  expect broken_by_deal(it => { it.vocabularies["mal"] = it.vocabularies.values()[0] })
+    == "only delegates are taught"
+}
+
+test "a vocabulary belongs to its delegate" {
+  dealt = deal_for_three()
+  broken = broken_rule(at_stage(:gathering), "ann", db => {
+    begin_at(edit db, dealt)
+    db.vocabularies.put(("S", "bo"), Private("ann", dealt.vocabularies.values()[1]))
+  })
+
+  expect broken == deal_fits
+}
+
+test "a vocabulary is four different words, with the dictionary's meanings" {
+  expect broken_by_teaching(it => { it.entries[3].meaning = "a unicorn" }) == deal_fits
+  expect broken_by_teaching(it => { it.entries[3].word = "xyzzy" }) == deal_fits
+  expect broken_by_teaching(it => { it.entries[3] = it.entries[0] }) == deal_fits
+  expect broken_by_teaching(it => it.entries.truncate(3)) == deal_fits
+}
+
+test "a script has the host's meanings, and each delegate's turns in order" {
+  expect broken_by_deal(it => it.script.dictionary.truncate(7)) == deal_fits
+  expect broken_by_deal(it => it.script.turns.truncate(5)) == deal_fits
+  expect broken_by_deal(it => { it.script.turns[4].speaker_id = "ann" }) == deal_fits
+  expect broken_by_deal(it => { it.script.turns[4].number = 1 }) == deal_fits
+  expect broken_by_deal(it => { it.script.turns[4].word = "xyzzy" }) == deal_fits
+}
