@@ -60,6 +60,7 @@ export mutation begin(_user: User, code: Text, seen: Seen<Lineup>) -> After<Begi
 }
 
 type Beginning { code: Text, seen: Seen<Lineup>, deal: Deal }
+  claim @seen.value.delegate_ids.size >= min_delegates
   claim @deal.fits(@seen.value.terms, @seen.value.delegate_ids)
 
 Beginning is backend.Change {

@@ -6,6 +6,7 @@ import ./deal { Script }
 import ./rulings
 import ./state { State }
 import ./summit { Stage, Summit }
+import ./turn_rules
 
 // Call this when someone has responded or walked out, since the summit may have been waiting for
 // only them.
@@ -35,6 +36,14 @@ pub fn move_on(edit db: State, code: Str) {
 
 // Finds the first turn, from this one on, whose speaker is still at the table.
 fn stage_from(turn_number: Int, summit: Summit, script: Script) -> Stage {
+  spec owed = turn_rules.owed_turn(script.turns, turn_number, summit.present_ids())
+  claim match result {
+    :translating(turn) => owed == turn and summit.present_ids().size >= 2
+    :over(:deserted) => summit.present_ids().size < 2
+    :over(:completed) => owed is none
+    else => false
+  }
+
   to_come = script.turns.filter(turn => turn.number >= turn_number)
   present_ids = summit.present_ids()
   if present_ids.size < min_delegates and not to_come.is_empty() { return :over(:deserted) }

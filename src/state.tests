@@ -105,7 +105,7 @@ fn challenged_by(ids: [Str]) -> State {
   db
 }
 
-fn put_response(edit db: State, id: Str, response: Response, turn_number: Int = 0) {
+pub fn put_response(edit db: State, id: Str, response: Response, turn_number: Int = 0) {
   db.responses.put(("S", turn_number, id), Private(id, response))
 }
 

@@ -1,6 +1,6 @@
 // These tests break each rule on purpose, as state.tests does.
 import ./deal_rules { begin_at, deal_for_three }
-import ./state { at_stage, broken_by_edit, broken_rule }
+import ./state { at_stage, broken_by_edit, broken_rule, put_response }
 import ./summit { Ending }
 
 // Ann, Bo and Cy have two turns each, and the one with this number is waiting for its answer.
@@ -46,4 +46,63 @@ test "walking out leaves a summit deserted only if fewer than two remain" {
   expect broken_by_leaving(db, "bo", :over(:deserted)) == ends_when_due
   _ = db.summits.update("S", it => it.walk_out("cy"))
   expect broken_by_leaving(db, "bo", :over(:deserted)) is none
+}
+
+const follows_the_deal = "the turn on the floor is the next one that was dealt"
+
+fn dealt_turn(db: State, number: Int) -> Turn { dealt_turns(db, "S")[number] }
+
+fn broken_by_handing(db: State, turn: Turn) -> Text? {
+  broken_by_edit(db, "ann", it => { it.stage = :translating(turn) })
+}
+
+test "a summit begins with its first turn" {
+  dealt = deal_for_three()
+  expect broken_rule(at_stage(:gathering), "ann", db => begin_at(edit db, dealt, turn_number: 1))
+    == follows_the_deal
+}
+
+test "a turn isn't skipped or played again, and its word and speaker aren't swapped" {
+  db = at_turn(1)
+  expect broken_by_handing(db, dealt_turn(db, 2)) == follows_the_deal
+  expect broken_by_handing(db, dealt_turn(db, 0)) == follows_the_deal
+  expect broken_by_handing(db, Turn { ..dealt_turn(db, 1), word: "xyzzy" }) == follows_the_deal
+  expect broken_by_handing(db, Turn { ..dealt_turn(db, 1), speaker_id: "ann" }) == follows_the_deal
+}
+
+test "when a speaker walks out, just their turn is skipped, and nobody plays on alone" {
+  var db = at_turn(1)
+  expect broken_by_leaving(db, "bo", :translating(dealt_turn(db, 2))) is none
+  expect broken_by_leaving(db, "bo", :translating(dealt_turn(db, 1))) == follows_the_deal
+  expect broken_by_leaving(db, "bo", :translating(dealt_turn(db, 3))) == follows_the_deal
+
+  _ = db.summits.update("S", it => it.walk_out("ann"))
+  expect broken_by_leaving(db, "bo", :translating(dealt_turn(db, 2))) == follows_the_deal
+}
+
+// The turn on the floor is answered and accepted, and its ruling leads to `next`.
+fn broken_by_ruling(unanswered: State, next: summit.Stage) -> Text? {
+  var db = copy unanswered
+  turn = db.summits.get("S")?.stage.turn() else panic("a turn is open")
+  _ = db.summits.update("S", it => {
+    it.stage = :responding(rulings.Speech { turn, answer: "hat" })
+  })
+
+  for id in ["ann", "bo", "cy"] {
+    if id != turn.speaker_id { put_response(edit db, id, :accept, turn.number) }
+  }
+
+  broken_by_edit(db, "ann", it => {
+    it.rulings.push(rulings.Ruling { turn, answer: "hat", challenger_ids: [], verdict: :accepted })
+    it.stage = next
+  })
+}
+
+test "a ruling leads to the next turn, and only the last one completes a summit" {
+  db = at_turn(1)
+  expect broken_by_ruling(db, :translating(dealt_turn(db, 2))) is none
+  expect broken_by_ruling(db, :translating(dealt_turn(db, 0))) == follows_the_deal
+  expect broken_by_ruling(db, :translating(dealt_turn(db, 3))) == follows_the_deal
+  expect broken_by_ruling(at_turn(4), :over(:completed)) == ends_when_due
+  expect broken_by_ruling(at_turn(5), :over(:completed)) is none
 }
