@@ -1,7 +1,7 @@
 // The rules of play, which `State.rules` holds every mutation to. `was` is a summit before a
 // change, and `now` is the same one after it.
 import server/saved_state
-import ./rulings { Response, Ruling, Speech }
+import ./rulings { Response, Ruling, Speech, Turn }
 import ./state { State, all_edits }
 import ./summit { Summit }
 
@@ -37,6 +37,19 @@ pub fn keep(before: State, after: State, edit tx: saved_state.Tx) {
 
   kept_waiting = tx.keeps_rule("a ruling waits for everyone's response", has_waited)
   proved require kept_waiting
+
+  // The wait ends with a response, which needn't edit the summit, or when someone walks out.
+  none_after_response =
+    after.responses.all_changes(before.responses, (key, _, _) => not is_overdue(after, key.0))
+  none_after_edit = all_edits(before, after, (code, was, _) => {
+    was.stage is not :responding(_) or not is_overdue(after, code)
+  })
+
+  kept_promptness = tx.keeps_rule(
+    "a ruling is made as soon as nobody is awaited",
+    none_after_response and none_after_edit,
+  )
+  proved require kept_promptness
 }
 
 fn speaker_answers_once(was: Summit, now: Summit, user_id: Str) -> Bool {
@@ -67,7 +80,16 @@ fn history_is_kept(was: Summit, now: Summit) -> Bool {
 
 fn ruling_has_waited(db: State, code: Str, was: Summit, now: Summit) -> Bool {
   turn = new_ruling(was, now)?.turn else return true
-  now.delegates.all(delegate => {
+  have_all_responded(db, code, now, turn)
+}
+
+fn is_overdue(db: State, code: Str) -> Bool {
+  summit = db.summits.get(code) else return false
+  summit.stage is :responding(speech) and have_all_responded(db, code, summit, speech.turn)
+}
+
+fn have_all_responded(db: State, code: Str, summit: Summit, turn: Turn) -> Bool {
+  summit.delegates.all(delegate => {
     delegate.has_left
       or delegate.id == turn.speaker_id
       or db.responses.has((code, turn.number, delegate.id))

@@ -116,7 +116,7 @@ fn force_ruling(edit edited: Summit, verdict: Verdict, challenger_ids: List<Text
 
 test "the other delegates each respond for themselves, once" {
   (rule, db) = ("the other delegates each respond for themselves", challenged_by(["cy"]))
-  expect broken_rule(db, "bo", it => put_response(edit it, "bo", :accept)) is none
+  expect broken_rule(challenged_by([]), "bo", it => put_response(edit it, "bo", :accept)) is none
   expect broken_rule(db, "cy", it => put_response(edit it, "bo", :accept)) == rule
   expect broken_rule(db, "ann", it => put_response(edit it, "ann", :accept)) == rule
   expect broken_rule(db, "mal", it => put_response(edit it, "mal", :accept)) == rule
@@ -139,6 +139,14 @@ test "only the speaker answers, and only once" {
 test "a ruling waits for everyone's response" {
   expect broken_by_edit(challenged_by(["bo"]), "bo", it => force_ruling(edit it, :exposed, ["bo"]))
     == "a ruling waits for everyone's response"
+}
+
+test "a ruling is made as soon as the last awaited delegate responds or walks out" {
+  (rule, db) = ("a ruling is made as soon as nobody is awaited", challenged_by(["cy"]))
+  expect broken_rule(db, "bo", it => put_response(edit it, "bo", :accept)) == rule
+  expect broken_by_edit(db, "bo", it => it.walk_out("bo")) == rule
+  expect broken_by_edit(db, "cy", it => it.walk_out("cy")) is none
+  expect broken_by_edit(db, "ann", it => it.walk_out("ann")) is none
 }
 
 test "a ruling follows from the responses and the word's meaning" {
