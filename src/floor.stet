@@ -7,6 +7,7 @@ import ../share/terms { Meaning, tidy }
 import ./access
 import ./referee
 import ./rulings { Response, Speech }
+import ./soundness
 import ./state { State }
 
 export mutation translate(
@@ -22,6 +23,7 @@ export mutation translate(
   if summit.stage is :responding(_) { fail calls.invalid("You've already given your answer.") }
 
   tidied = Meaning.of(tidy(answer)) else fail calls.invalid("Say what the word means.")
+  proof soundness.someone_listens(summit, turn.speaker_id)
   summit.stage = :responding(Speech { turn, answer: tidied })
   db.summits.put(code, summit)
 }

@@ -4,6 +4,7 @@ import server/private_rows
 import ../share/terms { min_delegates }
 import ./deal { Script }
 import ./rulings
+import ./soundness
 import ./state { State }
 import ./summit { Stage, Summit }
 import ./turn_rules
@@ -11,6 +12,15 @@ import ./turn_rules
 // Call this when someone has responded or walked out, since the summit may have been waiting for
 // only them.
 pub fn move_on(edit db: State, code: Str) {
+  // These two carry the proofs in soundness.stet across a ruling.
+  claim if (old db).summits.row(code) is some(was) and soundness.is_fit_for_ruling(db, code, was) {
+    db.summits.row(code) is some(now) and soundness.has_sound_stakes(now)
+  }
+
+  claim if db.summits.row(code) is some(now) and now.stage is :responding(speech) {
+    soundness.awaits_a_response(db, code, now, speech.turn)
+  }
+
   var summit = db.summits.get(code) else return
   stored = db.scripts.get(code) else panic("beginning saves a script")
   script = stored.read(private_rows.read_as(code)) else panic("a script's owner is its code")
@@ -25,6 +35,7 @@ pub fn move_on(edit db: State, code: Str) {
         sealed.read(private_rows.read_as(id)) is some(:challenge)
       })
 
+      prove if summit.delegates.all_distinct(it => it.id) { challenger_ids.all_distinct(id => id) }
       summit.rulings.push(rulings.judge(summit.rulings, speech, original, challenger_ids))
       summit.stage = stage_from(turn.number + 1, summit, script)
     }
@@ -43,6 +54,8 @@ fn stage_from(turn_number: Int, summit: Summit, script: Script) -> Stage {
     :over(:completed) => owed is none
     else => false
   }
+
+  claim if result is :translating(turn) { summit.delegate_ids().has(turn.speaker_id) }
 
   to_come = script.turns.filter(turn => turn.number >= turn_number)
   present_ids = summit.present_ids()

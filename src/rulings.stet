@@ -14,6 +14,13 @@ pub type Verdict = accepted | upheld | exposed
 
 pub data Ruling { turn: Turn, answer: Meaning, challenger_ids: List<Text>, verdict: Verdict }
 
+// Its speaker and its challengers are all different, and all among these delegates.
+pub spec fn Ruling.is_among(self, delegate_ids: [Text]) -> Bool {
+  delegate_ids.has(@turn.speaker_id)
+    and @challenger_ids.all_distinct(id => id)
+    and every id in @challenger_ids { delegate_ids.has(id) and id != @turn.speaker_id }
+}
+
 pub fn is_same_meaning(one: Str, other: Str) -> Bool { meaning_key(one) == meaning_key(other) }
 
 // Returns the ruling that gave the word its place in the phrasebook, if it has one.

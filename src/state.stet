@@ -9,6 +9,7 @@ import ./deal_rules
 import ./play_rules
 import ./roles { Role }
 import ./rulings { Response, Turn }
+import ./soundness
 import ./summit { Summit }
 import ./summit_rules
 import ./turn_rules
@@ -50,6 +51,14 @@ pub fn State.has_responded(self, code: Str, turn: Turn, delegate_id: Str) -> Boo
 
 // The delegates whom the summit is waiting for.
 pub fn State.awaited_ids(self, code: Str, summit: Summit) -> List<Text> {
+  claim if summit.stage is :responding(speech) {
+    every id in result {
+      summit.present_ids().has(id)
+        and id != speech.turn.speaker_id
+        and @responses.row((code, speech.turn.number, id)) is none
+    }
+  }
+
   match summit.stage {
     :translating(turn) => [turn.speaker_id]
     :responding(speech) => {
@@ -128,6 +137,15 @@ pub State is saved_state.Stored {
     proved require kept_fairness
 
     turn_rules.keep(before, after, edit tx)
+
+    // Only the tests that break a rule on purpose skip the proof, as package.stet makes sure. The
+    // parts of `is_sound` are proved one at a time, so a new part needs a line here.
+    if not tx.skips_proof {
+      proved require if soundness.is_sound(before) { soundness.seats_are_sound(after) }
+      proved require if soundness.is_sound(before) { soundness.stakes_are_sound(after) }
+      proved require if soundness.is_sound(before) { soundness.responses_are_sound(after) }
+      proved require if soundness.is_sound(before) { soundness.none_is_stuck(after) }
+    }
   }
 
   fn invariants(before: State, after: State, edit checks: saved_state.Checks) {

@@ -99,6 +99,8 @@ pub fn Summit.open_turn(self, number: Int) -> Turn {
 }
 
 pub fn Summit.walk_out(edit self, user_id: Str) {
+  claim @delegate_ids() == (old self).delegate_ids()
+
   _ = @current_turn()
   seat = @delegates.find_where(delegate => delegate.id == user_id) else return
   @delegates[seat].has_left = true
