@@ -8,6 +8,7 @@ import ./phrasebook
 import ./reputation
 import ./results
 import ./rulings { Response }
+import ./screens
 import ./state { State }
 import ./summit { Stage }
 
@@ -49,6 +50,8 @@ pub data Seat {
 }
 
 export query visit(user: User, db: State, code: Text) -> Visit {
+  claim if succeeds and result is :inside(room) { screens.papers_are_true(room, db, user.id, code) }
+
   summit = access.invited_to(db, code)
   if summit.has_member(user.id) { return :inside(chamber_for(db, user, code)) }
 
