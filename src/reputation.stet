@@ -19,6 +19,8 @@ pub fn change(ruling: Ruling, delegate_id: Str) -> Int {
   claim if is_challenger and ruling.verdict is :upheld { result == -1 }
   claim if is_challenger and ruling.verdict is :exposed { result == 1 }
 
+  claim result == points_won(ruling, delegate_id)
+
   // Nobody wins or loses a point that wasn't staked.
   claim if ruling.verdict is :accepted or not (is_speaker or is_challenger) { result == 0 }
 
@@ -35,6 +37,8 @@ pub proof fn points_only_change_hands(ruling: Ruling) {
 }
 
 pub fn of(rulings: [Ruling], delegate_id: Str) -> Int {
+  claim result == score(rulings, delegate_id)
+
   starting_reputation + rulings.sum(ruling => change(ruling, delegate_id))
 }
 
@@ -48,4 +52,22 @@ pub fn leaders(rulings: [Ruling], contender_ids: [Text]) -> List<Text> {
 
   best = contender_ids.map(id => of(rulings, id)).max() else return []
   contender_ids.filter(id => of(rulings, id) == best)
+}
+
+// ## What the claims mean
+
+// Each challenge moves one point between its challenger and the speaker.
+pub spec fn points_won(ruling: Ruling, delegate_id: Str) -> Int {
+  to_speaker = match ruling.verdict {
+    :accepted => 0
+    :upheld => 1
+    :exposed => -1
+  }
+
+  if delegate_id == ruling.turn.speaker_id { return to_speaker * ruling.challenger_ids.size }
+  if ruling.challenger_ids.has(delegate_id) { -to_speaker } else { 0 }
+}
+
+pub spec fn score(rulings: [Ruling], delegate_id: Str) -> Int {
+  10 + rulings.sum(ruling => points_won(ruling, delegate_id))
 }

@@ -3,8 +3,11 @@ import server/private_rows { Private }
 import ./chamber { Chamber }
 import ./deal { Vocabulary }
 import ./phrasebook
+import ./reputation
 import ./rulings { phrasebook_entry }
+import ./soundness
 import ./state { State }
+import ./zero_sum
 
 // The phrasebook is the judge's, and the user's notes are their own, corrected by that phrasebook.
 pub spec fn papers_are_true(room: Chamber, db: State, user_id: Str, code: Str) -> Bool {
@@ -24,4 +27,22 @@ pub spec fn papers_are_true(room: Chamber, db: State, user_id: Str, code: Str) -
   }
 
   phrasebook.is_in_force(room.phrasebook, summit.rulings) and are_corrected and are_own
+}
+
+// Every delegate has a placard, with the reputation that the minutes add up to.
+pub spec fn scores_are_true(room: Chamber, db: State, code: Str) -> Bool {
+  summit = db.summits.row(code) else return false
+  room.rulings == summit.rulings
+    and room.seats.map(seat => seat.id) == summit.delegate_ids()
+    and every seat in room.seats { seat.reputation == reputation.score(summit.rulings, seat.id) }
+}
+
+// However play goes, no point is made or lost.
+pub proof fn placards_add_up(room: Chamber, db: State, code: Text) {
+  require soundness.is_sound(db) and scores_are_true(room, db, code)
+  claim room.seats.sum(seat => seat.reputation) == 10 * room.seats.size
+
+  if db.summits.row(code) is some(summit) {
+    zero_sum.total_never_changes(summit.rulings, room.seats.map(seat => seat.id))
+  }
 }
