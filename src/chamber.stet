@@ -52,6 +52,7 @@ pub data Seat {
 export query visit(user: User, db: State, code: Text) -> Visit {
   claim if succeeds and result is :inside(room) { screens.papers_are_true(room, db, user.id, code) }
   claim if succeeds and result is :inside(room) { screens.scores_are_true(room, db, code) }
+  claim if succeeds and result is :inside(room) { screens.winners_are_true(room, db, code) }
 
   summit = access.invited_to(db, code)
   if summit.has_member(user.id) { return :inside(chamber_for(db, user, code)) }

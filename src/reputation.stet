@@ -47,7 +47,7 @@ pub fn leaders(rulings: [Ruling], contender_ids: [Text]) -> List<Text> {
   claim every id: Text {
     result.has(id)
       == (contender_ids.has(id)
-        and every rival in contender_ids { of(rulings, rival) <= of(rulings, id) })
+        and every rival in contender_ids { score(rulings, rival) <= score(rulings, id) })
   }
 
   best = contender_ids.map(id => of(rulings, id)).max() else return []

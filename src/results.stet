@@ -12,8 +12,16 @@ pub data Standing { key id: Text, place: Int?, is_winner: Bool, inventions: Int,
 
 pub data WordFate { word: Text, original: Text, overruled_by: Text? }
 
+pub spec fn Results.names_the_winners(self, summit: Summit) -> Bool {
+  (every id in summit.delegate_ids() {
+    any it in @standings { it.id == id }
+  }) and every it in @standings { it.is_winner == summit.is_won_by(it.id) }
+}
+
 // `originals` has each word that was ruled on.
 pub fn Results.new(summit: Summit, originals: [Entry]) -> Results {
+  claim result.names_the_winners(summit)
+
   standings = summit.delegate_ids().map(id => standing(summit, originals, id))
   Results {
     standings: standings.sorted_by(it => it.place else Int.max_value()),
@@ -26,6 +34,8 @@ pub fn Results.new(summit: Summit, originals: [Entry]) -> Results {
 }
 
 fn standing(summit: Summit, originals: [Entry], id: Str) -> Standing {
+  claim result.id == id and result.is_winner == summit.is_won_by(id)
+
   history = summit.rulings
   var inventions = 0
   for i, ruling in history {

@@ -46,3 +46,23 @@ pub proof fn placards_add_up(room: Chamber, db: State, code: Text) {
     zero_sum.total_never_changes(summit.rulings, room.seats.map(seat => seat.id))
   }
 }
+
+// A summit that's over shows who won. deal_rules.stet sees to it that it has a script.
+pub spec fn winners_are_true(room: Chamber, db: State, code: Str) -> Bool {
+  summit = db.summits.row(code) else return false
+  match room.results {
+    some(results) => summit.stage is :over(_) and results.names_the_winners(summit)
+    none => summit.stage is not :over(_) or db.scripts.row(code)?.owner != code
+  }
+}
+
+pub proof fn nobody_who_walked_out_wins(room: Chamber, db: State, code: Text) {
+  require soundness.is_sound(db) and winners_are_true(room, db, code)
+  claim if db.summits.row(code) is some(summit) and room.results is some(results) {
+    every delegate in summit.delegates {
+      every it in results.standings {
+        not (it.id == delegate.id and delegate.has_left and it.is_winner)
+      }
+    }
+  }
+}

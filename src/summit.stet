@@ -50,7 +50,18 @@ pub fn Summit.present_ids(self) -> List<Text> {
   @delegates.filter(delegate => not delegate.has_left).map(delegate => delegate.id)
 }
 
+// Of those still at the table when it's over, the best reputation wins.
+pub spec fn Summit.is_won_by(self, id: Str) -> Bool {
+  @stage is :over(_)
+    and (any it in @delegates { it.id == id and not it.has_left })
+    and every rival in @delegates {
+      rival.has_left or reputation.score(@rulings, rival.id) <= reputation.score(@rulings, id)
+    }
+}
+
 pub fn Summit.winner_ids(self) -> List<Text> {
+  claim every id: Text { result.has(id) == @is_won_by(id) }
+
   if @stage is :over(_) { reputation.leaders(@rulings, @present_ids()) } else { [] }
 }
 

@@ -37,6 +37,8 @@ export query mine(user: User, db: State) -> List<Listing> {
 }
 
 fn progress_for(db: State, user: User, code: Str, summit: Summit) -> Progress {
+  claim (result is :won) == summit.is_won_by(user.id)
+
   match summit.stage {
     :gathering => :gathering
     :over(_) => if summit.winner_ids().has(user.id) { :won } else { :over }
