@@ -49,15 +49,21 @@ pub fn State.has_responded(self, code: Str, turn: Turn, delegate_id: Str) -> Boo
   @responses.has((code, turn.number, delegate_id))
 }
 
-// The delegates whom the summit is waiting for.
-pub fn State.awaited_ids(self, code: Str, summit: Summit) -> List<Text> {
-  claim if summit.stage is :responding(speech) {
-    every id in result {
+pub fn State.is_awaiting(self, code: Str, summit: Summit, id: Str) -> Bool {
+  match summit.stage {
+    :translating(turn) => id == turn.speaker_id
+    :responding(speech) => {
       summit.present_ids().has(id)
         and id != speech.turn.speaker_id
-        and @responses.row((code, speech.turn.number, id)) is none
+        and not @has_responded(code, speech.turn, id)
     }
+    :gathering | :over(_) => false
   }
+}
+
+// The delegates whom the summit is waiting for.
+pub fn State.awaited_ids(self, code: Str, summit: Summit) -> List<Text> {
+  claim every id: Text { result.has(id) == @is_awaiting(code, summit, id) }
 
   match summit.stage {
     :translating(turn) => [turn.speaker_id]

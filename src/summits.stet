@@ -21,16 +21,24 @@ pub data Listing {
 
 const max_listed = 60
 
-// Gives those that aren't over first, and then the newest first.
 export query mine(user: User, db: State) -> List<Listing> {
-  var listings = access.summits_of(db, user).map(((code, summit)) => Listing {
+  most_pressing(access.summits_of(db, user).map(((code, summit)) => {
+    listing(db, code, summit, progress_for(db, user, code, summit))
+  }))
+}
+
+fn listing(db: State, code: Str, summit: Summit, progress: Progress) -> Listing {
+  Listing {
     code,
     title: summit.terms.title,
     convened_at: summit.convened_at,
     delegates: summit.delegates.map(delegate => account.name_of(db, delegate.id)),
-    progress: progress_for(db, user, code, summit),
-  })
+    progress,
+  }
+}
 
+// Gives those that aren't over first, and then the newest first.
+fn most_pressing(take listings: List<Listing>) -> List<Listing> {
   listings.sort_by(it => (it.progress is :won | :over, -it.convened_at.ms()))
   listings.truncate(max_listed)
   listings
@@ -42,7 +50,7 @@ fn progress_for(db: State, user: User, code: Str, summit: Summit) -> Progress {
   match summit.stage {
     :gathering => :gathering
     :over(_) => if summit.winner_ids().has(user.id) { :won } else { :over }
-    else => if db.awaited_ids(code, summit).has(user.id) { :your_move } else { :under_way }
+    else => if db.is_awaiting(code, summit, user.id) { :your_move } else { :under_way }
   }
 }
 

@@ -78,3 +78,21 @@ test "the first screen says how each summit stands, and lists those that are ove
     expect bo.texts(css(".summits .badge")) == ["Under way", "You won"]
   })
 }
+
+test "the list stops at 60 by dropping one that's over, which still opens" with scenarios {
+  play(() => {
+    oldest = begin_game(["ann", "bo"])
+    ann = oldest.client("ann")
+    var open_codes: List<Text> = [oldest.code]
+    for _ in 0..59 {
+      wait(1s)
+      open_codes.push(convened(ann))
+    }
+
+    wait(1s)
+    newest = oldest.redealt_until(_ => true)
+    newest.walk_out("bo")
+    expect ann.send(Server.summits.mine()).map(it => it.code) == open_codes.reversed()
+    expect newest.room("ann").stage is :over(:deserted)
+  })
+}
