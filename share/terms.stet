@@ -26,11 +26,15 @@ pub fn Terms.as_typed(self) -> TypedTerms {
   TypedTerms { title: @title, meanings: @meanings.join("\n"), rounds: @rounds }
 }
 
-// Leaves one space between words, which is how a browser would show them anyway.
-pub fn tidy(text: Str) -> Text { unicode.trim(text).words().list().join(" ") }
+// Leaves one plain space between words, whichever kinds of space were there.
+pub fn tidy(text: Str) -> Text { unicode.words(unicode.trim(text)).join(" ") }
 
-// Two meanings are the same if they have the same key, so capitals and spacing don't count.
-pub fn meaning_key(meaning: Str) -> Text { unicode.name_key(tidy(meaning)) }
+// Two meanings are the same if they have the same key, so capitals and spacing don't count. Nor do
+// characters that nobody can see, such as a zero-width space.
+pub fn meaning_key(meaning: Str) -> Text {
+  visible = unicode.split_where(meaning, unicode.is_default_ignorable).join("")
+  unicode.name_key(tidy(visible))
+}
 
 pub fn filled_lines(text: Str) -> List<Text> {
   text.lines().map(line => tidy(line)).filter(line => not line.is_empty())

@@ -51,7 +51,8 @@ pub data Seat {
 
 export query visit(user: User, db: State, code: Text) -> Visit {
   claim (succeeds and result is :inside(_))
-    == (db.summits.row(code) is some(saved) and (saved.host_id == user.id or saved.delegate_ids().has(user.id)))
+    == (db.summits.row(code) is some(saved)
+      and (saved.host_id == user.id or saved.delegate_ids().has(user.id)))
   claim if succeeds and result is :inside(room) { screens.papers_are_true(room, db, user.id, code) }
   claim if succeeds and result is :inside(room) { screens.scores_are_true(room, db, code) }
   claim if succeeds and result is :inside(room) { screens.winners_are_true(room, db, code) }

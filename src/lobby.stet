@@ -59,11 +59,11 @@ export mutation begin(_user: User, code: Text, seen: Seen<Lineup>) -> After<Begi
   After(Beginning { code, seen, deal: Deal(terms, delegate_ids) })
 }
 
-type Beginning { code: Text, seen: Seen<Lineup>, deal: Deal }
+pub type Beginning { code: Text, seen: Seen<Lineup>, deal: Deal }
   claim @seen.value.delegate_ids.size >= min_delegates
   claim @deal.fits(@seen.value.terms, @seen.value.delegate_ids)
 
-Beginning is backend.Change {
+pub Beginning is backend.Change {
   fn save(self, _user: User, edit db: State, edit tx: Tx) {
     var summit = access.as_host(db, tx.user_id, @code)
     summit.check_gathering()

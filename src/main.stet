@@ -18,6 +18,7 @@ import ./referee
 import ./routes
 import ./secrecy  // so that a release proves it
 import ./state { database }
+import ./write_secrecy  // so that a release proves it
 
 // Nothing else can look inside a private row.
 claim never uses private_rows.read_as except [

@@ -12,9 +12,9 @@ export mutation call(_user: User, code: Text) -> After<Calling, Text> {
   After(Calling { code, new_code: codes.draw() })
 }
 
-data Calling { code: Text, new_code: Text }
+pub type Calling { code: Text, new_code: Text }
 
-Calling is backend.Change {
+pub Calling is backend.Change {
   fn save(self, _user: User, edit db: State, edit tx: Tx) -> Text {
     summit = access.as_host(db, tx.user_id, @code)
     if summit.stage is not :over(_) { fail calls.invalid("This summit isn't over yet.") }

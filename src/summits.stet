@@ -59,9 +59,9 @@ export mutation convene(_user: User, typed: TypedTerms) -> After<Convening, Text
   After(Convening { code: codes.draw(), terms: typed_terms.parse(typed) })
 }
 
-data Convening { code: Text, terms: Terms }
+pub type Convening { code: Text, terms: Terms }
 
-Convening is backend.Change {
+pub Convening is backend.Change {
   fn save(self, _user: User, edit db: State, edit tx: Tx) -> Text {
     add(edit db, tx, @code, @terms)
     @code
