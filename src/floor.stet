@@ -17,6 +17,16 @@ export mutation translate(
   turn_number: Int,
   answer: Meaning,
 ) {
+  claim succeeds
+    == ((old db).summits.row(code) is some(was)
+      and was.stage is :translating(handed)
+      and (handed.number, handed.speaker_id) == (turn_number, tx.user_id)
+      and was.present_ids().has(tx.user_id)
+      and Meaning.of(tidy(answer)) is not none)
+  claim if succeeds {
+    db.summits.row(code)?.stage is some(:responding(speech)) and speech.answer == tidy(answer)
+  }
+
   var summit = access.as_delegate(db, tx.user_id, code)
   turn = summit.open_turn(turn_number)
   access.check_speaker(turn, tx.user_id)
@@ -35,6 +45,15 @@ export mutation respond(
   turn_number: Int,
   response: Response,
 ) {
+  claim succeeds
+    == ((old db).summits.row(code) is some(was)
+      and was.stage is :responding(speech)
+      and speech.turn.number == turn_number
+      and (old db).is_awaiting(code, was, tx.user_id))
+  claim if succeeds {
+    db.responses.row((code, turn_number, tx.user_id)) == Private(tx.user_id, response)
+  }
+
   summit = access.as_delegate(db, tx.user_id, code)
   turn = summit.open_turn(turn_number)
   access.check_listener(turn, tx.user_id)
@@ -48,6 +67,11 @@ export mutation respond(
 }
 
 export mutation walk_out(edit db: State, edit tx: Tx, code: Text) {
+  claim succeeds
+    == ((old db).summits.row(code) is some(was)
+      and was.stage.turn() is not none
+      and was.present_ids().has(tx.user_id))
+
   var summit = access.as_delegate(db, tx.user_id, code)
   summit.walk_out(tx.user_id)
   db.summits.put(code, summit)
@@ -55,6 +79,12 @@ export mutation walk_out(edit db: State, edit tx: Tx, code: Text) {
 }
 
 export mutation adjourn(edit db: State, edit tx: Tx, code: Text) {
+  claim succeeds
+    == ((old db).summits.row(code) is some(was)
+      and was.stage.turn() is not none
+      and was.host_id == tx.user_id)
+  claim if succeeds { db.summits.row(code)?.stage is some(:over(:adjourned)) }
+
   var summit = access.as_host(db, tx.user_id, code)
   summit.adjourn()
   db.summits.put(code, summit)
