@@ -55,6 +55,26 @@ test "only the host calls a rematch" {
     == "only the host calls a rematch"
 }
 
+fn call_rematch(edit db: State, rounds: Int = 2) {
+  var next = gathering(["ann"])
+  next.terms.rounds = rounds
+  db.summits.put("T", next)
+  db.rematches.put("S", "T")
+}
+
+test "a rematch is a new summit on the terms of one that's over" {
+  rule = "a rematch is a new summit on the terms of one that's over"
+  expect broken_rule(at_stage(:gathering), "ann", db => call_rematch(edit db)) == rule
+
+  var ended = at_stage(:over(:completed))
+  expect broken_rule(ended, "ann", db => call_rematch(edit db)) is none
+  expect broken_rule(ended, "ann", db => call_rematch(edit db, rounds: 5)) == rule
+
+  // Its members would be handed the code of a summit that they weren't invited to.
+  ended.summits.insert("T", gathering(["ann"]))
+  expect broken_rule(ended, "ann", db => db.rematches.put("S", "T")) == rule
+}
+
 test "nobody is seated by someone else, or removed by another delegate" {
   rule = "delegates come and go by their own choice, or are removed by the host"
   expect broken_by_edit(at_stage(:gathering), "ann", it => { it.delegates[2].id = "di" }) == rule

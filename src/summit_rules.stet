@@ -24,6 +24,13 @@ pub fn keep(before: State, after: State, edit tx: saved_state.Tx) {
   kept_rematches = tx.keeps_rule("only the host calls a rematch", own_rematch)
   proved require kept_rematches
 
+  same_game = after.rematches.all_changes(before.rematches, (code, _, next_code) => {
+    next_code is some(next) and is_rematch(before, after, code, next)
+  })
+
+  kept_terms = tx.keeps_rule("a rematch is a new summit on the terms of one that's over", same_game)
+  proved require kept_terms
+
   own_seat = all_edits(before, after, (_, was, now) => seats_are_personal(was, now, tx.user_id))
   kept_seats =
     tx.keeps_rule("delegates come and go by their own choice, or are removed by the host", own_seat)
@@ -40,6 +47,13 @@ fn comes_and_goes_by_host(was: Summit?, now: Summit?, user_id: Str) -> Bool {
     (some(removed), none) => removed.host_id == user_id and removed.stage is :gathering
     else => true
   }
+}
+
+fn is_rematch(before: State, after: State, code: Str, next_code: Str) -> Bool {
+  ended = before.summits.get(code) else return false
+  ended.stage is :over(_)
+    and not before.summits.has(next_code)
+    and after.summits.get(next_code)?.terms == ended.terms
 }
 
 fn host_is_in_charge(was: Summit, now: Summit, user_id: Str) -> Bool {
