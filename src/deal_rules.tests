@@ -71,3 +71,16 @@ test "a script has the host's meanings, and each delegate's turns in order" {
   expect broken_by_deal(it => { it.script.turns[4].number = 1 }) == deal_fits
   expect broken_by_deal(it => { it.script.turns[4].word = "xyzzy" }) == deal_fits
 }
+
+// These ask the script alone, since a vocabulary would usually disagree with it too.
+test "a dictionary has no meaning that the host didn't list, and no word twice" {
+  (summit, script) = (gathering(["ann", "bo", "cy"]), deal_for_three().script)
+  unspoken = script.dictionary.find_where(it => script.turns.all(turn => turn.word != it.word))
+    else panic("there are eight words, and six turns")
+
+  var with_unicorn = copy script, with_twin = copy script
+  with_unicorn.dictionary[unspoken].meaning = "a unicorn"
+  with_twin.dictionary[unspoken].word = script.turns[0].word
+  fit = [script, with_unicorn, with_twin].map(it => it.fits(summit.terms, summit.delegate_ids()))
+  expect fit == [true, false, false]
+}

@@ -151,6 +151,35 @@ test "walking out doesn't take back an answer or a challenge" {
   })
 }
 
+test "a challenge and two walkouts at once bring one ruling, in any order" {
+  set_time_limit(5m)
+  play(() => {
+    game = begin_game(["ann", "bo", "cy", "di"])
+    game.translate("ann", "a unicorn")
+    racing = [
+      game.client("bo").new_call(Server.floor.walk_out(game.code)),
+      game.client("cy").new_call(Server.floor.walk_out(game.code)),
+      game.client("di").new_call(Server.floor.respond(game.code, 0, :challenge)),
+    ]
+
+    replies = simulate(only: [], () => tasks.map_index(3, i => racing[i].send()))
+    expect replies.map(reply => reply.status()) == [200, 200, 200]
+    expect game.verdicts() == [:exposed] and game.reputations() == [9, 10, 10, 11]
+    expect game.turn().number == 3 and game.awaited() == ["di"]
+  })
+}
+
+test "the last delegate at the table still responds to an answer, and then the summit ends" {
+  play(() => {
+    game = begin_game(["ann", "bo"])
+    game.translate("ann", "a unicorn")
+    game.walk_out("ann")
+    expect game.awaited() == ["bo"]
+    game.respond("bo", :challenge)
+    expect game.reputations() == [9, 11] and game.room("bo").stage is :over(:deserted)
+  })
+}
+
 test "a turn passes if its speaker walks out, and a summit ends when one delegate is left" {
   play(() => {
     game = begin_game(["ann", "bo", "cy", "di"])

@@ -145,6 +145,16 @@ test "the other delegates each respond for themselves, once" {
     == "a response is never taken back"
 }
 
+test "a response is filed under its sender, belongs to them, and follows an answer" {
+  (rule, db) = ("the other delegates each respond for themselves", challenged_by([]))
+  (filed_under, owner) = each(("cy", "bo"), ("bo", "cy"))
+  row = Private(owner, Response.accept)
+  expect broken_rule(db, "bo", it => it.responses.put(("S", 0, filed_under), row)) == rule
+
+  unanswered = at_stage(:translating(first_turn))
+  expect broken_rule(unanswered, "bo", it => put_response(edit it, "bo", :accept)) == rule
+}
+
 test "only the speaker answers, and only once" {
   (rule, waiting) = ("only the speaker answers, and only once", at_stage(:translating(first_turn)))
   expect broken_by_edit(waiting, "ann", it => { it.stage = :responding(bluff) }) is none
@@ -176,6 +186,24 @@ test "a ruling follows from the responses and the word's meaning" {
   expect broken_by_edit(db, "cy", it => force_ruling(edit it, :upheld, ["bo", "cy"])) == rule
   expect broken_by_edit(db, "cy", it => force_ruling(edit it, :exposed, ["cy"])) == rule
   expect broken_by_edit(db, "cy", it => force_ruling(edit it, :accepted, [])) == rule
+}
+
+test "each answer gets one ruling, and a turn with no answer gets none" {
+  rule = "a ruling follows from the responses and the word's meaning"
+  var db = challenged_by(["bo", "cy"])
+  left_on_floor = broken_by_edit(db, "cy", it => {
+    force_ruling(edit it, :exposed, ["bo", "cy"])
+    it.stage = :translating(first_turn)
+  })
+
+  made_twice = broken_by_edit(db, "cy", it => {
+    for _ in 0..2 { force_ruling(edit it, :exposed, ["bo", "cy"]) }
+  })
+
+  expect left_on_floor == rule and made_twice == "rulings and endings are final"
+
+  _ = db.summits.update("S", it => { it.stage = :translating(first_turn) })
+  expect broken_by_edit(db, "cy", it => force_ruling(edit it, :exposed, ["bo", "cy"])) == rule
 }
 
 test "rulings and endings are final" {

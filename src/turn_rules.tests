@@ -1,7 +1,8 @@
 // These tests break each rule on purpose, as state.tests does.
+import ./deal { Deal }
 import ./deal_rules { begin_at, deal_for_three }
 import ./state { at_stage, broken_by_edit, broken_rule, put_response }
-import ./summit { Ending }
+import ./summit { Ending, gathering }
 
 // Ann, Bo and Cy have two turns each, and the one with this number is waiting for its answer.
 fn at_turn(number: Int) -> State {
@@ -60,6 +61,14 @@ test "a summit begins with its first turn" {
   dealt = deal_for_three()
   expect broken_rule(at_stage(:gathering), "ann", db => begin_at(edit db, dealt, turn_number: 1))
     == follows_the_deal
+}
+
+test "a summit doesn't begin with one delegate" {
+  alone = gathering(["ann"])
+  dealt = Deal(alone.terms, alone.delegate_ids())
+  var db = State {}
+  db.summits.insert("S", alone)
+  expect broken_rule(db, "ann", it => begin_at(edit it, dealt)) == follows_the_deal
 }
 
 test "a turn isn't skipped or played again, and its word and speaker aren't swapped" {
