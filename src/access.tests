@@ -53,6 +53,7 @@ test "nobody else can tell whether a delegate has accepted or challenged" with s
     )
 
     game.respond("cy", :challenge)
+    for name in ["ann", "cy"] { try_to_change_terms(game.client(name), game.code) }
   })
 }
 
@@ -60,14 +61,26 @@ test "a stranger or an admin who has the code can't tell what was answered" with
   set_time_limit(5m)
   two_worlds.run(play, worlds => {
     game = begin_game(["ann", "bo"])
-    ann = game.client("ann")
+    (ann, outsiders) = (game.client("ann"), [joined("mal"), signed_in("admin")])
     _ = worlds.secretly_either(
       owner: ann,
-      outsiders: [joined("mal"), signed_in("admin")],
+      outsiders: outsiders,
       () => ann.post_call(Server.floor.translate(game.code, 0, "hat")),
       () => ann.post_call(Server.floor.translate(game.code, 0, "tea")),
     )
+
+    for outsider in outsiders {
+      _ = outsider.post_call(Server.floor.respond(game.code, 0, :challenge))
+      _ = outsider.post_call(Server.floor.walk_out(game.code))
+      try_to_change_terms(outsider, game.code)
+    }
   })
+}
+
+// two_worlds can't make up this call by itself, but it compares the refusals.
+fn try_to_change_terms(outsider: TestClient, code: Str) {
+  change = Edit.of(sample_terms(), sample_terms(rounds: 3))
+  _ = outsider.post_call(Server.lobby.change_terms(code, change))
 }
 
 // List what a lower role may use after `except`, so that a route that's added later is refused too.
