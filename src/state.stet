@@ -144,13 +144,9 @@ pub State is saved_state.Stored {
 
     turn_rules.keep(before, after, edit tx)
 
-    // Only the tests that break a rule on purpose skip the proof, as package.stet makes sure. The
-    // parts of `is_sound` are proved one at a time, so a new part needs a line here.
+    // Only the tests that break a rule on purpose skip the proof, as package.stet makes sure.
     if not tx.skips_proof {
-      proved require if soundness.is_sound(before) { soundness.seats_are_sound(after) }
-      proved require if soundness.is_sound(before) { soundness.stakes_are_sound(after) }
-      proved require if soundness.is_sound(before) { soundness.responses_are_sound(after) }
-      proved require if soundness.is_sound(before) { soundness.none_is_stuck(after) }
+      proved require if soundness.is_sound(before) { soundness.is_sound(after) }
     }
   }
 
