@@ -5,10 +5,11 @@ One game is called a *summit*.
 ## Open questions
 The brief leaves these open. Each says what the app does today.
 - **Can a phrasebook entry be replaced?** Yes. If a word comes up again and a different answer goes unchallenged, that is its meaning from then on.
-- **Does an answer that survives a challenge enter the phrasebook?** No, only one that everybody accepted does. The word already means that, so no later ruling differs.
+- **Does an answer that survives a challenge enter the phrasebook?** No, only one that nobody challenged does. The word already means that, so no later ruling differs.
 - **Can someone with no reputation left still stake a point?** Yes. Reputation can fall below zero, so nobody sits out.
 - **May the original meanings ever be shown?** Once the summit is over, its members see those of the words that were ruled on. Who was taught what is never shown.
 - **What if someone never responds?** The ruling waits, with no time limit, and nobody can respond for them or put them out. They can walk out, or the host can end the summit.
+- **What if the last listeners walk out instead of responding?** The answer is ruled on at once. If nobody had challenged it, it enters the phrasebook, even if nobody accepted it.
 
 ## Rules that always hold
 ### Who may see and do what
@@ -25,9 +26,12 @@ The brief leaves these open. Each says what the app does today.
 
 ### Play
 - Once a summit has begun, its terms, its seats, its language and what each delegate was taught don't change.
+- What a delegate is taught agrees with the original meanings.
+- Turns come as they were dealt. None is played twice, or skipped while its speaker is at the table.
+- Unless its host ends it early, a summit goes on until nobody at the table has a turn left, or fewer than two remain.
 - Only the delegate who was handed the word can translate it, and they can't take their answer back.
 - Each other delegate responds once, for themselves, and can't take it back.
-- A ruling waits for the response of every delegate who is still at the table, apart from the speaker.
+- A ruling waits for the response of every delegate who is still at the table, apart from the speaker, and no longer.
 - An answer that nobody challenges enters the phrasebook, and is the word's meaning from then on.
 - A challenge is judged against the phrasebook if the word is there, and against the original meaning otherwise.
 - Each challenger wins a point from a speaker who was wrong, and loses one to a speaker who was right. Reputation moves in no other way.
@@ -41,8 +45,8 @@ The brief leaves these open. Each says what the app does today.
 - A speaker is as likely to be handed a word that they were taught as one that they weren't. After the first round, one turn in five brings back an earlier word instead.
 - An answer is one of the listed meanings, or the speaker's own words. Capitals, invisible characters and the kind or number of spaces between words don't count when it's judged, but spelling does, so "ice cream" isn't "icecream".
 - A challenge that succeeds doesn't reveal the right meaning.
-- A delegate who walks out can watch, but can't come back or win, and their turns are skipped. An answer or a challenge that they've already made still counts. The summit ends when fewer than two are left.
+- A delegate who walks out can watch, but can't come back or win, and their turns are skipped. An answer or a challenge that they've already made still counts. The summit ends when fewer than two are left, once any answer on the floor has been ruled on.
 - If the host ends a summit early, the turn on the floor is dropped, and reputations stand.
 - A summit can only be canceled before it begins.
 - The first screen lists up to 60 of someone's summits, with those that aren't over first. An older one still opens by its link.
-- A rematch has the same terms and a new language. Only its host is seated until the others choose to join.
+- A rematch can only be called once a summit is over. It has the same terms and a new language. Only its host is seated until the others choose to join.

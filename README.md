@@ -9,28 +9,51 @@ A bluffing game for two to eight people, about a made-up language. A host lists 
 Create an account, with the code that `stet run` prints in place of mail. Then host a *summit*, and send its link to the others. To try it alone, use a second browser. A built server also starts with no settings, but nobody can create an account until it has a mail relay, or `SMTP=log` to print the mail.
 
 ## What's proved
-**For every mutation** (src/summit_rules.stet, src/play_rules.stet and src/state.stet):
-- No ruling is made until everyone who is still at the table, apart from the speaker, has responded.
-- A ruling is the judge's verdict on the answer and the challenges that were really made.
+**For every mutation,** including any that's added later (src/state.stet and the four src/*_rules.stet):
+- Only the host changes the terms, begins, adjourns, cancels or calls a rematch. A rematch is a new summit on the terms of one that's over. Nobody is seated by someone else, and the terms and seats are fixed once play begins.
+- Unless its host adjourns it, a summit ends only when nobody at the table has a turn left, or fewer than two remain.
+- A summit begins with at least two delegates and a whole deal. Each meaning has a word of its own, and each delegate has a turn a round, in order of seating. Each delegate, and nobody else, has a private vocabulary of four words, which agrees with the dictionary. Nothing is dealt, changed or taken away afterward.
+- The turn on the floor is the next one that was dealt to someone still at the table.
 - Only the speaker answers, each other delegate responds only for themselves, and neither can be taken back.
-- No ruling, vocabulary or original meaning is ever changed, and nor is a summit that's over.
-- Only the host changes the terms, begins, ends early, cancels or calls a rematch. Nobody is seated by someone else, and the terms and seats are fixed once play begins.
+- No ruling is made until everyone who is still at the table, apart from the speaker, has responded. It's made in the same change in which the last of them responds or walks out.
+- A ruling is the judge's verdict on the answer and the challenges that were really made. No ruling is ever changed, and nor is a summit that's over.
 
-**For the judge and the score** (src/rulings.stet and src/reputation.stet):
-- An answer is accepted exactly when nobody challenges it. A challenge is judged against the word's latest accepted answer, or its original meaning if it has none. Whether two spellings are the same meaning is only tested, and so is looking up the original.
-- Each challenger wins one point from a wrong speaker or loses one to a right speaker, and a ruling changes nobody else's reputation.
-- The leaders are exactly the contenders with the best reputation. Adding up the rulings, and leaving out those who walked out, are only tested.
+**For all that a new server goes on to save** (src/soundness.stet): a summit has at most eight seats, and nobody has two. Only its delegates have points at stake. While it's under way, it's waiting for someone who is still at the table.
 
-**For the query behind a summit's screen** (src/secrecy.stet): its reply doesn't depend on what anyone else was taught, on how they responded before the ruling, or, until the summit is over, on the original dictionary and the turns to come. The compiler also checks that only four functions can look inside those tables. Players can still infer things from play, which is the game.
+**For each move** (src/floor.stet): an answer, a response, a walkout or an adjournment is refused only if the caller isn't entitled to it then, or the answer isn't a valid meaning. A response is saved as it was sent, and so is an answer, once its spacing has been tidied.
 
-The proofs take Stet's store on trust, and are about calls that return. That nobody has two seats is checked on every save.
+**For the judge** (src/rulings.stet): an answer is accepted exactly when nobody challenges it. A challenge is judged against the word's latest accepted answer, or its original meaning if it has none.
+
+**For what a summit's screen is sent** (src/chamber.stet, src/screens.stet and src/phrasebook.stet):
+- Its host and delegates get in, and nobody else does.
+- The phrasebook has exactly the meanings that the judge goes by.
+- A delegate's notes are what they were taught, and one is overruled exactly when the phrasebook differs from it.
+- Each reputation is 10 plus what the rulings add up to. A challenger wins one point from a wrong speaker or loses one to a right speaker, so the table's total never changes.
+- Once it's over, the winners are exactly those still at the table who have the best reputation, so nobody who walked out wins.
+
+**For the secrets:**
+- Neither a summit's screen nor the list of summits depends on what anyone else was taught, on how they responded before the ruling, or, until the summit is over, on the original dictionary and the turns to come (src/secrecy.stet).
+- No reply or refusal from any of the game's twelve mutations depends on those secrets. Nor does anything that they save for others to see, unless the call ends a turn, which is meant to bring a ruling or the next word (src/write_secrecy.stet).
+- The compiler checks that only four functions, and what they call, can open a private row.
+
+### Where the proofs stop
+- They take Stet's store and sign-in on trust, and are about calls that return. They don't rule out a panic, which would save nothing.
+- Whether two spellings are the same meaning is only tested, and so is tidying one.
+- They're about this build's changes. Soundness isn't checked in rows that another release saved, apart from nobody having two seats. That the total never changes, and that nobody who walked out wins, rest on it.
+- The proofs of secrecy name each route, and a test fails if the game gains one that it doesn't list. They leave out the routes for accounts, Stet's stream of changes, and timing. Players can still infer things from play, which is the game.
+
+## What's checked as it runs
+Each save is also checked against the rules for every mutation, and that nobody has two seats. That only staff can set someone else's name is checked there, and isn't proved.
 
 ## What's only tested
-- That a summit moves on and ends, with the same scores as a plain model, over generated games.
-- The deal and its odds, the limits on a host's list, and the wording of refusals.
-- That the other routes give away no response, and that a stranger sees only an invitation. That search skips a few writes, which `stet test` names.
+- That a summit comes to an end, with the same scores as a plain model, over generated games.
+- That each rule refuses a change that breaks it.
+- That a fair call to convene, in the lobby or for a rematch is accepted.
+- The odds of the deal, the limits on a host's list, and the wording of refusals.
+- The rest of what the screens are sent: the list of summits, who is awaited, the places and tallies in the standings, and the reveal of the original meanings.
+- That an invitation gives away nothing of play, and that the routes for accounts give away no answer, response or address. That search skips a few writes, which `stet test` names.
 - Races, stale screens, lost replies, crashes and restarts, and the largest summit on the built server.
-- Everything that the page shows, and accounts.
+- How the page draws what it's sent, and accounts.
 
 ## Finding your way
 - src/ is the server. Start with rulings.stet and summit.stet. state.stet is what's saved, and access.stet says who may see it. The page calls summits, lobby, chamber, floor and rematch.
