@@ -21,6 +21,11 @@ pub fn move_on(edit db: State, code: Str) {
     soundness.awaits_a_response(db, code, now, speech.turn)
   }
 
+  // It leaves no trace of the secrets unless the summit moves on, which write_secrecy.stet needs.
+  claim if db.summits.row(code)?.stage == (old db).summits.row(code)?.stage {
+    every key: Text { identical(db.summits.row(key), (old db).summits.row(key)) }
+  }
+
   var summit = db.summits.get(code) else return
   stored = db.scripts.get(code) else panic("beginning saves a script")
   script = stored.read(private_rows.read_as(code)) else panic("a script's owner is its code")

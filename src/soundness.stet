@@ -12,7 +12,7 @@ pub spec fn is_sound(db: State) -> Bool {
 pub proof fn new_server_is_sound() { claim is_sound(State {}) }
 
 // There are at most eight seats, nobody has two, and nobody walks out before the summit begins.
-spec fn seats_are_sound(db: State) -> Bool {
+pub spec fn seats_are_sound(db: State) -> Bool {
   every code: Text {
     if db.summits.row(code) is some(summit) {
       summit.delegates.size <= 8
@@ -23,7 +23,7 @@ spec fn seats_are_sound(db: State) -> Bool {
 }
 
 // Whoever has a point at stake has a seat, and nobody challenges twice or challenges themselves.
-spec fn stakes_are_sound(db: State) -> Bool {
+pub spec fn stakes_are_sound(db: State) -> Bool {
   every code: Text {
     if db.summits.row(code) is some(summit) { has_sound_stakes(summit) }
   }
@@ -36,7 +36,7 @@ pub spec fn has_sound_stakes(summit: Summit) -> Bool {
 }
 
 // Nobody has responded to an answer that's yet to be given, or to their own on the floor.
-spec fn responses_are_sound(db: State) -> Bool {
+pub spec fn responses_are_sound(db: State) -> Bool {
   every code: Text, number: Int, id: Text {
     if db.responses.row((code, number, id)) is not none {
       db.summits.row(code) is some(summit) and could_have_responded(summit, number, id)
@@ -56,7 +56,7 @@ spec fn could_have_responded(summit: Summit, number: Int, id: Str) -> Bool {
 }
 
 // A summit that's under way is waiting for someone who is still at the table.
-spec fn none_is_stuck(db: State) -> Bool {
+pub spec fn none_is_stuck(db: State) -> Bool {
   every code: Text {
     if db.summits.row(code) is some(summit) {
       match summit.stage {

@@ -144,8 +144,14 @@ pub State is saved_state.Stored {
 
     turn_rules.keep(before, after, edit tx)
 
-    // Only the tests that break a rule on purpose skip the proof, as package.stet makes sure.
+    // Only the tests that break a rule on purpose skip the proof, as package.stet makes sure. The
+    // parts come first because each is a smaller search, and the last line checks that none is
+    // missed.
     if not tx.skips_proof {
+      proved require if soundness.is_sound(before) { soundness.seats_are_sound(after) }
+      proved require if soundness.is_sound(before) { soundness.stakes_are_sound(after) }
+      proved require if soundness.is_sound(before) { soundness.responses_are_sound(after) }
+      proved require if soundness.is_sound(before) { soundness.none_is_stuck(after) }
       proved require if soundness.is_sound(before) { soundness.is_sound(after) }
     }
   }
