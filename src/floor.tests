@@ -74,6 +74,22 @@ test "each call that's out of turn is refused, with the reason" {
   })
 }
 
+// A browser would draw this as "puos", which invites a challenge.
+test "a speaker can't have their answer drawn backward" {
+  play(() => {
+    game = begin_game()
+    game.translate("ann", "\u{202e}soup\u{202c}")
+    expect game.room("bo").stage is :responding(speech) and speech.answer == "soup"
+  })
+}
+
+test "an answer with nothing to see is refused" {
+  play(() => {
+    expect begin_game().translate("ann", "\u{ad}") fails e
+      and e.message == "Say what the word means."
+  })
+}
+
 test "a response that arrives a turn late doesn't count for the next answer" {
   play(() => {
     game = begin_game()

@@ -37,3 +37,9 @@ test "spelling counts, including accents and where the words break" {
   answer = each("cafe au lait", "café aulait", "café au lai")
   expect judged([judged([], "café au lait", [])], answer, ["bo"]).verdict is :exposed
 }
+
+// Chromium draws these as nothing or as a space, though Unicode doesn't call them ignorable.
+test "a blank that's hidden in a phrasebook entry doesn't make a right answer wrong" {
+  trap = judged([], each("so\u{fffc}up", "so\u{fff9}up", "soup\u{2800}"), [])
+  expect judged([trap], "soup", ["bo"]).verdict is :upheld
+}
