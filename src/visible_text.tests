@@ -1,0 +1,64 @@
+// What a person types is saved, drawn and judged as the same thing, whatever is hidden in it.
+import unicode
+import server/scenarios
+import ../share/terms { TypedTerms, meaning_key, tidy }
+import ./account { joined, signed_in }
+import ./lobby { room_of }
+import ./main { play }
+import ./people
+import ./summits { sample_terms }
+
+fn chars_with(property: Str) -> List<Char> {
+  ranges = unicode.property_ranges(property) else panic("Unicode has that property")
+  var chars = List<Char>()
+  for range in ranges.chunks(2) {
+    for code in range[0]..=range[1] { chars.push(Char(u32(code))) }
+  }
+
+  chars
+}
+
+test "no invisible character makes a meaning, or changes one" {
+  for char in chars_with("Default_Ignorable_Code_Point") + chars_with("Control") {
+    expect tidy("{char} {char}") == ""
+    expect meaning_key("{char}wet {char} sock{char}") == meaning_key("wet sock")
+    expect char.is_space() or meaning_key("so{char}up") == meaning_key("soup")
+  }
+}
+
+test "no character that reorders its neighbors is kept" {
+  for char in chars_with("Bidi_Control") { expect tidy("{char}so{char}up") == "soup" }
+}
+
+test "tidying never changes what's meant, and once is enough" (typed: Text) {
+  expect meaning_key(tidy(typed)) == meaning_key(typed) and tidy(tidy(typed)) == tidy(typed)
+}
+
+test "emoji and other scripts keep the invisible characters that shape them" {
+  cook = "\u{1f469}\u{200d}\u{1f373}"
+  welsh_flag = "\u{1f3f4}\u{e0067}\u{e0062}\u{e0077}\u{e006c}\u{e0073}\u{e007f}"
+  persian = "\u{645}\u{6cc}\u{200c}\u{631}\u{648}\u{645}"
+  for typed in [cook, welsh_flag, persian, "\u{2764}\u{fe0f}"] { expect tidy(typed) == typed }
+}
+
+// A name comes before an answer in the minutes, so it could turn that around too.
+test "titles, lists and names are tidied, and refused if there's nothing to see" with scenarios {
+  play(() => {
+    (ann, admin) = (joined("ann", typed_name: "\u{202e}Ann"), signed_in("admin"))
+    typed = TypedTerms {
+      title: "\u{202e}Talks",
+      meanings: "\u{ad}\n\u{202e}" + sample_terms().meanings,
+      rounds: 2,
+    }
+
+    room = room_of(ann, ann.send(Server.summits.convene(typed)))
+    expect room.terms.as_typed() == sample_terms() and room.host == "Ann"
+    admin.send(Server.people.invite("\u{202e}Bo", "bo@example.com", :member))
+    expect admin.send(Server.people.list()).last()?.name == "Bo"
+
+    expect ann.send(Server.summits.convene(sample_terms(title: "\u{ad}"))) fails e
+      and e.message == "Enter a title."
+    expect admin.send(Server.people.invite("\u{ad}", "cy@example.com", :member)) fails e
+      and e.message == "Enter a name."
+  })
+}
