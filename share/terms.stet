@@ -26,14 +26,37 @@ pub fn Terms.as_typed(self) -> TypedTerms {
   TypedTerms { title: @title, meanings: @meanings.join("\n"), rounds: @rounds }
 }
 
-// Leaves one plain space between words, whichever kinds of space were there.
-pub fn tidy(text: Str) -> Text { unicode.words(unicode.trim(text)).join(" ") }
+// Leaves only what can be seen, with one plain space between words. An invisible character could
+// otherwise pass for an answer, or have one drawn backward.
+pub fn tidy(text: Str) -> Text {
+  shown = without(text, char => is_invisible(char) and not shapes_its_neighbors(char))
+  unicode.words(shown.replace(braille_blank, " "))
+    .filter(word => not without(word, is_invisible).is_empty())
+    .join(" ")
+}
 
 // Two meanings are the same if they have the same key, so capitals and spacing don't count. Nor do
 // characters that nobody can see, such as a zero-width space.
-pub fn meaning_key(meaning: Str) -> Text {
-  visible = unicode.split_where(meaning, unicode.is_default_ignorable).join("")
-  unicode.name_key(tidy(visible))
+pub fn meaning_key(meaning: Str) -> Text { unicode.name_key(tidy(without(meaning, is_invisible))) }
+
+const braille_blank = "\u{2800}"
+
+fn without(text: Str, is_dropped: fn(Char) -> Bool) -> Text {
+  unicode.split_where(text, is_dropped).join("")
+}
+
+// The last four mark a document's annotations and pictures, and a browser draws nothing for them.
+fn is_invisible(char: Char) -> Bool {
+  unicode.is_default_ignorable(char)
+    or (unicode.category(char) is :control and not char.is_space())
+    or char is '\u{fff9}'..='\u{fffc}'
+}
+
+// These are the variation selectors, the joiners and a flag's tags, which emoji and some scripts
+// need.
+fn shapes_its_neighbors(invisible: Char) -> Bool {
+  unicode.category(invisible) is :nonspacing_mark
+    or invisible is '\u{200c}' | '\u{200d}' | '\u{e0020}'..='\u{e007f}'
 }
 
 pub fn filled_lines(text: Str) -> List<Text> {

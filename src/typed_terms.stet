@@ -1,11 +1,13 @@
 // Reads the terms that a host has typed, and says what's wrong with them.
 import calls
 import ../share/terms {
-  Meaning, Meanings, Terms, TypedTerms, filled_lines, max_meanings, meaning_key, min_meanings,
+  Meaning, Meanings, Terms, Title, TypedTerms, filled_lines, max_meanings, meaning_key,
+  min_meanings, tidy,
 }
 
 pub fn parse(typed: TypedTerms) -> Terms {
-  Terms { title: typed.title, meanings: parse_meanings(typed.meanings), rounds: typed.rounds }
+  title = Title.of(tidy(typed.title)) else fail calls.invalid("Enter a title.", field: "title")
+  Terms { title, meanings: parse_meanings(typed.meanings), rounds: typed.rounds }
 }
 
 fn parse_meanings(text: Str) -> Meanings {
