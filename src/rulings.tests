@@ -43,3 +43,8 @@ test "a blank that's hidden in a phrasebook entry doesn't make a right answer wr
   trap = judged([], each("so\u{fffc}up", "so\u{fff9}up", "soup\u{2800}"), [])
   expect judged([trap], "soup", ["bo"]).verdict is :upheld
 }
+
+test "the curly apostrophe that a phone types doesn't make a right answer wrong" {
+  entry = judged([], "the neighbor's cat", [])
+  expect judged([entry], "the neighbor\u{2019}s cat", ["bo"]).verdict is :upheld
+}
