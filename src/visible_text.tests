@@ -30,6 +30,14 @@ test "no character that reorders its neighbors is kept" {
   for char in chars_with("Bidi_Control") { expect tidy("{char}so{char}up") == "soup" }
 }
 
+test "quotation marks mean the same whether they're straight or curly" (one: Text, other: Text) {
+  (straight, curly) =
+    each(("'", "\u{2018}"), ("'", "\u{2019}"), ("\"", "\u{201c}"), ("\"", "\u{201d}"))
+  expect meaning_key("{one}{curly}{other}{curly}")
+    == meaning_key("{one}{straight}{other}{straight}")
+  expect meaning_key("{one}{curly}{other}") != meaning_key("{one}{other}")
+}
+
 test "tidying never changes what's meant, and once is enough" (typed: Text) {
   expect meaning_key(tidy(typed)) == meaning_key(typed) and tidy(tidy(typed)) == tidy(typed)
 }
