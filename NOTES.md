@@ -43,7 +43,7 @@ The brief leaves these open. Each says what the app does today.
 - The host starts with a seat, and can give it up to watch. Someone whose seat was taken away can sit down again.
 - Everyone starts with 10 reputation, and is taught 4 words. Two delegates may be taught the same word.
 - A speaker is as likely to be handed a word that they were taught as one that they weren't. After the first round, one turn in five brings back an earlier word instead.
-- An answer is one of the listed meanings, or the speaker's own words. Capitals, invisible characters and the kind or number of spaces between words don't count when it's judged, but spelling does, so "ice cream" isn't "icecream".
+- An answer is one of the listed meanings, or the speaker's own words. Capitals, invisible characters, curly or straight quotation marks, and the kind or number of spaces between words don't count when it's judged, but spelling does, so "ice cream" isn't "icecream".
 - An answer, a listed meaning, a title or a name is saved without its invisible characters, apart from those that shape emoji and letters. One with nothing to see counts as blank.
 - A challenge that succeeds doesn't reveal the right meaning.
 - A delegate who walks out can watch, but can't come back or win, and their turns are skipped. An answer or a challenge that they've already made still counts. The summit ends when fewer than two are left, once any answer on the floor has been ruled on.

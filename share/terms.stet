@@ -36,8 +36,14 @@ pub fn tidy(text: Str) -> Text {
 }
 
 // Two meanings are the same if they have the same key, so capitals and spacing don't count. Nor do
-// characters that nobody can see, such as a zero-width space.
-pub fn meaning_key(meaning: Str) -> Text { unicode.name_key(tidy(without(meaning, is_invisible))) }
+// characters that nobody can see, or whether a phone has curled the quotation marks.
+pub fn meaning_key(meaning: Str) -> Text {
+  unicode.name_key(tidy(without(meaning, is_invisible)))
+    .replace("\u{2018}", "'")
+    .replace("\u{2019}", "'")
+    .replace("\u{201c}", "\"")
+    .replace("\u{201d}", "\"")
+}
 
 const braille_blank = "\u{2800}"
 
