@@ -1,5 +1,5 @@
 import tasks
-import test_tabs { css, open_tab }
+import test_tabs { BrowserTab, css, open_tab }
 import server/scenarios { TestClient, becomes_true, wait }
 import ./account { join_by_form, joined, signed_in }
 import ./chamber { Chamber, Invitation }
@@ -159,4 +159,27 @@ test "a host changes the terms, gives up their seat to watch, and then cancels" 
     tab.click("Cancel it")
     expect tab.address() == "/" and ann.send(Server.summits.mine()).is_empty()
   })
+}
+
+test "a host who is changing the terms has to save or drop that before they begin" with test_tabs {
+  (choice, first_round) = each(("Save", "Round 1 of 5"), ("Cancel", "Round 1 of 2"))
+  play(() => {
+    tab = editing_terms()
+    tab.type("Rounds", "5")
+    expect tab.is_disabled("Begin the summit")
+    expect tab.is_visible("Save or cancel your changes to the agenda first.")
+    tab.click(choice)
+    tab.click("Begin the summit")
+    expect tab.is_visible(first_round)
+  })
+}
+
+// The page of a host who has a second delegate, and has pressed Change.
+fn editing_terms() -> BrowserTab {
+  ann = joined("ann")
+  code = convened(ann)
+  joined("bo").send(Server.lobby.take_seat(code))
+  tab = ann.open_tab("/summits/{code}")
+  tab.click("Change")
+  tab
 }
