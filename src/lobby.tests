@@ -164,7 +164,7 @@ test "a host changes the terms, gives up their seat to watch, and then cancels" 
 test "a host who is changing the terms has to save or drop that before they begin" with test_tabs {
   (choice, first_round) = each(("Save", "Round 1 of 5"), ("Cancel", "Round 1 of 2"))
   play(() => {
-    tab = editing_terms()
+    tab = editing_terms(joined("ann"), joined("bo"))
     tab.type("Rounds", "5")
     expect tab.is_disabled("Begin the summit")
     expect tab.is_visible("Save or cancel your changes to the agenda first.")
@@ -174,12 +174,27 @@ test "a host who is changing the terms has to save or drop that before they begi
   })
 }
 
+test "no button outside the editor loses what a host has typed in it" with test_tabs {
+  play(() => {
+    (ann, bo) = (joined("ann"), joined("bo"))
+    outside = "main button:not(form button)"
+    labels = editing_terms(ann, bo).texts(css(outside))
+    expect labels.size >= 5
+    for label in labels {
+      (tab, button) = (editing_terms(ann, bo), css(outside, text: label))
+      tab.type("Meanings", "half a list")
+      if not tab.is_disabled(button) { tab.click(button) }
+      if tab.is_visible("Keep it") { tab.click("Keep it") }
+      expect tab.value("Meanings") == "half a list"
+    }
+  })
+}
+
 // The page of a host who has a second delegate, and has pressed Change.
-fn editing_terms() -> BrowserTab {
-  ann = joined("ann")
-  code = convened(ann)
-  joined("bo").send(Server.lobby.take_seat(code))
-  tab = ann.open_tab("/summits/{code}")
+fn editing_terms(host: TestClient, guest: TestClient) -> BrowserTab {
+  code = convened(host)
+  guest.send(Server.lobby.take_seat(code))
+  tab = host.open_tab("/summits/{code}")
   tab.click("Change")
   tab
 }
