@@ -13,6 +13,8 @@ import ./how_to_play { HowToPlay }
 import ./terms_card { TermsCard }
 
 pub view Lobby(room: Chamber) {
+  var is_editing_terms = false
+
   <title>{room.terms.title}</title>
   <header class="row">
     <hgroup>
@@ -23,8 +25,8 @@ pub view Lobby(room: Chamber) {
   </header>
   <Invite code={room.code}/>
   <div class="halves">
-    <Arrivals room={room}/>
-    <TermsCard room={room}/>
+    <Arrivals room={room} is_editing_terms={@is_editing_terms}/>
+    <TermsCard room={room} is_editing={edit @is_editing_terms}/>
   </div>
   <HowToPlay/>
 }
@@ -70,7 +72,7 @@ view Invite(code: Text) {
   </section>
 }
 
-view Arrivals(room: Chamber) {
+view Arrivals(room: Chamber, is_editing_terms: Bool) {
   <section class="card stack">
     <h2>"Delegates " <small class="muted">"{room.seats.size} of {max_delegates} seats"</small></h2>
     <ol class="list arrivals" tabindex="-1">
@@ -98,20 +100,20 @@ view Arrivals(room: Chamber) {
       <button on.click={await Server.lobby.take_seat(room.code)}>"Take a seat"</button>
     }
     if room.is_host {
-      <BeginButton room={room}/>
+      <BeginButton room={room} is_editing_terms={is_editing_terms}/>
     } else {
       <p class="muted">"{room.host} will begin when everyone is here."</p>
     }
   </section>
 }
 
-view BeginButton(room: Chamber) {
+view BeginButton(room: Chamber, is_editing_terms: Bool) {
   live lineup = lobby.Lineup { terms: room.terms, delegate_ids: room.seats.map(seat => seat.id) }
   live are_too_few = room.seats.size < min_delegates
 
   <button
     class="primary"
-    disabled={@are_too_few}
+    disabled={@are_too_few or is_editing_terms}
     on.click={
       // allow(unchecked-edit): delegates are meant to keep arriving as the host watches.
       await Server.lobby.begin(room.code, Seen.of(@lineup))
@@ -121,5 +123,7 @@ view BeginButton(room: Chamber) {
   </button>
   if @are_too_few {
     <small class="muted">"It takes two delegates, and is best with three to six."</small>
+  } else if is_editing_terms {
+    <small class="muted">"Save or cancel your changes to the agenda first."</small>
   }
 }

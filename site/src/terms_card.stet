@@ -4,9 +4,7 @@ import ../../src/chamber { Chamber }
 import ../../src/lobby
 import ./terms_fields { TermsFields }
 
-pub view TermsCard(room: Chamber) {
-  var is_editing = false
-
+pub view TermsCard(room: Chamber, edit is_editing: Bool) {
   <section class="card stack">
     <header class="row">
       <h2>"On the agenda"</h2>
