@@ -2,6 +2,8 @@
 import test_tabs { css }
 import server/scenarios { becomes_true, wait }
 import ./account { joined }
+import ./floor
+import ./lobby { lineup_of }
 import ./main { play }
 import ./players { begin_game, game_with_overruled_word }
 import ./summits { convened }
@@ -82,6 +84,21 @@ test "a hidden tab's title says when it's the user's move" {
     expect tab.title() == "Talks"
     tab.hide()
     game.translate("ann", "hat")
+    wait(20s)
+    expect tab.title() == "Your move · Talks"
+  })
+}
+
+test "a tab that was hidden in the lobby says so too" {
+  play(() => {
+    (ann, bo) = (joined("ann"), joined("bo"))
+    code = convened(ann)
+    tab = bo.open_tab("/summits/{code}")
+    tab.click("Take a seat")
+    tab.hide()
+    wait(1m)
+    ann.send(Server.lobby.begin(code, lineup_of(ann, code)))
+    ann.send(Server.floor.translate(code, 0, "hat"))
     wait(20s)
     expect tab.title() == "Your move · Talks"
   })
