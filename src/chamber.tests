@@ -104,6 +104,32 @@ test "a tab that was hidden in the lobby says so too" {
   })
 }
 
+test "whenever a tab is hidden, its title keeps up with whose move it is" {
+  hidden_at = each(0..5)
+  play(() => {
+    (ann, bo) = (joined("ann"), joined("bo"))
+    code = convened(ann)
+    bo.send(Server.lobby.take_seat(code))
+    tab = bo.open_tab("/summits/{code}")
+    moves = [
+      (ann.new_call(Server.lobby.begin(code, lineup_of(ann, code))), "Talks"),
+      (ann.new_call(Server.floor.translate(code, 0, "hat")), "Your move · Talks"),
+      (bo.new_call(Server.floor.respond(code, 0, :challenge)), "Your move · Talks"),
+      (bo.new_call(Server.floor.translate(code, 1, "hat")), "Talks"),
+      (ann.new_call(Server.floor.respond(code, 1, :challenge)), "Talks"),
+      (ann.new_call(Server.floor.translate(code, 2, "hat")), "Your move · Talks"),
+    ]
+
+    for i, (move, title) in moves {
+      if i == hidden_at { tab.hide() }
+      wait(1m)
+      expect move.send().status() == 200
+      wait(20s)
+      expect tab.title() == title
+    }
+  })
+}
+
 test "a challenge counts once, whatever the network does" {
   play(() => {
     game = begin_game(["ann", "bo"])
