@@ -1,5 +1,4 @@
 // A summit that's under way.
-import tab
 import widgets/dialog
 import ../../src/chamber { Chamber }
 import ../../src/floor
@@ -12,16 +11,6 @@ import ./placards { Placards }
 pub view Session(room: Chamber, turn: chamber.Turn, answer: Text?) {
   live you = room.seats.first_where(seat => seat.is_you)
   live round = turn.number / room.seats.size + 1
-
-  // A hidden tab stops following changes, but its title should still say when it's the user's move.
-  task watch_while_hidden {
-    run while not tab.visible
-
-    loop {
-      await sleep(15s)
-      Server.refresh()
-    }
-  }
 
   <title>
     if @you?.is_awaited == true { "Your move · {room.terms.title}" } else { "{room.terms.title}" }

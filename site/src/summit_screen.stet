@@ -1,5 +1,6 @@
 // A summit has one address, which is also its invitation.
 import icons { Icon }
+import tab
 import ../../src/chamber { Chamber, Invitation, Turn }
 import ../../src/lobby
 import ./layout { Shell }
@@ -18,6 +19,16 @@ view SummitScreen(code: Text) at "/summits/{code}" in Shell {
 
 // One Session is drawn for both halves of a turn, so that it doesn't start over between them.
 view Room(room: Chamber) {
+  // A hidden tab stops following changes, but its title should still say when it's the user's move.
+  task watch_while_hidden {
+    run while not tab.visible and room.stage is not :over(_)
+
+    loop {
+      await sleep(15s)
+      Server.refresh()
+    }
+  }
+
   if on_the_floor(room) is some((turn, answer)) {
     <Session room={room} turn={turn} answer={answer}/>
   } else if room.results is some(results) {
