@@ -28,6 +28,19 @@ test "a summit is convened once, even if that's sent again after a crash" with s
   })
 }
 
+test "someone can host 300 summits in a day, and no more until the next" with scenarios {
+  play(() => {
+    ann = joined("ann")
+    for _ in 0..300 { _ = convened(ann) }
+    expect convened(ann) fails e and e.message == too_many_summits
+    _ = convened(joined("bo"))
+    wait(25h)
+    _ = convened(ann)
+  })
+}
+
+const too_many_summits = "You've hosted 300 summits in a day. Try again tomorrow."
+
 test "a host is told what's wrong with their list, and mends it" with scenarios, test_tabs {
   play(() => {
     tab = open_tab("/")
