@@ -8,8 +8,8 @@ import ./state { State }
 import ./summits
 
 // Returns the rematch's code, whether it's new or has been called already.
-export mutation call(_user: User, code: Text) -> After<Calling, Text> {
-  After(Calling { code, new_code: codes.draw() })
+export mutation call(user: User, code: Text) -> After<Calling, Text> {
+  After(Calling { code, new_code: codes.draw(user.id) })
 }
 
 pub type Calling { code: Text, new_code: Text }

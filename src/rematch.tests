@@ -3,6 +3,7 @@ import server/scenarios { wait }
 import ./lobby { room_of }
 import ./main { play }
 import ./players { begin_game }
+import ./summits { convened, too_many_summits }
 
 with scenarios
 
@@ -18,6 +19,16 @@ test "only the host calls a rematch, after the end, and there's one unless it's 
     expect ann.send(calling) == code and room_of(ann, code).terms == game.room("ann").terms
     ann.send(Server.lobby.cancel(code))
     expect game.room("bo").rematch_code is none and ann.send(calling) != code
+  })
+}
+
+test "a rematch counts toward its host's summits for the day" {
+  play(() => {
+    game = begin_game(["ann", "bo"])
+    game.walk_out("bo")
+    for _ in 1..300 { _ = convened(game.client("ann")) }
+    expect game.client("ann").send(Server.rematch.call(game.code)) fails e
+      and e.message == too_many_summits
   })
 }
 

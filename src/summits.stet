@@ -55,8 +55,8 @@ fn progress_for(db: State, user: User, code: Str, summit: Summit) -> Progress {
 }
 
 // Returns the new summit's code.
-export mutation convene(_user: User, typed: TypedTerms) -> After<Convening, Text> {
-  After(Convening { code: codes.draw(), terms: typed_terms.parse(typed) })
+export mutation convene(user: User, typed: TypedTerms) -> After<Convening, Text> {
+  After(Convening { code: codes.draw(user.id), terms: typed_terms.parse(typed) })
 }
 
 pub type Convening { code: Text, terms: Terms }

@@ -39,7 +39,7 @@ test "someone can host 300 summits in a day, and no more until the next" with sc
   })
 }
 
-const too_many_summits = "You've hosted 300 summits in a day. Try again tomorrow."
+pub const too_many_summits = "You've hosted 300 summits in a day. Try again tomorrow."
 
 test "a host is told what's wrong with their list, and mends it" with scenarios, test_tabs {
   play(() => {
