@@ -49,5 +49,6 @@ The brief leaves these open. Each says what the app does today.
 - A delegate who walks out can watch, but can't come back or win, and their turns are skipped. An answer or a challenge that they've already made still counts. The summit ends when fewer than two are left, once any answer on the floor has been ruled on.
 - If the host ends a summit early, the turn on the floor is dropped, and reputations stand.
 - A summit can only be canceled before it begins.
+- An account can host 300 summits in any 24 hours. Canceled ones count, and so does each press of a host's rematch button. A restart resets the count.
 - The first screen lists up to 60 of someone's summits, with those that aren't over first. An older one still opens by its link.
 - A rematch can only be called once a summit is over. It has the same terms and a new language. Only its host is seated until the others choose to join.
