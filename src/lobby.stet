@@ -51,6 +51,9 @@ pub data Lineup { terms: Terms, delegate_ids: List<Text> }
 // A transaction can't draw random numbers. So the deal is made first, for the lineup that the host
 // saw, and is only saved if that's still the lineup.
 export mutation begin(_user: User, code: Text, seen: Seen<Lineup>) -> After<Beginning, ()> {
+  // So a refusal here can't say anything about the deal.
+  claim succeeds == (2 <= seen.value.delegate_ids.size <= 8)
+
   Lineup { terms, delegate_ids } = seen.value
   if not (min_delegates <= delegate_ids.size <= max_delegates) {
     fail calls.invalid("A summit needs {min_delegates} to {max_delegates} delegates.")
@@ -62,6 +65,13 @@ export mutation begin(_user: User, code: Text, seen: Seen<Lineup>) -> After<Begi
 pub type Beginning { code: Text, seen: Seen<Lineup>, deal: Deal }
   claim @seen.value.delegate_ids.size >= min_delegates
   claim @deal.fits(@seen.value.terms, @seen.value.delegate_ids)
+
+// They're for the same call and hand out the same first word, however else their deals differ.
+pub spec fn Beginning.opens_like(self, other: Beginning) -> Bool {
+  @code == other.code
+    and identical(@seen, other.seen)
+    and @deal.script.turns.first() == other.deal.script.turns.first()
+}
 
 pub Beginning is backend.Change {
   fn save(self, _user: User, edit db: State, edit tx: Tx) {

@@ -89,15 +89,20 @@ pub fn cancel(edit worlds: Worlds, edit tx: Tx, code: Text) -> ProofOnly<Bool> f
   worlds.stay_alike(db => lobby.cancel(edit db, edit tx, code))
 }
 
+// What's drawn here is itself secret, so each world has a deal of its own.
 pub fn begin(
   edit worlds: Worlds,
   edit tx: Tx,
   user: User,
   drawn: lobby.Beginning,
+  other_drawn: lobby.Beginning,
 ) -> ProofOnly<Bool> fails nothing {
   claim result
 
-  worlds.stay_alike(db => drawn.save(user, edit db, edit tx))
+  spec were_alike = worlds.look_alike() and drawn.opens_like(other_drawn)
+  first = outcome(edit worlds.one, db => drawn.save(user, edit db, edit tx))
+  second = outcome(edit worlds.other, db => other_drawn.save(user, edit db, edit tx))
+  proof_only(if were_alike { identical(first, second) and worlds.look_alike() })
 }
 
 pub fn translate(
