@@ -20,14 +20,15 @@ Create an account, with the code that `stet run` prints in place of mail. Then h
 
 **For all that a new server goes on to save** (src/soundness.stet): a summit has at most eight seats, and nobody has two. Only its delegates have points at stake. While it's under way, it's waiting for someone who is still at the table.
 
-**For each move** (src/floor.stet): an answer, a response, a walkout or an adjournment is refused only if the caller isn't entitled to it then, or the answer isn't a valid meaning. A response is saved as it was sent, and so is an answer, once its spacing has been tidied.
+**For each move** (src/floor.stet): an answer, a response, a walkout or an adjournment is refused only if the caller isn't entitled to it then, or the answer isn't a valid meaning. A response is saved as it was sent, and so is an answer, once it has been tidied. Someone who walks out is saved as having left.
 
 **For the judge** (src/rulings.stet): an answer is accepted exactly when nobody challenges it. A challenge is judged against the word's latest accepted answer, or its original meaning if it has none.
 
 **For what a summit's screen is sent** (src/chamber.stet, src/screens.stet and src/phrasebook.stet):
 - Its host and delegates get in, and nobody else does.
+- It has the saved terms, and the word and the answer that will be judged. Its placards say truly which is the user's, who has walked out and who is awaited.
 - The phrasebook has exactly the meanings that the judge goes by.
-- A delegate's notes are what they were taught, and one is overruled exactly when the phrasebook differs from it.
+- A delegate's notes are what they were taught, and one is overruled exactly when the phrasebook differs from it. Someone who was taught nothing has none.
 - Each reputation is 10 plus what the rulings add up to. A challenger wins one point from a wrong speaker or loses one to a right speaker, so the table's total never changes.
 - Once it's over, the winners are exactly those still at the table who have the best reputation, so nobody who walked out wins.
 
@@ -50,7 +51,7 @@ Each save is also checked against the rules for every mutation, and that nobody 
 - That each rule refuses a change that breaks it.
 - That a fair call to convene, in the lobby or for a rematch is accepted.
 - The odds of the deal, the limits on a host's list, and the wording of refusals.
-- The rest of what the screens are sent: the list of summits, who is awaited, the places and tallies in the standings, and the reveal of the original meanings.
+- The rest of what the screens are sent: the list of summits, names, the user's own response, the places and tallies in the standings, and the reveal of the original meanings.
 - That an invitation gives away nothing of play, and that the routes for accounts give away no answer, response or address. That search skips a few writes, which `stet test` names.
 - Races, stale screens, lost replies, crashes and restarts, and the largest summit on the built server.
 - How the page draws what it's sent, and accounts.

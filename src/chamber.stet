@@ -53,9 +53,13 @@ export query visit(user: User, db: State, code: Text) -> Visit {
   claim (succeeds and result is :inside(_))
     == (db.summits.row(code) is some(saved)
       and (saved.host_id == user.id or saved.delegate_ids().has(user.id)))
+  claim if succeeds and result is :inside(room) { screens.floor_is_true(room, db, user.id, code) }
   claim if succeeds and result is :inside(room) { screens.papers_are_true(room, db, user.id, code) }
   claim if succeeds and result is :inside(room) { screens.scores_are_true(room, db, code) }
   claim if succeeds and result is :inside(room) { screens.winners_are_true(room, db, code) }
+  claim if succeeds and result is :inside(room) and db.vocabularies.row((code, user.id)) is none {
+    room.your_notes.is_empty()
+  }
 
   summit = access.invited_to(db, code)
   if summit.has_member(user.id) { return :inside(chamber_for(db, user, code)) }

@@ -71,6 +71,10 @@ export mutation walk_out(edit db: State, edit tx: Tx, code: Text) {
     == ((old db).summits.row(code) is some(was)
       and was.stage.turn() is not none
       and was.present_ids().has(tx.user_id))
+  claim if succeeds {
+    db.summits.row(code) is some(now)
+      and any it in now.delegates { it.id == tx.user_id and it.has_left }
+  }
 
   var summit = access.as_delegate(db, tx.user_id, code)
   summit.walk_out(tx.user_id)

@@ -9,6 +9,19 @@ import ./soundness
 import ./state { State }
 import ./zero_sum
 
+// The word and the answer are those that will be judged, and the placards say who is the user, who
+// has walked out and who is awaited.
+pub spec fn floor_is_true(room: Chamber, db: State, user_id: Str, code: Str) -> Bool {
+  summit = db.summits.row(code) else return false
+  room.stage == summit.stage
+    and room.terms == summit.terms
+    and room.seats.map(seat => seat.has_left) == summit.delegates.map(it => it.has_left)
+    and every seat in room.seats {
+      seat.is_you == (seat.id == user_id)
+        and seat.is_awaited == db.is_awaiting(code, summit, seat.id)
+    }
+}
+
 // The phrasebook is the judge's, and the user's notes are their own, corrected by that phrasebook.
 pub spec fn papers_are_true(room: Chamber, db: State, user_id: Str, code: Str) -> Bool {
   summit = db.summits.row(code) else return false
