@@ -38,3 +38,21 @@ test "a speaker knows about half of their first words, and about a fifth of late
   // Each range is five standard deviations to either side.
   expect 194 <= known <= 306 and 55 <= repeated <= 145
 }
+
+// The proofs of secrecy would still hold of a deal that anyone could work out.
+test "a word's spelling doesn't tell its meaning, and one vocabulary doesn't tell another" {
+  var in_order = 0, stems = Set<Text>(), taught_to = Map<(Bool, Bool), Int>()
+  at = each(0, 6)
+  for _ in 0..500 {
+    Deal { script, vocabularies } = Deal(terms_with(8, 1), ["ann", "bo"])
+    entry = script.dictionary[at]
+    if entry.word < script.dictionary[at + 1].word { in_order += 1 }
+    stems.add(entry.word.first_bytes(3))
+    knows = vocabularies.values().map(it => it.entries.has(entry))
+    taught_to.get_or_insert((knows[0], knows[1]), 0) += 1
+  }
+
+  // Each range is five standard deviations to either side. There are 48 stems.
+  expect 194 <= in_order <= 306 and stems.size >= 45
+  expect taught_to.size == 4 and taught_to.all((_, count) => 76 <= count <= 174)
+}
