@@ -35,6 +35,8 @@ test "only staff can tell what a member's email address is" with scenarios {
       () => admin.post_call(Server.people.invite("Ann", "ann@example.com", :member)),
       () => admin.post_call(Server.people.invite("Ann", "amy@example.com", :member)),
     )
+
+    play_a_turn(bo, admin, title: "Talks")
   })
 }
 
@@ -108,7 +110,7 @@ fn set_up_users(name: Str) -> Customer {
   }
 }
 
-// Sends the calls that the access test can't make up by itself.
+// Sends the calls that these tests can't make up by themselves.
 fn play_a_turn(host: TestClient, friend: TestClient, title: Str) {
   change = Edit.of(sample_terms(title), sample_terms(title, rounds: 3))
   _ = host.send(Server.lobby.change_terms(convened(host, title), change))
