@@ -4,12 +4,21 @@ One game is called a *summit*.
 
 ## Open questions
 The brief leaves these open. Each says what the app does today.
+
+### To settle before a release
+Each of these lets someone spoil a game.
+- **May a host who is playing end the summit and still win?** Yes, at any moment. So they can stop while they lead, or drop their own bluff before it's ruled on. Instead, a summit that's ended early could have no winner, or its host could be unable to win it.
+- **What if someone never answers or responds?** The summit waits, with no time limit, and nobody can move for them or put them out. They can walk out, or the host can end the summit. Walking out forfeits, so a losing host can stall until the leader leaves, and win with the worse reputation. Instead, the table could put out someone who has been silent for a set time.
+- **Do letters that only look alike count as the same?** No. A speaker can have "soup" accepted with a Cyrillic "о", and whoever later answers with the ordinary "soup" is exposed if challenged. Instead, listeners could be told when an answer isn't on the list, or answers could be limited to the list.
+- **Can a host keep someone out?** No. Someone whose seat was taken away can sit down again at once, so the host has to cancel and send a new code. Instead, a removal could be final.
+- **May anyone join, and are summits kept for good?** Yes to both. One account can add only 300 summits a day, but someone with many accounts can still fill the server, which stops all play. Instead, joining could need an invitation, or old summits could expire.
+
+### Others
 - **Can a phrasebook entry be replaced?** Yes. If a word comes up again and a different answer goes unchallenged, that is its meaning from then on.
 - **Does an answer that survives a challenge enter the phrasebook?** No, only one that nobody challenged does. The word already means that, so no later ruling differs.
 - **Can someone with no reputation left still stake a point?** Yes. Reputation can fall below zero, so nobody sits out.
 - **May the original meanings ever be shown?** Once the summit is over, its members see those of the words that were ruled on. Who was taught what is never shown.
-- **What if someone never responds?** The ruling waits, with no time limit, and nobody can respond for them or put them out. They can walk out, or the host can end the summit.
-- **What if the last listeners walk out instead of responding?** The answer is ruled on at once. If nobody had challenged it, it enters the phrasebook, even if nobody accepted it.
+- **What if the last listeners walk out instead of responding?** The answer is ruled on at once. If nobody had challenged it, it enters the phrasebook, even if nobody accepted it. The summit then ends and no point moves, so that shows only in the final phrasebook, minutes and count of inventions.
 
 ## Rules that always hold
 ### Who may see and do what
@@ -40,9 +49,9 @@ The brief leaves these open. Each says what the app does today.
 
 ## Other rules
 - A summit has 2 to 8 delegates, 8 to 40 different meanings of up to 60 characters, and 1 to 5 rounds. Each delegate speaks once a round, in the order that they sat down.
-- The host starts with a seat, and can give it up to watch. Someone whose seat was taken away can sit down again.
+- The host starts with a seat, and can give it up to watch. They can't begin while they're changing the terms.
 - Everyone starts with 10 reputation, and is taught 4 words. Two delegates may be taught the same word.
-- A speaker is as likely to be handed a word that they were taught as one that they weren't. After the first round, one turn in five brings back an earlier word instead.
+- A speaker is as likely to be handed a word that they were taught as one that they weren't. After the first round, one turn in five brings back an earlier word instead. Words also come back, even in the first round, once those of the kind that was drawn have all been dealt.
 - An answer is one of the listed meanings, or the speaker's own words. Capitals, invisible characters, curly or straight quotation marks, and the kind or number of spaces between words don't count when it's judged, but spelling does, so "ice cream" isn't "icecream".
 - An answer, a listed meaning, a title or a name is saved without its invisible characters, apart from those that shape emoji and letters. One with nothing to see counts as blank.
 - A challenge that succeeds doesn't reveal the right meaning.

@@ -34,12 +34,15 @@ Create an account, with the code that `stet run` prints in place of mail. Then h
 
 **For the secrets:**
 - Neither a summit's screen nor the list of summits depends on what anyone else was taught, on how they responded before the ruling, or, until the summit is over, on the original dictionary and the turns to come (src/secrecy.stet).
-- No reply or refusal from any of the game's twelve mutations depends on those secrets. Nor does anything that they save for others to see, unless the call ends a turn, which is meant to bring a ruling or the next word (src/write_secrecy.stet).
+- No reply or refusal from any of the game's twelve mutations depends on those secrets. Nor does anything that they save for others to see, unless the call ends a turn, which is meant to bring a ruling or the next word. Beginning a summit shows nothing of its deal but the first word (src/write_secrecy.stet).
 - The compiler checks that only four functions, and what they call, can open a private row.
+
+**For hosting** (src/codes.stet): no code is drawn for a new summit unless Stet's rate limiter has allowed it.
 
 ### Where the proofs stop
 - They take Stet's store and sign-in on trust, and are about calls that return. They don't rule out a panic, which would save nothing.
 - Whether two spellings are the same meaning is only tested, and so is tidying one.
+- They don't say that a deal is random, which secrecy needs too. Nor do they limit what a call that ends a turn saves, beyond the rules for every mutation.
 - They're about this build's changes. Soundness isn't checked in rows that another release saved, apart from nobody having two seats. That the total never changes, and that nobody who walked out wins, rest on it.
 - The proofs of secrecy name each route, and a test fails if the game gains one that it doesn't list. They leave out the routes for accounts, Stet's stream of changes, and timing. Players can still infer things from play, which is the game.
 
@@ -49,8 +52,8 @@ Each save is also checked against the rules for every mutation, and that nobody 
 ## What's only tested
 - That a summit comes to an end, with the same scores as a plain model, over generated games.
 - That each rule refuses a change that breaks it.
-- That a fair call to convene, in the lobby or for a rematch is accepted.
-- The odds of the deal, the limits on a host's list, and the wording of refusals.
+- That a fair call to convene, in the lobby or for a rematch is accepted, that seats stay in order of arrival, and that a host stops at 300 summits a day.
+- The odds of the deal, that it can't be worked out from its spellings or from one's own notes, the limits on a host's list, and the wording of refusals.
 - The rest of what the screens are sent: the list of summits, names, the user's own response, the places and tallies in the standings, and the reveal of the original meanings.
 - That an invitation gives away nothing of play, and that the routes for accounts give away no answer, response or address. That search skips a few writes, which `stet test` names.
 - Races, stale screens, lost replies, crashes and restarts, and the largest summit on the built server.
