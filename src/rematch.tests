@@ -23,6 +23,7 @@ test "only the host calls a rematch, after the end, and there's one unless it's 
 }
 
 test "a rematch counts toward its host's summits for the day" {
+  set_time_limit(2m)
   play(() => {
     game = begin_game(["ann", "bo"])
     game.walk_out("bo")

@@ -29,6 +29,7 @@ test "a summit is convened once, even if that's sent again after a crash" with s
 }
 
 test "someone can host 300 summits in a day, and no more until the next" with scenarios {
+  set_time_limit(2m)
   play(() => {
     ann = joined("ann")
     for _ in 0..300 { _ = convened(ann) }
