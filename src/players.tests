@@ -12,16 +12,15 @@ import ./summits { convened }
 // The first of the clients is the host.
 pub data Game { code: Text, clients: Map<Text, TestClient> }
 
-// It has two rounds.
-pub fn begin_game(names: List<Text> = ["ann", "bo", "cy"]) -> Game {
+pub fn begin_game(names: List<Text> = ["ann", "bo", "cy"], rounds: Int = 2) -> Game {
   var clients = Map<Text, TestClient>()
   for name in names { clients[name] = joined(name) }
-  begin_with(clients)
+  begin_with(clients, rounds)
 }
 
-fn begin_with(take clients: Map<Text, TestClient>) -> Game {
+fn begin_with(take clients: Map<Text, TestClient>, rounds: Int) -> Game {
   host = copy clients.values()[0]
-  code = convened(host)
+  code = convened(host, rounds: rounds)
   for _, client in clients { client.send(Server.lobby.take_seat(code)) }
   host.send(Server.lobby.begin(code, lineup_of(host, code)))
   Game { code, clients }
@@ -29,8 +28,9 @@ fn begin_with(take clients: Map<Text, TestClient>) -> Game {
 
 // Begins new summits with the same people until one has the luck that a scene needs.
 pub fn Game.redealt_until<E>(self, is_lucky: fn(Game) -> Bool fails E) -> Game {
+  rounds = @hosts_room().terms.rounds
   for _ in 0..300 {
-    game = begin_with(@clients)
+    game = begin_with(@clients, rounds)
     if is_lucky(game) { return game }
   }
 

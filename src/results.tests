@@ -5,6 +5,7 @@ import ./players { begin_game }
 import ./rulings { Turn, Verdict }
 import ./summit { gathering }
 import ./floor
+import ./summits
 
 fn ruled(
   speaker_id: Str,
@@ -71,5 +72,43 @@ test "a summit in which nobody challenges is shared by all" with scenarios, test
     game = begin_game()
     for _ in 0..6 { game.play_turn("hat") }
     expect game.open("bo").texts(css(".finale h2")) == ["ann, bo and cy share the win"]
+  })
+}
+
+// ## Ending early
+
+test "a host who ends the summit while ahead doesn't win, and nobody moves up"
+    with scenarios, test_tabs {
+  set_time_limit(2m)
+  play(() => {
+    game = begin_game(rounds: 3)
+    game.play_turn("wombat")
+    game.play_turn("yak", challengers: ["ann"])
+    game.client("ann").send(Server.floor.adjourn(game.code))
+
+    tab = game.open("cy")
+    expect tab.texts(css(".finale h2")) == ["Nobody wins"]
+    expect tab.is_visible(
+      "ann had the best reputation, but a host who ends a summit early can't win it."
+    )
+    expect not tab.screen().contains("walked out")
+    expect tab.texts(css(".standings strong")) == ["ann", "cy", "bo"]
+    expect tab.texts(css(".standings .place")) == ["1", "2", "3"]
+    expect tab.texts(css(".standings b")) == ["11", "10", "9"]
+    expect game.client("ann").send(Server.summits.mine()).map(it => it.progress) == [:over]
+  })
+}
+
+test "whoever is level with a host who ends the summit wins alone" with scenarios, test_tabs {
+  set_time_limit(2m)
+  play(() => {
+    game = begin_game(rounds: 3)
+    game.play_turn("wombat")
+    game.play_turn("yak", challengers: ["ann", "cy"])
+    game.client("ann").send(Server.floor.adjourn(game.code))
+
+    tab = game.open("bo")
+    expect tab.texts(css(".finale h2")) == ["cy wins"] and game.reputations() == [11, 8, 11]
+    expect tab.texts(css(".standings .place")) == ["1", "1", "3"]
   })
 }
