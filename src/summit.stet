@@ -65,6 +65,22 @@ pub fn Summit.winner_ids(self) -> List<Text> {
   if @stage is :over(_) { reputation.leaders(@rulings, @present_ids()) } else { [] }
 }
 
+// The final screen and the list of summits both claim to go by `is_won_by`, so these cover them.
+pub proof fn no_win_is_stolen(summit: Summit, id: Text) {
+  spec had_it_run_out = Summit { ..summit, stage: :over(:completed) }
+
+  // Ending a summit early costs its host the win, and makes no difference to anyone else.
+  claim if summit.stage is :over(:adjourned) {
+    summit.is_won_by(id) == (id != summit.host_id and had_it_run_out.is_won_by(id))
+  }
+
+  claim every rival_id in summit.present_ids() {
+    if reputation.score(summit.rulings, id) < reputation.score(summit.rulings, rival_id) {
+      not summit.is_won_by(id)
+    }
+  }
+}
+
 // ## Seating
 
 const already_begun = "This summit has already begun."
