@@ -7,7 +7,6 @@ The brief leaves these open. Each says what the app does today.
 
 ### To settle before a release
 Each of these lets someone spoil a game.
-- **May a host who is playing end the summit and still win?** Yes, at any moment. So they can stop while they lead, or drop their own bluff before it's ruled on. Instead, a summit that's ended early could have no winner, or its host could be unable to win it.
 - **Do letters that only look alike count as the same?** No. A speaker can have "soup" accepted with a Cyrillic "о", and whoever later answers with the ordinary "soup" is exposed if challenged. Instead, listeners could be told when an answer isn't on the list, or answers could be limited to the list.
 
 ## Rules that always hold
@@ -40,6 +39,7 @@ Each of these lets someone spoil a game.
 - Each challenger wins a point from a speaker who was wrong, and loses one to a speaker who was right. Reputation moves in no other way.
 - A ruling is never changed or removed, and a summit that's over stays over.
 - Of those still at the table, the best reputation wins. A tie is shared.
+- No host wins a summit that they ended early, however long ago. Nobody moves up, so nobody wins with a worse reputation than someone still at the table.
 
 ## Other rules
 - Anyone can create an account, and summits are kept for good.
@@ -60,7 +60,7 @@ Each of these lets someone spoil a game.
 - Nobody is put out until someone presses the button and confirms, and until then a late move is accepted. Putting out someone who has just moved is refused.
 - Everyone in the summit sees the last minute of a wait counted down, by the server's clock, and the button then appears by itself. Time that the server spends stopped counts toward a wait.
 - A wait that began before waits were timed is counted from the first start of a server that times them.
-- If the host ends a summit early, the turn on the floor is dropped, and reputations stand.
+- If the host ends a summit early, the turn on the floor is dropped, and reputations and places stand. If that leaves no winner, the final screen says so, and why.
 - A summit can only be canceled before it begins.
 - An account can host 300 summits in any 24 hours. Canceled ones count, and so does each press of a host's rematch button. A restart resets the count.
 - The first screen lists up to 60 of someone's summits, with those that aren't over first. An older one still opens by its link.

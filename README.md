@@ -30,7 +30,7 @@ Create an account, with the code that `stet run` prints in place of mail. Then h
 - The phrasebook has exactly the meanings that the judge goes by.
 - A delegate's notes are what they were taught, and one is overruled exactly when the phrasebook differs from it. Someone who was taught nothing has none.
 - Each reputation is 10 plus what the rulings add up to. A challenger wins one point from a wrong speaker or loses one to a right speaker, so the table's total never changes.
-- Once it's over, the winners are exactly those still at the table who have the best reputation, so nobody who walked out wins.
+- Once it's over, the winners are exactly those still at the table who have the best reputation, apart from a host who ended it early. So nobody who walked out wins, and nobody moves up into such a host's place (src/summit.stet).
 
 **For the secrets:**
 - Neither a summit's screen nor the list of summits depends on what anyone else was taught, on how they responded before the ruling, or, until the summit is over, on the original dictionary and the turns to come (src/secrecy.stet).

@@ -50,9 +50,11 @@ pub fn Summit.present_ids(self) -> List<Text> {
   @delegates.filter(delegate => not delegate.has_left).map(delegate => delegate.id)
 }
 
-// Of those still at the table when it's over, the best reputation wins.
+// Of those still at the table when it's over, the best reputation wins, unless it belongs to a host
+// who ended the summit early.
 pub spec fn Summit.is_won_by(self, id: Str) -> Bool {
-  @stage is :over(_)
+  @stage is :over(ending)
+    and not (ending is :adjourned and id == @host_id)
     and (any it in @delegates { it.id == id and not it.has_left })
     and every rival in @delegates {
       rival.has_left or reputation.score(@rulings, rival.id) <= reputation.score(@rulings, id)
@@ -62,7 +64,9 @@ pub spec fn Summit.is_won_by(self, id: Str) -> Bool {
 pub fn Summit.winner_ids(self) -> List<Text> {
   claim every id: Text { result.has(id) == @is_won_by(id) }
 
-  if @stage is :over(_) { reputation.leaders(@rulings, @present_ids()) } else { [] }
+  :over(ending) = @stage else return []
+  leader_ids = reputation.leaders(@rulings, @present_ids())
+  if ending is :adjourned { leader_ids.filter(id => id != @host_id) } else { leader_ids }
 }
 
 // The final screen and the list of summits both claim to go by `is_won_by`, so these cover them.

@@ -1,6 +1,7 @@
 .finale { display: grid; justify-items: center; gap: 1rem; padding: 1.75rem clamp(1rem, 4vw, 2rem) }
 .finale > :global(svg) { width: 3rem; height: 3rem; color: var(--brass) }
 .finale h2 { font-size: clamp(1.8rem, 6vw, 2.6rem); text-align: center }
+.finale > p { text-align: center; overflow-wrap: anywhere }
 
 .standings { width: min(100%, 32rem); padding: 0; list-style: none }
 .standings li {

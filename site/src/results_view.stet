@@ -13,6 +13,7 @@ import ./wording { and_list, name_of, seat_of }
 
 pub view Finale(room: Chamber, results: Results) {
   live winners = results.standings.filter(it => it.is_winner).map(it => name_of(room.seats, it.id))
+  live is_adjourned = room.stage is :over(:adjourned)
 
   <title>{room.terms.title}</title>
   <hgroup>
@@ -32,11 +33,15 @@ pub view Finale(room: Chamber, results: Results) {
         <Icon name={icons.award}/>
         <h2>
           match @winners.size {
+            0 if @is_adjourned => "Nobody wins"
             0 => "Everyone walked out"
             1 => "{and_list(@winners)} wins"
             else => "{and_list(@winners)} share the win"
           }
         </h2>
+        if @is_adjourned and @winners.is_empty() {
+          <p>"{room.host} had the best reputation, but a host who ends a summit early can't win it."</p>
+        }
         <ol class="standings">
           for standing in results.standings {
             <StandingRow standing={standing} seat={seat_of(room.seats, standing.id)}/>

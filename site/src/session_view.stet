@@ -59,7 +59,7 @@ view AdjournButton(code: Text) {
   <button
     class="ghost small"
     on.click={
-      detail = "This turn is dropped, and the best reputation so far wins."
+      detail = "This turn is dropped, and the best reputation so far wins, unless it's yours."
       if await dialog.confirm(
         "End the summit?",
         detail,
