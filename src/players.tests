@@ -48,6 +48,21 @@ pub fn game_with_overruled_word() -> Game {
   })
 }
 
+// Ann's answer was accepted, and she has just been handed the same word again. The other answers
+// so far were "hat".
+pub fn Game.redealt_until_word_returns(self, answer: Str) -> Game {
+  @redealt_until(game => {
+    first_word = game.turn().word
+    game.play_turn(answer)
+    for _ in 1..game.clients.size {
+      if game.turn().word == first_word { return false }
+      game.play_turn("hat")
+    }
+
+    game.turn().word == first_word
+  })
+}
+
 // ## Looking
 
 pub fn Game.client(self, name: Str) -> TestClient {

@@ -1,0 +1,39 @@
+// Nobody can mistake an answer for a listed meaning, unless the judge would too.
+import test_tabs { css }
+import server/scenarios { wait }
+import ./main { play }
+import ./players { begin_game }
+
+with scenarios, test_tabs
+
+const false_soup = "s\u{43e}up"  // Its second letter is Cyrillic.
+
+test "a look-alike is marked on the floor, in the phrasebook and in the minutes" {
+  set_time_limit(2m)
+  play(() => {
+    game = begin_game(rounds: 3)
+    game.translate("ann", false_soup)
+    tabs = [game.open("ann"), game.open("bo"), game.open("cy")]
+    for tab in tabs {
+      expect tab.texts(css(".speech .unlisted")) == ["not on the list"]
+    }
+
+    game.respond("bo", :accept)
+    game.respond("cy", :accept)
+    wait(2s)
+    for tab in tabs {
+      expect tab.texts(css(".phrasebook .unlisted")) == ["not on the list"]
+      expect tab.texts(css(".minutes .unlisted")) == ["not on the list"]
+    }
+  })
+}
+
+test "when its word comes back, a look-alike is marked in the clue and among the choices" {
+  set_time_limit(2m)
+  play(() => {
+    tab = begin_game(rounds: 3).redealt_until_word_returns(false_soup).open("ann")
+    expect tab.texts(css(".clue .unlisted")) == ["not on the list"]
+    expect tab.texts(css(".choices button:has(.unlisted)")) == ["{false_soup} not on the list"]
+    expect tab.texts(css(".choices button")).has("soup")
+  })
+}
