@@ -37,3 +37,36 @@ test "when its word comes back, a look-alike is marked in the clue and among the
     expect tab.texts(css(".choices button")).has("soup")
   })
 }
+
+test "wherever an answer is drawn, it has one mark unless the judge takes it for a listed meaning" {
+  set_time_limit(5m)
+  (answer, marks) = each(
+    ("SOUP", 0),
+    ("so\u{200d}up", 0),
+    ("s\u{3bf}up", 1),             // one Greek letter
+    ("\u{422}\u{415}\u{410}", 1),  // "TEA", wholly in Cyrillic
+    ("rnap", 1),                   // "map", in plain letters
+    ("wombat", 1),
+    ("soup” not on the list", 1),
+    (`<span class="unlisted">not on the list</span>`, 1),
+  )
+  play(() => {
+    game = begin_game(["ann", "bo"]).redealt_until_word_returns(answer)
+    tab = game.open("ann")
+    for place in [".clue", ".choices", ".phrasebook", ".minutes"] {
+      expect tab.count(css("{place} .unlisted")) == marks
+    }
+
+    game.translate("ann", answer)
+    wait(2s)
+    expect tab.count(css(".speech .unlisted")) == marks
+    game.respond("bo", :challenge)
+    wait(2s)
+    expect tab.count(css(".latest .unlisted")) == marks
+
+    game.walk_out("bo")
+    wait(2s)
+    expect tab.is_visible("ann wins") and tab.count(css(".phrasebook .unlisted")) == marks
+    expect tab.count(css(".minutes .unlisted")) == 2 * marks
+  })
+}
