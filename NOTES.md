@@ -3,11 +3,7 @@
 One game is called a *summit*.
 
 ## Open questions
-The brief leaves these open. Each says what the app does today.
-
-### To settle before a release
-Each of these lets someone spoil a game.
-- **Do letters that only look alike count as the same?** No. A speaker can have "soup" accepted with a Cyrillic "о", and whoever later answers with the ordinary "soup" is exposed if challenged. Instead, listeners could be told when an answer isn't on the list, or answers could be limited to the list.
+- **Should "not on the list" also follow a struck-out meaning?** The mark was asked for in five places, and is in those alone. So "now sоup" has none in a delegate's notes, or in the final reveal. The phrasebook beside each has it.
 
 ## Rules that always hold
 ### Who may see and do what
@@ -50,6 +46,7 @@ Each of these lets someone spoil a game.
 - Reputation can fall below zero, so nobody sits out.
 - A speaker is as likely to be handed a word that they were taught as one that they weren't. After the first round, one turn in five brings back an earlier word instead. Words also come back, even in the first round, once those of the kind that was drawn have all been dealt.
 - An answer is one of the listed meanings, or the speaker's own words. Capitals, invisible characters, curly or straight quotation marks, and the kind or number of spaces between words don't count when it's judged, but spelling does, so "ice cream" isn't "icecream".
+- An answer that the judge wouldn't take for any listed meaning is marked "not on the list" for everyone: on the floor, in the clue under the word, among the speaker's choices, in the phrasebook and in the minutes. The mark is a badge with an icon, so nothing that's typed can pass for it.
 - An answer, a listed meaning, a title or a name is saved without its invisible characters, apart from those that shape emoji and letters. One with nothing to see counts as blank.
 - A phrasebook entry is replaced if its word comes up again and a different answer goes unchallenged.
 - An answer that survives a challenge doesn't enter the phrasebook.

@@ -8,6 +8,10 @@ A bluffing game for two to eight people, about a made-up language. A host lists 
 
 Create an account, with the code that `stet run` prints in place of mail. Then host a *summit*, and send its link to the others. To try it alone, use a second browser. A built server also starts with no settings, but nobody can create an account until it has a mail relay, or `SMTP=log` to print the mail.
 
+## Limits
+- An answer that isn't a listed meaning is marked "not on the list", which gives away "soup" typed with a Cyrillic "о". But two inventions that only look alike still differ, and nothing tells them apart.
+- Anyone can join, and summits are kept for good. An account can host only 300 a day, but many accounts could fill the server, which stops all play.
+
 ## What's proved
 **For every mutation,** including any that's added later (src/state.stet and the four src/*_rules.stet):
 - Only the host changes the terms, begins, adjourns, cancels or calls a rematch. A rematch is a new summit on the terms of one that's over. Nobody is seated by someone else, and the terms and seats are fixed once play begins.
@@ -22,7 +26,7 @@ Create an account, with the code that `stet run` prints in place of mail. Then h
 
 **For each move** (src/floor.stet): an answer, a response, a walkout or an adjournment is refused only if the caller isn't entitled to it then, or the answer isn't a valid meaning. A response is saved as it was sent, and so is an answer, once it has been tidied. Someone who walks out is saved as having left.
 
-**For the judge** (src/rulings.stet): an answer is accepted exactly when nobody challenges it. A challenge is judged against the word's latest accepted answer, or its original meaning if it has none.
+**For the judge** (src/rulings.stet): an answer is accepted exactly when nobody challenges it. A challenge is judged against the word's latest accepted answer, or its original meaning if it has none. The test for "not on the list" picks out exactly the answers that the judge wouldn't take for any listed meaning. Drawing the mark is only tested.
 
 **For what a summit's screen is sent** (src/chamber.stet, src/screens.stet and src/phrasebook.stet):
 - Its host and delegates get in, and nobody else does.

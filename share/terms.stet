@@ -45,6 +45,12 @@ pub fn meaning_key(meaning: Str) -> Text {
     .replace("\u{201d}", "\"")
 }
 
+// Whether the judge would take this answer for one of the listed meanings.
+pub fn Terms.lists(self, answer: Str) -> Bool {
+  key = meaning_key(answer)
+  @meanings.any(meaning => meaning_key(meaning) == key)
+}
+
 const braille_blank = "\u{2800}"
 
 fn without(text: Str, is_dropped: fn(Char) -> Bool) -> Text {

@@ -36,7 +36,7 @@ test "three people play a turn, and each screen keeps up" {
     expect ann.is_visible("That isn't on the list, so it will only stand if nobody challenges.")
     ann.click("Declare it")
     wait(2s)
-    expect bo.texts(css(".speech")) == ["ann says it means “a unicorn”"]
+    expect bo.texts(css(".speech")) == ["ann says it means “a unicorn” not on the list"]
     expect ann.is_visible("Waiting for bo and cy.") and not ann.is_visible("Challenge")
 
     bo.click("Challenge")
@@ -193,7 +193,8 @@ test "an accepted bluff enters the phrasebook, and strikes out what another dele
 
     game.play_turn("a unicorn")
     wait(2s)
-    expect bo.texts(css(".phrasebook td:not(:empty)")) == [word, "a unicorn according to ann"]
+    expect bo.texts(css(".phrasebook td:not(:empty)"))
+      == [word, "a unicorn not on the list according to ann"]
     expect bo.texts(css(".notes del")) == [taught]
     expect bo.texts(css(".notes ins")) == ["now a unicorn"]
   })
@@ -203,8 +204,8 @@ test "when an overruled word comes back, its speaker is told, and offered the ne
   play(() => {
     tab = game_with_overruled_word().open("ann")
     expect tab.texts(css(".clue"))
-      == ["The phrasebook says “a unicorn”, which overrules your notes."]
-    tab.click(css(".choices button", text: "a unicorn"))
+      == ["The phrasebook says “a unicorn”, which overrules your notes. not on the list"]
+    tab.click(css(".choices button", text: "a unicorn not on the list"))
     expect tab.value("Your translation") == "a unicorn"
       and not tab.screen().contains("isn't on the list")
   })
@@ -234,7 +235,7 @@ test "the minutes say who won what from whom, newest first" {
     game.play_turn("a dragon")
 
     tab = game.open("bo")
-    expect tab.texts(css(".latest p")) == ["cy said {word} means “a dragon”."]
+    expect tab.texts(css(".latest p")) == ["cy said {word} means “a dragon”. not on the list"]
     expect tab.texts(css(".minutes .stamp")) == ["accepted", "exposed", "upheld"]
     expect tab.texts(css(".minutes small")) == [
       "Nobody challenged, so it went into the phrasebook.",

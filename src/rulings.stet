@@ -1,6 +1,6 @@
 // How an answer is judged, and what that does to the language. The phrasebook isn't saved. It's
 // read off the rulings, so the two can't disagree.
-import ../share/terms { Meaning, meaning_key }
+import ../share/terms { Meaning, Terms, meaning_key }
 
 // Turns are numbered from 0.
 pub data Turn { number: Size, speaker_id: Text, word: Text }
@@ -65,6 +65,15 @@ pub fn judge(earlier: [Ruling], speech: Speech, original: Str, challenger_ids: [
 
   verdict = verdict_for(is_challenged: not challenger_ids.is_empty(), is_right: is_right)
   Ruling { turn, answer, challenger_ids, verdict }
+}
+
+// The page marks an answer unless the terms list it. So a marked answer would be exposed whichever
+// listed meaning its word had, and an unmarked one would be upheld for one of them.
+pub proof fn the_mark_agrees_with_the_judge(terms: Terms, speech: Speech, challenger_ids: [Text]) {
+  require not challenger_ids.is_empty()
+  claim terms.lists(speech.answer) == (any meaning in terms.meanings {
+    judge([], speech, meaning, challenger_ids).verdict is :upheld
+  })
 }
 
 table verdict_for(is_challenged: Bool, is_right: Bool) -> Verdict {

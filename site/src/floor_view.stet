@@ -3,6 +3,7 @@ import icons { Icon }
 import ../../share/terms { meaning_key }
 import ../../src/chamber { Chamber, Turn }
 import ../../src/floor
+import ./unlisted_mark { UnlistedMark }
 import ./wording { and_list, clue, name_of, phrasebook_meaning }
 
 pub view Floor(room: Chamber, turn: Turn, answer: Text?) {
@@ -19,9 +20,18 @@ pub view Floor(room: Chamber, turn: Turn, answer: Text?) {
       if answer is some(meaning) {
         if @is_speaker { "You say it means " } else { "{@speaker} says it means " }
         <strong>"“{meaning}”"</strong>
+        <UnlistedMark terms={room.terms} answer={meaning}/>
       }
     </p>
-    <p class="clue"><Icon name={icons.eye_off}/>{clue(room, turn.word)}</p>
+    <p class="clue">
+      <Icon name={icons.eye_off}/>
+      <span>
+        {clue(room, turn.word)}
+        if phrasebook_meaning(room, turn.word) is some(meaning) {
+          <UnlistedMark terms={room.terms} answer={meaning}/>
+        }
+      </span>
+    </p>
     if not @is_your_move {
       <Waiting room={room}/>
     } else if answer is none {
@@ -49,11 +59,7 @@ view Waiting(room: Chamber) {
 fn possible_meanings(room: Chamber, word: Str) -> List<Text> {
   listed = room.terms.meanings.map(meaning => Text(meaning))
   accepted = phrasebook_meaning(room, word) else return listed
-  if listed.any(it => meaning_key(it) == meaning_key(accepted)) {
-    listed
-  } else {
-    listed + [accepted]
-  }
+  if room.terms.lists(accepted) { listed } else { listed + [accepted] }
 }
 
 view AnswerForm(room: Chamber, turn: Turn) {
@@ -70,7 +76,7 @@ view AnswerForm(room: Chamber, turn: Turn) {
           aria-pressed={@chosen == choice}
           on.click={@answer = choice}
         >
-          {choice}
+          <span>{choice}<UnlistedMark terms={room.terms} answer={choice}/></span>
         </button>
       }
     </div>

@@ -1,5 +1,7 @@
 // The rulings so far.
+import ../../share/terms { Terms }
 import ../../src/chamber { Chamber, Ruling, Seat }
+import ./unlisted_mark { UnlistedMark }
 import ./wording { name_of, outcome }
 
 pub view Minutes(room: Chamber) {
@@ -8,7 +10,7 @@ pub view Minutes(room: Chamber) {
     <h2>"The minutes"</h2>
     <ol reversed>
       for ruling in room.rulings.reversed() key ruling.turn.number {
-        <li><Minute ruling={ruling} seats={room.seats}/></li>
+        <li><Minute ruling={ruling} seats={room.seats} terms={room.terms}/></li>
       }
     </ol>
   </section>
@@ -18,12 +20,12 @@ pub view Minutes(room: Chamber) {
 pub view LatestRuling(room: Chamber) {
   <div class="latest" role="status">
     if room.rulings.last() is some(ruling) {
-      <div class="card"><Minute key={ruling.turn.number} ruling={ruling} seats={room.seats}/></div>
+      <div class="card"><Minute key={ruling.turn.number} ruling={ruling} seats={room.seats} terms={room.terms}/></div>
     }
   </div>
 }
 
-view Minute(ruling: Ruling, seats: List<Seat>) {
+view Minute(ruling: Ruling, seats: List<Seat>, terms: Terms) {
   <div class="minute">
     <span class="stamp stamp-{ruling.verdict.name}">{ruling.verdict.name}</span>
     <div>
@@ -31,6 +33,7 @@ view Minute(ruling: Ruling, seats: List<Seat>) {
         "{name_of(seats, ruling.turn.speaker_id)} said "
         <span class="word">{ruling.turn.word}</span>
         " means “{ruling.answer}”."
+        <UnlistedMark terms={terms} answer={ruling.answer}/>
       </p>
       <small class="muted">{outcome(ruling, seats)}</small>
     </div>

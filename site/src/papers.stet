@@ -3,6 +3,7 @@ import fields
 import icons { Icon }
 import extra/data_table
 import ../../src/chamber { Chamber, Note }
+import ./unlisted_mark { UnlistedMark }
 import ./wording { name_of }
 
 pub view Notes(notes: List<Note>) {
@@ -70,6 +71,7 @@ pub view Phrasebook(room: Chamber) {
             {phrase.word}
           } else {
             {phrase.meaning}
+            <UnlistedMark terms={room.terms} answer={phrase.meaning}/>
             <small class="author muted">" according to {phrase.author}"</small>
           }
         }
