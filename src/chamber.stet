@@ -67,7 +67,7 @@ export query visit(user: User, db: State, code: Text) -> Visit {
   :outside(Invitation {
     title: summit.terms.title,
     host: account.name_of(db, summit.host_id),
-    obstacle: summit.obstacle_to_seating(),
+    obstacle: summit.obstacle_to_seating(user.id),
   })
 }
 

@@ -22,7 +22,7 @@ export mutation give_up_seat(edit db: State, edit tx: Tx, code: Text) {
 
 export mutation unseat(edit db: State, edit tx: Tx, code: Text, delegate_id: Text) {
   var summit = access.as_host(db, tx.user_id, code)
-  summit.unseat(delegate_id)
+  summit.remove(delegate_id)
   db.summits.put(code, summit)
 }
 

@@ -1,11 +1,12 @@
 import tasks
 import test_tabs { BrowserTab, css, open_tab }
-import server/scenarios { TestClient, becomes_true, wait }
+import server/scenarios { TestClient, becomes_true, kill, start, wait }
 import ./account { join_by_form, joined, signed_in }
 import ./chamber { Chamber, Invitation }
 import ./main { play }
 import ./summits { convened, sample_terms }
 import ./floor
+import ./rematch
 
 with scenarios
 
@@ -105,6 +106,53 @@ test "beginning teaches the delegates but not a host who watches, and closes the
   })
 }
 
+// ## Removals
+
+const seat_taken_away = "The host has taken your seat away."
+
+test "a removal outlasts new terms and a restart, but doesn't reach a rematch" {
+  play(() => {
+    (ann, bo, cy) = (joined("ann"), joined("bo"), joined("cy"))
+    code = convened(ann)
+    sit = Server.lobby.take_seat(code)
+    bo.send(sit)
+    cy.send(sit)
+    ann.send(Server.lobby.unseat(code, room_of(ann, code).seats[1].id))
+    cy.send(Server.lobby.give_up_seat(code))
+    cy.send(sit)
+    expect bo.send(sit) fails e and e.message == seat_taken_away
+
+    _ = ann.send(Server.lobby.change_terms(code, Edit.of(sample_terms(), sample_terms(rounds: 3))))
+    expect bo.send(sit) fails e and e.message == seat_taken_away
+    kill()
+    start([])
+    expect bo.send(sit) fails e and e.message == seat_taken_away
+
+    ann.send(Server.lobby.begin(code, lineup_of(ann, code)))
+    expect bo.send(Server.chamber.visit(code)) is :outside(invitation)
+      and invitation.obstacle == seat_taken_away
+    cy.send(Server.floor.walk_out(code))
+    next_code = ann.send(Server.rematch.call(code))
+    bo.send(Server.lobby.take_seat(next_code))
+    expect room_of(bo, next_code).seats.map(seat => seat.name) == ["ann", "bo"]
+  })
+}
+
+test "a removal doesn't bar the host, or someone who had just given up their seat" {
+  play(() => {
+    (ann, bo) = (joined("ann"), joined("bo"))
+    code = convened(ann)
+    bo.send(Server.lobby.take_seat(code))
+    seats = room_of(ann, code).seats
+    bo.send(Server.lobby.give_up_seat(code))
+    for seat in seats { ann.send(Server.lobby.unseat(code, seat.id)) }
+
+    bo.send(Server.lobby.take_seat(code))
+    ann.send(Server.lobby.take_seat(code))
+    expect room_of(ann, code).seats.map(seat => seat.name) == ["bo", "ann"]
+  })
+}
+
 // ## Through the page
 
 test "a newcomer follows the host's link, joins, sits down and is removed" with test_tabs {
@@ -125,7 +173,13 @@ test "a newcomer follows the host's link, joins, sits down and is removed" with 
 
     wait(1s)
     host.click("Remove bo")
-    expect becomes_true(2s, () => guest.is_visible("Take a seat"))
+    host.click("Cancel")
+    expect room_of(ann, code).seats.size == 2
+
+    host.click("Remove bo")
+    host.click("Yes, remove them")
+    expect becomes_true(2s, () => guest.is_visible(seat_taken_away))
+    expect not guest.is_visible("Take a seat")
   })
 }
 
@@ -185,6 +239,7 @@ test "no button outside the editor loses what a host has typed in it" with test_
       tab.type("Meanings", "half a list")
       if not tab.is_disabled(button) { tab.click(button) }
       if tab.is_visible("Keep it") { tab.click("Keep it") }
+      if tab.is_visible("Yes, remove them") { tab.click("Yes, remove them") }
       expect tab.value("Meanings") == "half a list"
     }
   })

@@ -6,7 +6,7 @@ import ./state { State }
 import ./summit { Summit }
 
 pub spec fn is_sound(db: State) -> Bool {
-  seats_are_sound(db) and stakes_are_sound(db) and responses_are_sound(db) and none_is_stuck(db)
+  seats_are_sound(db) and removals_are_sound(db) and stakes_are_sound(db) and responses_are_sound(db) and none_is_stuck(db)
 }
 
 pub proof fn new_server_is_sound() { claim is_sound(State {}) }
@@ -18,6 +18,15 @@ pub spec fn seats_are_sound(db: State) -> Bool {
       summit.delegates.size <= 8
         and summit.delegates.all_distinct(delegate => delegate.id)
         and (summit.stage is not :gathering or every it in summit.delegates { not it.has_left })
+    }
+  }
+}
+
+// Nobody who was removed has a seat, and the host is never barred.
+pub spec fn removals_are_sound(db: State) -> Bool {
+  every code: Text {
+    if db.summits.row(code) is some(summit) {
+      every id in summit.removed_ids { not summit.has_member(id) }
     }
   }
 }

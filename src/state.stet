@@ -149,6 +149,7 @@ pub State is saved_state.Stored {
     // missed.
     if not tx.skips_proof {
       proved require if soundness.is_sound(before) { soundness.seats_are_sound(after) }
+      proved require if soundness.is_sound(before) { soundness.removals_are_sound(after) }
       proved require if soundness.is_sound(before) { soundness.stakes_are_sound(after) }
       proved require if soundness.is_sound(before) { soundness.responses_are_sound(after) }
       proved require if soundness.is_sound(before) { soundness.none_is_stuck(after) }

@@ -84,6 +84,20 @@ test "nobody is seated by someone else, or removed by another delegate" {
   expect broken_by_edit(begun, "ann", it => { it.delegates[1].has_left = true }) == rule
 }
 
+test "those whom the host removes are barred, and nobody else" {
+  rule = "those whom the host removes are barred, and nobody else"
+  var db = at_stage(:gathering)
+  expect broken_by_edit(db, "ann", it => it.remove("bo")) is none
+  expect broken_by_edit(db, "ann", it => it.unseat("bo")) == rule
+  expect broken_by_edit(db, "bo", it => it.remove("bo")) == rule
+  expect broken_by_edit(db, "ann", it => it.removed_ids.push("di")) == rule
+
+  bo = copy gathering(["ann", "bo"]).delegates[1]
+  _ = db.summits.update("S", it => it.remove("bo"))
+  expect broken_by_edit(db, "ann", it => it.removed_ids.clear()) == rule
+  expect broken_by_edit(db, "bo", it => it.delegates.push(bo)) == rule
+}
+
 test "not even the host can change the terms or the seats once a summit begins" {
   rule = "the terms and seats are fixed once a summit begins"
   begun = at_stage(:translating(first_turn))

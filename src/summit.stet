@@ -27,6 +27,7 @@ pub data Summit {
   delegates: List<Delegate>,  // in the order that they speak
   stage: Stage = :gathering,
   rulings: List<Ruling> = [],
+  removed_ids: List<Text> = [],  // those whose seats the host has taken away
 }
 
 pub fn Summit.new(host_id: Str, take terms: Terms, now: Moment) -> Summit {
@@ -93,14 +94,15 @@ pub fn Summit.check_gathering(self) {
   if @stage is not :gathering { fail calls.invalid(already_begun) }
 }
 
-pub fn Summit.obstacle_to_seating(self) -> Text? {
+pub fn Summit.obstacle_to_seating(self, user_id: Str) -> Text? {
+  if @removed_ids.has(user_id) { return "The host has taken your seat away." }
   if @stage is not :gathering { return already_begun }
   if @delegates.size >= max_delegates { "Every seat has been taken." } else { none }
 }
 
 pub fn Summit.seat(edit self, user_id: Str) {
   if @is_seated(user_id) { return }
-  if @obstacle_to_seating() is some(obstacle) { fail calls.invalid(obstacle) }
+  if @obstacle_to_seating(user_id) is some(obstacle) { fail calls.invalid(obstacle) }
 
   nation = Nation.all.first_where(free => @delegates.all(delegate => delegate.nation != free))
     else panic("there's a nation for every seat")
@@ -110,6 +112,13 @@ pub fn Summit.seat(edit self, user_id: Str) {
 pub fn Summit.unseat(edit self, user_id: Str) {
   @check_gathering()
   @delegates.retain(delegate => delegate.id != user_id)
+}
+
+// This is final, except for the host and for someone who had already given up their seat.
+pub fn Summit.remove(edit self, id: Str) {
+  is_final = @is_seated(id) and id != @host_id
+  @unseat(id)
+  if is_final { @removed_ids.push(id) }
 }
 
 // ## Play

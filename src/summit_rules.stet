@@ -39,6 +39,10 @@ pub fn keep(before: State, after: State, edit tx: saved_state.Tx) {
   same_lineup = all_edits(before, after, (_, was, now) => lineup_is_fixed(was, now))
   kept_lineup = tx.keeps_rule("the terms and seats are fixed once a summit begins", same_lineup)
   proved require kept_lineup
+
+  stay_out = all_edits(before, after, (_, was, now) => removals_are_final(was, now, tx.user_id))
+  kept_removals = tx.keeps_rule("those whom the host removes are barred, and nobody else", stay_out)
+  proved require kept_removals
 }
 
 fn comes_and_goes_by_host(was: Summit?, now: Summit?, user_id: Str) -> Bool {
@@ -75,4 +79,14 @@ fn lineup_is_fixed(was: Summit, now: Summit) -> Bool {
     and now.terms == was.terms
     and now.delegate_ids() == was.delegate_ids()
     and was.delegates.all(it => not it.has_left or now.delegates.has(it))
+}
+
+fn removals_are_final(was: Summit, now: Summit, user_id: Str) -> Bool {
+  just_removed = was.delegate_ids().filter(id => id != user_id and not now.is_seated(id))
+  kept = was.removed_ids.size
+  kept <= now.removed_ids.size
+    and now.removed_ids[..kept] == was.removed_ids
+    and just_removed.all(id => now.removed_ids.has(id))
+    and now.removed_ids[kept..].all(id => just_removed.has(id))
+    and now.delegates.all(it => was.is_seated(it.id) or not now.removed_ids.has(it.id))
 }

@@ -6,7 +6,7 @@ import router
 import widgets/dialog
 import widgets/toasts
 import ../../share/terms { max_delegates, min_delegates }
-import ../../src/chamber { Chamber }
+import ../../src/chamber { Chamber, Seat }
 import ../../src/lobby
 import ./flag { Flag }
 import ./how_to_play { HowToPlay }
@@ -85,13 +85,7 @@ view Arrivals(room: Chamber, is_editing_terms: Bool) {
               if room.is_host { "Just watch" } else { "Give up my seat" }
             </button>
           } else if room.is_host {
-            <button
-              class="ghost small"
-              aria-label="Remove {seat.name}"
-              on.click={await Server.lobby.unseat(room.code, seat.id)}
-            >
-              "Remove"
-            </button>
+            <RemoveButton code={room.code} seat={seat}/>
           }
         </li>
       }
@@ -105,6 +99,21 @@ view Arrivals(room: Chamber, is_editing_terms: Bool) {
       <p class="muted">"{room.host} will begin when everyone is here."</p>
     }
   </section>
+}
+
+view RemoveButton(code: Text, seat: Seat) {
+  <button
+    class="ghost small"
+    aria-label="Remove {seat.name}"
+    on.click={
+      detail = "They won't be able to take a seat in this summit again."
+      if await dialog.confirm("Remove {seat.name}?", detail, accept: "Yes, remove them", is_destructive: true) {
+        await Server.lobby.unseat(code, seat.id)
+      }
+    }
+  >
+    "Remove"
+  </button>
 }
 
 view BeginButton(room: Chamber, is_editing_terms: Bool) {
