@@ -34,7 +34,7 @@ export mutation translate(
 
   tidied = Meaning.of(tidy(answer)) else fail calls.invalid("Say what the word means.")
   proof soundness.someone_listens(summit, turn.speaker_id)
-  summit.stage = :responding(Speech { turn, answer: tidied })
+  summit.move_to(:responding(Speech { turn, answer: tidied }), tx.now)
   db.summits.put(code, summit)
 }
 
@@ -63,7 +63,7 @@ export mutation respond(
   }
 
   db.responses.insert((code, turn.number, tx.user_id), Private(tx.user_id, response))
-  referee.move_on(edit db, code)
+  referee.move_on(edit db, code, tx.now)
 }
 
 export mutation walk_out(edit db: State, edit tx: Tx, code: Text) {
@@ -79,7 +79,7 @@ export mutation walk_out(edit db: State, edit tx: Tx, code: Text) {
   var summit = access.as_delegate(db, tx.user_id, code)
   summit.walk_out(tx.user_id)
   db.summits.put(code, summit)
-  referee.move_on(edit db, code)
+  referee.move_on(edit db, code, tx.now)
 }
 
 export mutation adjourn(edit db: State, edit tx: Tx, code: Text) {
@@ -90,6 +90,6 @@ export mutation adjourn(edit db: State, edit tx: Tx, code: Text) {
   claim if succeeds { db.summits.row(code)?.stage is some(:over(:adjourned)) }
 
   var summit = access.as_host(db, tx.user_id, code)
-  summit.adjourn()
+  summit.adjourn(tx.now)
   db.summits.put(code, summit)
 }

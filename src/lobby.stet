@@ -95,7 +95,7 @@ pub Beginning is backend.Change {
         and db.vocabularies.row((@code, id)) == Private(id, taught)
     }
 
-    summit.stage = :translating(@deal.script.turns[0])
+    summit.move_to(:translating(@deal.script.turns[0]), tx.now)
     db.summits.put(@code, summit)
   }
 }

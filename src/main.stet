@@ -18,6 +18,7 @@ import ./referee
 import ./routes
 import ./secrecy  // so that a release proves it
 import ./state { database }
+import ./untimed_waits
 import ./write_secrecy  // so that a release proves it
 
 // Nothing else can look inside a private row.
@@ -38,6 +39,7 @@ fn main() {
     // After a deploy, a returning visitor then downloads only what has changed in the scripts.
     earlier_pages.remember(edit page, database.upload_folder().path)
     people.add_first_admin()
+    untimed_waits.start_timing()
 
     // Up to four cores serve requests. They share what's provided above, and each has its own
     // copy of anything that's created inside this call (stet doc SERVICE.cores).

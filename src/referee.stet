@@ -11,7 +11,7 @@ import ./turn_rules
 
 // Call this when someone has responded or walked out, since the summit may have been waiting for
 // only them.
-pub fn move_on(edit db: State, code: Str) {
+pub fn move_on(edit db: State, code: Str, time: Moment) {
   // These two carry the proofs in soundness.stet across a ruling.
   claim if (old db).summits.row(code) is some(was) and soundness.is_fit_for_ruling(db, code, was) {
     db.summits.row(code) is some(now) and soundness.has_sound_stakes(now)
@@ -31,7 +31,7 @@ pub fn move_on(edit db: State, code: Str) {
   script = stored.read(private_rows.read_as(code)) else panic("a script's owner is its code")
 
   match copy summit.stage {
-    :translating(turn) => summit.stage = stage_from(turn.number, summit, script)
+    :translating(turn) => summit.move_to(stage_from(turn.number, summit, script), time)
     :responding(speech) if db.awaited_ids(code, summit).is_empty() => {
       turn = speech.turn
       original = script.original_meaning(turn.word) else panic("every word is in the dictionary")
@@ -42,7 +42,7 @@ pub fn move_on(edit db: State, code: Str) {
 
       prove if summit.delegates.all_distinct(it => it.id) { challenger_ids.all_distinct(id => id) }
       summit.rulings.push(rulings.judge(summit.rulings, speech, original, challenger_ids))
-      summit.stage = stage_from(turn.number + 1, summit, script)
+      summit.move_to(stage_from(turn.number + 1, summit, script), time)
     }
     else => return
   }

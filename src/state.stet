@@ -13,6 +13,7 @@ import ./soundness
 import ./summit { Summit }
 import ./summit_rules
 import ./turn_rules
+import ./wait_rules
 
 // A form shows the message that follows each `where`.
 pub type UserName = Text
@@ -143,6 +144,7 @@ pub State is saved_state.Stored {
     proved require kept_fairness
 
     turn_rules.keep(before, after, edit tx)
+    wait_rules.keep(before, after, edit tx)
 
     // Only the tests that break a rule on purpose skip the proof, as package.stet makes sure. The
     // parts come first because each is a smaller search, and the last line checks that none is

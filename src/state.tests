@@ -22,7 +22,12 @@ test "only staff can set someone else's name" {
 // Ann hosts the summit "S", at which she, Bo and Cy are seated.
 pub fn at_stage(take stage: summit.Stage) -> State {
   var db = State {}
-  db.summits.insert("S", Summit { ..gathering(["ann", "bo", "cy"]), stage })
+  db.summits.insert("S", Summit {
+    ..gathering(["ann", "bo", "cy"]),
+    stage,
+    stage_began_at: Moment.epoch(),
+  })
+
   db
 }
 

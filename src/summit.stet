@@ -28,6 +28,10 @@ pub data Summit {
   stage: Stage = :gathering,
   rulings: List<Ruling> = [],
   removed_ids: List<Text> = [],  // those whose seats the host has taken away
+
+  // When it reached this stage, and so began to wait for whoever is to move. It's none in the lobby,
+  // and in a row from before waits were timed (untimed_waits.stet).
+  stage_began_at: Moment? = none,
 }
 
 pub fn Summit.new(host_id: Str, take terms: Terms, now: Moment) -> Summit {
@@ -123,6 +127,12 @@ pub fn Summit.remove(edit self, id: Str) {
 
 // ## Play
 
+pub fn Summit.move_to(edit self, take stage: Stage, now: Moment) {
+  if stage == @stage { return }
+  @stage = stage
+  @stage_began_at = now
+}
+
 pub fn Summit.current_turn(self) -> Turn {
   if @stage is :gathering { fail calls.invalid("This summit hasn't begun yet.") }
   @stage.turn() else fail calls.invalid("This summit is over.")
@@ -146,7 +156,7 @@ pub fn Summit.walk_out(edit self, user_id: Str) {
   @delegates[seat].has_left = true
 }
 
-pub fn Summit.adjourn(edit self) {
+pub fn Summit.adjourn(edit self, now: Moment) {
   _ = @current_turn()
-  @stage = :over(:adjourned)
+  @move_to(:over(:adjourned), now)
 }
