@@ -38,6 +38,8 @@ pub fn as_delegate(db: State, user_id: Str, code: Str) -> Summit {
   summit = as_member(db, user_id, code)
   if not summit.is_seated(user_id) { fail calls.forbidden("You're only watching this summit.") }
   if not summit.present_ids().has(user_id) {
+    was_put_out = summit.delegates.any(it => it.id == user_id and it.was_put_out)
+    if was_put_out { fail calls.forbidden("You've been put out of this summit.") }
     fail calls.forbidden("You've walked out of this summit.")
   }
 
@@ -52,6 +54,13 @@ pub fn check_listener(turn: Turn, user_id: Str) {
   if turn.speaker_id == user_id {
     fail calls.forbidden("You can't respond to your own answer.")
   }
+}
+
+// Says why this member can't put anyone out, however long the summit has waited.
+pub fn obstacle_to_putting_out(db: State, user_id: Str, code: Str, summit: Summit) -> Text? {
+  if db.is_awaiting(code, summit, user_id) { return "Make your own move first." }
+  if summit.host_id == user_id or summit.present_ids().has(user_id) { return none }
+  "Only the host or a delegate who is still at the table can do that."
 }
 
 // ## Secrets

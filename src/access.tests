@@ -1,6 +1,6 @@
 import calls { Edit }
 import server/access_test { Customer }
-import server/scenarios { TestClient, anonymous }
+import server/scenarios { TestClient, anonymous, move_clock }
 import server/two_worlds
 import ./account { joined, signed_in }
 import ./main { play }
@@ -8,7 +8,7 @@ import ./people { invited }
 import ./players { begin_game }
 import ./summits { convened, sample_terms }
 import ./floor
-import ./lobby { lineup_of }
+import ./lobby { lineup_of, room_of }
 
 // This fails if a user can see or change what's another's, or use what's only for staff. It finds
 // each export by itself. What the app is meant to share is listed here.
@@ -45,7 +45,7 @@ test "nobody else can tell whether a delegate has accepted or challenged" with s
   two_worlds.run(play, worlds => {
     // Di never responds, so there's no ruling, whatever the outsiders try.
     game = begin_game(["ann", "bo", "cy", "di"])
-    bo = game.client("bo")
+    (bo, bo_id) = (game.client("bo"), game.room("bo").seats[1].id)
     game.translate("ann", "hat")
     _ = worlds.secretly_either(
       owner: bo,
@@ -55,7 +55,10 @@ test "nobody else can tell whether a delegate has accepted or challenged" with s
     )
 
     game.respond("cy", :challenge)
-    for name in ["ann", "cy"] { try_to_change_terms(game.client(name), game.code) }
+    for name in ["ann", "cy"] {
+      try_to_change_terms(game.client(name), game.code)
+      _ = game.client(name).post_call(Server.floor.put_out(game.code, 0, bo_id))
+    }
   })
 }
 
@@ -64,6 +67,7 @@ test "a stranger or an admin who has the code can't tell what was answered" with
   two_worlds.run(play, worlds => {
     game = begin_game(["ann", "bo"])
     (ann, outsiders) = (game.client("ann"), [joined("mal"), signed_in("admin")])
+    bo_id = game.room("bo").seats[1].id
     _ = worlds.secretly_either(
       owner: ann,
       outsiders: outsiders,
@@ -74,6 +78,7 @@ test "a stranger or an admin who has the code can't tell what was answered" with
     for outsider in outsiders {
       _ = outsider.post_call(Server.floor.respond(game.code, 0, :challenge))
       _ = outsider.post_call(Server.floor.walk_out(game.code))
+      _ = outsider.post_call(Server.floor.put_out(game.code, 0, bo_id))
       try_to_change_terms(outsider, game.code)
     }
   })
@@ -120,4 +125,6 @@ fn play_a_turn(host: TestClient, friend: TestClient, title: Str) {
   host.send(Server.lobby.begin(code, lineup_of(host, code)))
   host.send(Server.floor.translate(code, 0, "hat"))
   friend.send(Server.floor.respond(code, 0, :accept))
+  move_clock(5m)
+  host.send(Server.floor.put_out(code, 1, room_of(host, code).seats[1].id))
 }

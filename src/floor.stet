@@ -82,6 +82,46 @@ export mutation walk_out(edit db: State, edit tx: Tx, code: Text) {
   referee.move_on(edit db, code, tx.now)
 }
 
+export mutation put_out(
+  edit db: State,
+  edit tx: Tx,
+  code: Text,
+  turn_number: Int,
+  delegate_id: Text,
+) {
+  claim succeeds
+    == ((old db).summits.row(code) is some(was)
+      and was.stage.turn()?.number == turn_number
+      and (was.host_id == tx.user_id or was.present_ids().has(tx.user_id))
+      and not (old db).is_awaiting(code, was, tx.user_id)
+      and (old db).is_awaiting(code, was, delegate_id)
+      and was.stage_began_at is some(start)
+      and tx.now - start >= 5m)
+  claim if succeeds {
+    db.summits.row(code) is some(now)
+      and any it in now.delegates { it.id == delegate_id and it.has_left and it.was_put_out }
+  }
+
+  var summit = access.as_member(db, tx.user_id, code)
+  _ = summit.open_turn(turn_number)
+  if access.obstacle_to_putting_out(db, tx.user_id, code, summit) is some(obstacle) {
+    fail calls.forbidden(obstacle)
+  }
+
+  if not db.is_awaiting(code, summit, delegate_id) {
+    fail calls.invalid("The summit isn't waiting for them now.")
+  }
+
+  is_late = summit.deadline() is some(deadline) and deadline <= tx.now
+  if not is_late {
+    fail calls.invalid("They haven't had their five minutes yet.")
+  }
+
+  summit.put_out(delegate_id)
+  db.summits.put(code, summit)
+  referee.move_on(edit db, code, tx.now)
+}
+
 export mutation adjourn(edit db: State, edit tx: Tx, code: Text) {
   claim succeeds
     == ((old db).summits.row(code) is some(was)

@@ -38,7 +38,7 @@ pub fn keep(before: State, after: State, edit tx: saved_state.Tx) {
   kept_waiting = tx.keeps_rule("a ruling waits for everyone's response", has_waited)
   proved require kept_waiting
 
-  // The wait ends with a response, which needn't edit the summit, or when someone walks out.
+  // The wait ends with a response, which needn't edit the summit, or when someone leaves.
   none_after_response =
     after.responses.all_changes(before.responses, (key, _, _) => not is_overdue(after, key.0))
   none_after_edit = all_edits(before, after, (code, was, _) => {

@@ -99,6 +99,11 @@ pub fn Game.respond(self, name: Str, response: Response) {
 
 pub fn Game.walk_out(self, name: Str) { @client(name).send(Server.floor.walk_out(@code)) }
 
+pub fn Game.put_out(self, name: Str, by: Str) {
+  seat = @hosts_room().seats.first_where(it => it.name == name) else panic("no such delegate")
+  @client(by).send(Server.floor.put_out(@code, @turn().number, seat.id))
+}
+
 // The speaker answers, and everyone but the challengers accepts.
 pub fn Game.play_turn(self, answer: Str, challengers: List<Text> = []) {
   @translate(@awaited()[0], answer)

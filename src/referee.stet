@@ -9,8 +9,8 @@ import ./state { State }
 import ./summit { Stage, Summit }
 import ./turn_rules
 
-// Call this when someone has responded or walked out, since the summit may have been waiting for
-// only them.
+// Call this when someone has responded or left, since the summit may have been waiting for only
+// them.
 pub fn move_on(edit db: State, code: Str, time: Moment) {
   // These two carry the proofs in soundness.stet across a ruling.
   claim if (old db).summits.row(code) is some(was) and soundness.is_fit_for_ruling(db, code, was) {

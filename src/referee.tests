@@ -9,7 +9,7 @@ import ./summit { gathering, sample_meanings }
 
 type Luck = Int where 0 <= it < 24
 
-// What the delegate who is waited for does next.
+// What the delegate who is waited for does next, unless the host puts them out.
 data Move { luck: Luck, is_bold: Bool }
 
 data Model { meanings: Map<Text, Text>, scores: Map<Text, Int>, challengers: List<Text> = [] }
@@ -25,14 +25,17 @@ fn Model.rule_on(edit self, speech: rulings.Speech) {
 
 fn saved(db: State) -> Summit { db.summits.get("S") else panic("it's never removed") }
 
-fn make_move(edit db: State, edit model: Model, move: Move) {
+fn make_move(edit db: State, edit model: Model, move: Move, time: Moment) {
   before = copy db
   awaited = db.awaited_ids("S", saved(db))
   expect not awaited.is_empty()
   id = awaited[move.luck % awaited.size]
-  var tx = saved_state.fake_tx(id, Moment.epoch())
+  is_put_out = move.luck == 17 and not awaited.has("ann")
+  var tx = saved_state.fake_tx(if is_put_out { "ann" } else { id }, time)
 
-  if move.luck == 13 {
+  if is_put_out {
+    floor.put_out(edit db, edit tx, "S", saved(before).current_turn().number, id)
+  } else if move.luck == 13 {
     floor.walk_out(edit db, edit tx, "S")
   } else if saved(before).stage is :translating(turn) {
     truth = model.meanings.get(turn.word) else panic("every word has a meaning")
@@ -55,7 +58,7 @@ test "any summit comes to an end, with the scores of a plain model" (moves: List
   var begun = gathering(ids)
   begun.terms.rounds = 5
   script = Deal(begun.terms, ids).script
-  begun.stage = :translating(script.turns[0])
+  begun.move_to(:translating(script.turns[0]), Moment.epoch())
 
   var db = State {}
   db.summits.insert("S", begun)
@@ -65,11 +68,11 @@ test "any summit comes to an end, with the scores of a plain model" (moves: List
     scores: Map.of(ids, id => (id, 10)),
   }
 
-  // The moves repeat. Each delegate makes at most one in each turn.
+  // The moves repeat, five minutes apart. Each delegate makes at most one in each turn.
   cycle = moves + [Move { luck: 0, is_bold: false }]
   for i in 0..script.turns.size * ids.size {
     if saved(db).stage is :over(_) { break }
-    make_move(edit db, edit model, cycle[i % cycle.size])
+    make_move(edit db, edit model, cycle[i % cycle.size], Moment.epoch() + 5m * (i + 1))
     expect ids.map(id => reputation.of(saved(db).rulings, id)) == model.scores.values()
   }
 

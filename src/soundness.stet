@@ -6,12 +6,16 @@ import ./state { State }
 import ./summit { Summit }
 
 pub spec fn is_sound(db: State) -> Bool {
-  seats_are_sound(db) and removals_are_sound(db) and stakes_are_sound(db) and responses_are_sound(db) and none_is_stuck(db)
+  seats_are_sound(db)
+    and removals_are_sound(db)
+    and stakes_are_sound(db)
+    and responses_are_sound(db)
+    and none_is_stuck(db)
 }
 
 pub proof fn new_server_is_sound() { claim is_sound(State {}) }
 
-// There are at most eight seats, nobody has two, and nobody walks out before the summit begins.
+// There are at most eight seats, nobody has two, and nobody leaves before the summit begins.
 pub spec fn seats_are_sound(db: State) -> Bool {
   every code: Text {
     if db.summits.row(code) is some(summit) {

@@ -81,7 +81,7 @@ test "a rematch is a new summit on the terms of one that's over" {
 }
 
 test "nobody is seated by someone else, or removed by another delegate" {
-  rule = "delegates come and go by their own choice, or are removed by the host"
+  rule = "delegates come and go by their own choice, unless removed or put out"
   expect broken_by_edit(at_stage(:gathering), "ann", it => { it.delegates[2].id = "di" }) == rule
   expect broken_by_edit(at_stage(:gathering), "bo", it => it.delegates.truncate(2)) == rule
 

@@ -5,7 +5,8 @@ import ../share/terms { Terms, max_delegates }
 import ./reputation
 import ./rulings { Ruling, Speech, Turn }
 
-pub data Delegate { id: Text, nation: Nation, has_left: Bool = false }
+// A delegate leaves by walking out, or by being put out.
+pub data Delegate { id: Text, nation: Nation, has_left: Bool = false, was_put_out: Bool = false }
 
 // A summit is adjourned if its host ends it early, and deserted if too few delegates are left.
 pub type Ending = completed | adjourned | deserted
@@ -29,8 +30,8 @@ pub data Summit {
   rulings: List<Ruling> = [],
   removed_ids: List<Text> = [],  // those whose seats the host has taken away
 
-  // When it reached this stage, and so began to wait for whoever is to move. It's none in the lobby,
-  // and in a row from before waits were timed (untimed_waits.stet).
+  // When it reached this stage, and so began to wait for whoever is to move. It's none in the
+  // lobby, and in a row from before waits were timed (untimed_waits.stet).
   stage_began_at: Moment? = none,
 }
 
@@ -46,7 +47,7 @@ pub fn Summit.has_member(self, user_id: Str) -> Bool { @host_id == user_id or @i
 
 pub fn Summit.delegate_ids(self) -> List<Text> { @delegates.map(delegate => delegate.id) }
 
-// The delegates who haven't walked out.
+// The delegates who are still at the table.
 pub fn Summit.present_ids(self) -> List<Text> {
   claim every delegate in @delegates { delegate.has_left or result.has(delegate.id) }
   claim every id in result { @delegates.any(it => it.id == id and not it.has_left) }
@@ -154,6 +155,18 @@ pub fn Summit.walk_out(edit self, user_id: Str) {
   _ = @current_turn()
   seat = @delegates.find_where(delegate => delegate.id == user_id) else return
   @delegates[seat].has_left = true
+}
+
+// From then on, whoever is still awaited can be put out.
+pub fn Summit.deadline(self) -> Moment? { (try @stage_began_at) + 5m }
+
+pub fn Summit.put_out(edit self, id: Str) {
+  claim @delegate_ids() == (old self).delegate_ids()
+
+  seat = @delegates.find_where(delegate => delegate.id == id)
+    else panic("only a delegate is ever awaited")
+  @delegates[seat].has_left = true
+  @delegates[seat].was_put_out = true
 }
 
 pub fn Summit.adjourn(edit self, now: Moment) {

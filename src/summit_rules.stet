@@ -2,7 +2,7 @@
 // these. `was` is a summit before a change, and `now` is the same one after it.
 import server/saved_state
 import ./state { State, all_edits }
-import ./summit { Summit }
+import ./summit { Delegate, Summit }
 
 pub fn keep(before: State, after: State, edit tx: saved_state.Tx) {
   by_host = after.summits.all_changes(before.summits, (_, was, now) => {
@@ -33,7 +33,7 @@ pub fn keep(before: State, after: State, edit tx: saved_state.Tx) {
 
   own_seat = all_edits(before, after, (_, was, now) => seats_are_personal(was, now, tx.user_id))
   kept_seats =
-    tx.keeps_rule("delegates come and go by their own choice, or are removed by the host", own_seat)
+    tx.keeps_rule("delegates come and go by their own choice, unless removed or put out", own_seat)
   proved require kept_seats
 
   same_lineup = all_edits(before, after, (_, was, now) => lineup_is_fixed(was, now))
@@ -67,10 +67,17 @@ fn host_is_in_charge(was: Summit, now: Summit, user_id: Str) -> Bool {
   now.host_id == was.host_id and (user_id == was.host_id or not needs_host)
 }
 
+// wait_rules.stet says who can be put out, and by whom.
 fn seats_are_personal(was: Summit, now: Summit, user_id: Str) -> Bool {
-  now.delegates.all(it => it.id == user_id or was.delegates.has(it))
+  now.delegates.all(
+    it => it.id == user_id or was.delegates.any(seated => is_same_or_put_out(seated, it))
+  )
     and (user_id == was.host_id
-      or was.delegates.all(it => it.id == user_id or now.delegates.has(it)))
+      or was.delegates.all(it => it.id == user_id or now.is_seated(it.id)))
+}
+
+fn is_same_or_put_out(was: Delegate, now: Delegate) -> Bool {
+  now == was or now == Delegate { ..was, has_left: true, was_put_out: true }
 }
 
 fn lineup_is_fixed(was: Summit, now: Summit) -> Bool {

@@ -1,6 +1,6 @@
 // These tests break each rule on purpose, as state.tests does.
 import ./rulings { Speech }
-import ./state { at_stage, broken_by_edit }
+import ./state { at_stage, broken_by_edit, put_response }
 import ./summit { Stage, first_turn }
 
 const now = Moment.epoch()  // when `broken_by_edit` makes its change
@@ -22,4 +22,31 @@ test "each word and answer starts a wait, which is never restarted" {
   moved = each(some(now), some(now - 5m), none)
   expect broken_by_edit(after_waiting(2m, answered), "ann", it => { it.stage_began_at = moved })
     == rule
+}
+
+test "nobody is put out until they've been awaited for five minutes" {
+  rule = "nobody is put out until they've been awaited for five minutes"
+  expect broken_by_edit(after_waiting(5m - 1ms, answered), "ann", it => it.put_out("bo")) == rule
+
+  var db = after_waiting(5m, answered)
+  expect broken_by_edit(db, "ann", it => it.put_out("bo")) is none
+  put_response(edit db, "bo", :accept)
+  expect broken_by_edit(db, "ann", it => it.put_out("bo")) == rule
+  expect broken_by_edit(db, "bo", it => it.put_out("ann")) == rule
+}
+
+test "a wait that has no time can't be backdated or cut short" {
+  var db = at_stage(answered)
+  _ = db.summits.update("S", it => { it.stage_began_at = none })
+  expect broken_by_edit(db, "", it => { it.stage_began_at = now }) is none
+  expect broken_by_edit(db, "", it => { it.stage_began_at = now - 5m })
+    == "each word and answer starts a wait, which is never restarted"
+  expect broken_by_edit(db, "ann", it => it.put_out("bo"))
+    == "nobody is put out until they've been awaited for five minutes"
+}
+
+test "only someone who is kept waiting puts anyone out" {
+  user_id = each("bo", "cy", "mal")
+  expect broken_by_edit(after_waiting(5m, answered), user_id, it => it.put_out("bo"))
+    == "only someone who is kept waiting puts anyone out"
 }

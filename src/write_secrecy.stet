@@ -170,3 +170,15 @@ pub fn walk_out(edit worlds: Worlds, edit tx: Tx, code: Text) -> ProofOnly<Bool>
 
   worlds.stay_alike_within_turn(code, db => floor.walk_out(edit db, edit tx, code))
 }
+
+pub fn put_out(
+  edit worlds: Worlds,
+  edit tx: Tx,
+  code: Text,
+  number: Int,
+  id: Text,
+) -> ProofOnly<Bool> fails nothing {
+  claim result
+
+  worlds.stay_alike_within_turn(code, db => floor.put_out(edit db, edit tx, code, number, id))
+}

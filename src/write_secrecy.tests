@@ -10,9 +10,9 @@ test "the game has no route that the proofs of secrecy leave out" with scenarios
     exports =
       served_routes().filter_map(route => route.1.strip_prefix("/_calls/").map(it => Text(it)))
     expect exports.filter(it => not others.any(start => it.starts_with(start))).sorted() == [
-      "chamber/visit", "floor/adjourn", "floor/respond", "floor/translate", "floor/walk_out",
-      "lobby/begin", "lobby/cancel", "lobby/change_terms", "lobby/give_up_seat", "lobby/take_seat",
-      "lobby/unseat", "rematch/call", "summits/convene", "summits/mine",
+      "chamber/visit", "floor/adjourn", "floor/put_out", "floor/respond", "floor/translate",
+      "floor/walk_out", "lobby/begin", "lobby/cancel", "lobby/change_terms", "lobby/give_up_seat",
+      "lobby/take_seat", "lobby/unseat", "rematch/call", "summits/convene", "summits/mine",
     ]
   })
 }

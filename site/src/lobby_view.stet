@@ -107,7 +107,12 @@ view RemoveButton(code: Text, seat: Seat) {
     aria-label="Remove {seat.name}"
     on.click={
       detail = "They won't be able to take a seat in this summit again."
-      if await dialog.confirm("Remove {seat.name}?", detail, accept: "Yes, remove them", is_destructive: true) {
+      if await dialog.confirm(
+        "Remove {seat.name}?",
+        detail,
+        accept: "Yes, remove them",
+        is_destructive: true,
+      ) {
         await Server.lobby.unseat(code, seat.id)
       }
     }

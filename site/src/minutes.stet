@@ -20,7 +20,9 @@ pub view Minutes(room: Chamber) {
 pub view LatestRuling(room: Chamber) {
   <div class="latest" role="status">
     if room.rulings.last() is some(ruling) {
-      <div class="card"><Minute key={ruling.turn.number} ruling={ruling} seats={room.seats} terms={room.terms}/></div>
+      <div class="card">
+        <Minute key={ruling.turn.number} ruling={ruling} seats={room.seats} terms={room.terms}/>
+      </div>
     }
   </div>
 }
