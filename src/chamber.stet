@@ -1,5 +1,5 @@
 // What someone sees when they open a summit.
-import server/backend { User }
+import server/backend { Now, User }
 import ../share/nations { Nation }
 import ../share/terms { Terms }
 import ./access
@@ -31,6 +31,8 @@ pub data Chamber {
   is_host: Bool,
   seats: List<Seat>,
   stage: Stage,
+  deadline: Moment?,
+  may_put_out: Bool,  // once the deadline has passed
   your_notes: List<Note>,
   your_response: Response?,
   rulings: List<Ruling>,
@@ -46,6 +48,7 @@ pub data Seat {
   is_you: Bool,
   is_awaited: Bool,
   has_left: Bool,
+  was_put_out: Bool,
   reputation: Int,
 }
 
@@ -71,6 +74,9 @@ export query visit(user: User, db: State, code: Text) -> Visit {
   })
 }
 
+// A deadline goes by this clock, and a player's own may be wrong.
+export query server_time(_user: User, now: Now) -> Moment { now }
+
 fn chamber_for(db: State, user: User, code: Str) -> Chamber {
   summit = access.as_member(db, user.id, code)
   awaited_ids = db.awaited_ids(code, summit)
@@ -86,9 +92,12 @@ fn chamber_for(db: State, user: User, code: Str) -> Chamber {
       is_you: delegate.id == user.id,
       is_awaited: awaited_ids.has(delegate.id),
       has_left: delegate.has_left,
+      was_put_out: delegate.was_put_out,
       reputation: reputation.of(summit.rulings, delegate.id),
     }),
     stage: summit.stage,
+    deadline: summit.deadline(),
+    may_put_out: access.obstacle_to_putting_out(db, user.id, code, summit) is none,
     your_notes: phrasebook.notes(summit.rulings, access.vocabulary(db, user, code)),
     your_response: if summit.stage.turn() is some(turn) {
       access.response(db, user, code, turn)

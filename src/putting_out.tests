@@ -1,10 +1,11 @@
 // What the table can do about someone who keeps it waiting.
 import tasks
-import server/scenarios { kill, move_clock, start, wait }
+import test_tabs { css }
+import server/scenarios { becomes_true, checkpoint, kill, move_clock, start, wait }
 import ./account { joined }
 import ./floor
 import ./main { play }
-import ./players { begin_game }
+import ./players { Game, begin_game }
 
 with scenarios
 
@@ -143,5 +144,105 @@ test "when a late challenge races two calls to put its sender out, just one of t
     } else {
       expect game.verdicts() == [:accepted] and game.awaited() == ["cy"]
     }
+  })
+}
+
+// ## Through the page
+
+fn Game.wait_until_there_is(self, time_left: Duration) {
+  deadline = @room("ann").deadline else panic("it's under way")
+  wait(deadline - time_left - Moment.from_ms(checkpoint().at) + 100ms)  // for the network
+}
+
+test "everyone sees the last minute, and then the button appears by itself" with test_tabs {
+  set_time_limit(2m)
+  play(() => {
+    game = begin_game(rounds: 3)
+    (ann, bo, cy) = (game.open("ann"), game.open("bo"), game.open("cy"))
+    wait(3m)
+    kill()
+    start([])
+    game.wait_until_there_is(61s)
+    expect bo.count(css(".deadline")) == 0
+    game.wait_until_there_is(1m)
+    for tab in [ann, bo, cy] { expect tab.texts(css(".deadline")) == ["60 seconds left"] }
+    game.wait_until_there_is(1s)
+    expect bo.texts(css(".deadline")) == ["1 second left"]
+
+    wait(1s)
+    for tab in [bo, cy] { expect tab.texts(css(".deadline button")) == ["Put ann out"] }
+    expect ann.texts(css(".deadline"))
+      == ["Your time is up. You can still move, until someone puts you out."]
+    bo.click("Put ann out")
+    bo.click("Cancel")
+    expect game.awaited() == ["ann"]
+
+    bo.click("Put ann out")
+    bo.click("Yes, put them out")
+    wait(10s)
+    expect cy.texts(css(".doing")) == ["Put out", "Translating…", "Listening"]
+    expect cy.count(css(".deadline")) == 0 and ann.is_visible("End early")
+
+    game.walk_out("cy")
+    wait(2s)
+    expect bo.texts(css(".standings small")) == [
+      "0 inventions · 0 bluffs caught",
+      "Put out · 0 inventions · 0 bluffs caught",
+      "Walked out · 0 inventions · 0 bluffs caught",
+    ]
+  })
+}
+
+test "the countdown goes by the server's clock, and not the device's" with test_tabs {
+  play(() => {
+    move_clock(each(1h, -1h))
+    game = begin_game()
+    game.wait_until_there_is(30s)
+    expect game.open("bo").texts(css(".deadline")) == ["30 seconds left"]
+  })
+}
+
+test "a response takes away its sender's button, and gives them the others'" with test_tabs {
+  play(() => {
+    game = begin_game(rounds: 3)
+    game.translate("ann", "yak")
+    wait(6m)
+    (ann, bo) = (game.open("ann"), game.open("bo"))
+    expect ann.texts(css(".deadline button")) == ["Put bo out", "Put cy out"]
+    expect bo.count(css(".deadline button")) == 0
+
+    ann.click("Put bo out")
+    ann.set_network(:late_request(3s))
+    ann.click("Yes, put them out")
+    bo.click("Accept")
+    expect becomes_true(10s, () => ann.is_visible(not_awaited))
+    wait(10s)
+    for tab in [ann, bo] { expect tab.texts(css(".deadline button")) == ["Put cy out"] }
+  })
+}
+
+test "the question goes if its subject moves while it's being asked" with test_tabs {
+  play(() => {
+    game = begin_game(["ann", "bo"])
+    wait(5m)
+    tab = game.open("bo")
+    tab.click("Put ann out")
+    game.translate("ann", "yak")
+    wait(2s)
+    expect not tab.is_visible("Yes, put them out") and tab.count(css(".deadline")) == 0
+  })
+}
+
+test "an empty table is said to have walked out only if it did" with test_tabs {
+  is_put_out = each(true, false)
+  play(() => {
+    game = begin_game(["ann", "bo"])
+    game.translate("ann", "yak")
+    game.walk_out("ann")
+    move_clock(5m)
+    if is_put_out { game.put_out("bo", by: "ann") } else { game.walk_out("bo") }
+    heading = if is_put_out { "Nobody is left at the table" } else { "Everyone walked out" }
+    expect game.open("bo").texts(css(".finale h2")) == [heading]
+    expect game.verdicts() == [:accepted]
   })
 }

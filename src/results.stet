@@ -7,7 +7,7 @@ import ./summit { Summit }
 
 pub data Results { standings: List<Standing>, words: List<WordFate> }
 
-// Those who tie share a place, and someone who walked out has none.
+// Those who tie share a place, and someone who left has none.
 pub data Standing { key id: Text, place: Int?, is_winner: Bool, inventions: Int, catches: Int }
 
 pub data WordFate { word: Text, original: Text, overruled_by: Text? }

@@ -9,13 +9,15 @@ import ./soundness
 import ./state { State }
 import ./zero_sum
 
-// The word and the answer are those that will be judged, and the placards say who is the user, who
-// has walked out and who is awaited.
+// The word and the answer are those that will be judged, and the deadline is the real one. The
+// placards say who is the user, who has left and how, and who is awaited.
 pub spec fn floor_is_true(room: Chamber, db: State, user_id: Str, code: Str) -> Bool {
   summit = db.summits.row(code) else return false
   room.stage == summit.stage
     and room.terms == summit.terms
+    and room.deadline == summit.deadline()
     and room.seats.map(seat => seat.has_left) == summit.delegates.map(it => it.has_left)
+    and room.seats.map(seat => seat.was_put_out) == summit.delegates.map(it => it.was_put_out)
     and every seat in room.seats {
       seat.is_you == (seat.id == user_id)
         and seat.is_awaited == db.is_awaiting(code, summit, seat.id)
@@ -69,7 +71,7 @@ pub spec fn winners_are_true(room: Chamber, db: State, code: Str) -> Bool {
   }
 }
 
-pub proof fn nobody_who_walked_out_wins(room: Chamber, db: State, code: Text) {
+pub proof fn nobody_who_left_wins(room: Chamber, db: State, code: Text) {
   require soundness.is_sound(db) and winners_are_true(room, db, code)
   claim if db.summits.row(code) is some(summit) and room.results is some(results) {
     every delegate in summit.delegates {

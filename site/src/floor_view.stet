@@ -3,6 +3,7 @@ import icons { Icon }
 import ../../share/terms { meaning_key }
 import ../../src/chamber { Chamber, Turn }
 import ../../src/floor
+import ./deadline_view { Deadline }
 import ./unlisted_mark { UnlistedMark }
 import ./wording { and_list, clue, name_of, phrasebook_meaning }
 
@@ -32,6 +33,9 @@ pub view Floor(room: Chamber, turn: Turn, answer: Text?) {
         }
       </span>
     </p>
+    if room.deadline is some(deadline) {
+      <Deadline key={deadline} room={room} turn={turn} deadline={deadline}/>
+    }
     if not @is_your_move {
       <Waiting room={room}/>
     } else if answer is none {

@@ -1,6 +1,7 @@
 // The delegates around the table, each with their reputation and what they're doing.
 import ../../src/chamber { Seat }
 import ./flag { Flag }
+import ./wording { departure }
 
 pub view Placards(seats: List<Seat>, speaker_id: Str, is_answered: Bool) {
   <ol class="placards" aria-label="Delegates">
@@ -12,18 +13,23 @@ pub view Placards(seats: List<Seat>, speaker_id: Str, is_answered: Bool) {
           <strong>{seat.name}</strong>
           if seat.is_you { <small class="muted">"(you)"</small> }
         </p>
-        <p class="doing">{activity(seat.has_left, is_speaker, is_answered, seat.is_awaited)}</p>
+        <p class="doing">
+          if seat.has_left {
+            {departure(seat)}
+          } else {
+            {activity(is_speaker, is_answered, seat.is_awaited)}
+          }
+        </p>
         <p class="score"><b>"{seat.reputation}"</b><small>" reputation"</small></p>
       </li>
     }
   </ol>
 }
 
-table activity(has_left: Bool, is_speaker: Bool, is_answered: Bool, is_awaited: Bool) -> Str {
-  true | _     | _     | _     => "Walked out"
-  _    | true  | false | _     => "Translating…"
-  _    | true  | true  | _     => "Has spoken"
-  _    | false | false | _     => "Listening"
-  _    | false | true  | true  => "Deciding…"
-  _    | false | true  | false => "Has responded"
+table activity(is_speaker: Bool, is_answered: Bool, is_awaited: Bool) -> Str {
+  true  | false | _     => "Translating…"
+  true  | true  | _     => "Has spoken"
+  false | false | _     => "Listening"
+  false | true  | true  => "Deciding…"
+  false | true  | false => "Has responded"
 }

@@ -9,7 +9,7 @@ import ../../src/rematch
 import ./flag { Flag }
 import ./minutes { LatestRuling, Minutes }
 import ./papers { Correction, Notes, Phrasebook }
-import ./wording { and_list, name_of, seat_of }
+import ./wording { and_list, departure, name_of, seat_of }
 
 pub view Finale(room: Chamber, results: Results) {
   live winners = results.standings.filter(it => it.is_winner).map(it => name_of(room.seats, it.id))
@@ -34,6 +34,7 @@ pub view Finale(room: Chamber, results: Results) {
         <h2>
           match @winners.size {
             0 if @is_adjourned => "Nobody wins"
+            0 if room.seats.any(seat => seat.was_put_out) => "Nobody is left at the table"
             0 => "Everyone walked out"
             1 => "{and_list(@winners)} wins"
             else => "{and_list(@winners)} share the win"
@@ -94,7 +95,7 @@ view StandingRow(standing: Standing, seat: Seat) {
     <div>
       <strong>{seat.name}</strong>
       <small>
-        if seat.has_left { "Walked out · " }
+        if seat.has_left { "{departure(seat)} · " }
         "{standing.inventions.with_noun("invention", "inventions")} · "
         "{standing.catches.with_noun("bluff", "bluffs")} caught"
       </small>

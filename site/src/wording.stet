@@ -16,6 +16,11 @@ expect and_list(["Ann"]) == "Ann"
 expect and_list(["Ann", "Bo"]) == "Ann and Bo"
 expect and_list(["Ann", "Bo", "Cy"]) == "Ann, Bo and Cy"
 
+// For a delegate who has left.
+pub fn departure(seat: Seat) -> Text {
+  if seat.was_put_out { "Put out" } else { "Walked out" }
+}
+
 pub fn outcome(ruling: Ruling, seats: [Seat]) -> Text {
   speaker = name_of(seats, ruling.turn.speaker_id)
   challengers = and_list(ruling.challenger_ids.map(id => name_of(seats, id)))
