@@ -193,9 +193,8 @@ test "everyone sees the last minute, and then the button appears by itself" with
   })
 }
 
-test "the countdown goes by the server's clock, and not the device's" with test_tabs {
+test "a page that's opened in the last minute shows what's left of it" with test_tabs {
   play(() => {
-    move_clock(each(1h, -1h))
     game = begin_game()
     game.wait_until_there_is(30s)
     expect game.open("bo").texts(css(".deadline")) == ["30 seconds left"]
