@@ -45,11 +45,13 @@ pub fn meaning_key(meaning: Str) -> Text {
     .replace("\u{201d}", "\"")
 }
 
-// Whether the judge would take this answer for one of the listed meanings.
-pub fn Terms.lists(self, answer: Str) -> Bool {
-  key = meaning_key(answer)
-  @meanings.any(meaning => meaning_key(meaning) == key)
-}
+// The listed meanings, ready to check many answers against, since a key is slow to make.
+pub type Listed { keys: List<Text> }
+
+pub fn Terms.listed(self) -> Listed { Listed { keys: @meanings.map(it => meaning_key(it)) } }
+
+// Whether the judge would take this answer for one of them.
+pub fn Listed.has(self, answer: Str) -> Bool { @keys.has(meaning_key(answer)) }
 
 const braille_blank = "\u{2800}"
 

@@ -71,7 +71,7 @@ pub fn judge(earlier: [Ruling], speech: Speech, original: Str, challenger_ids: [
 // listed meaning its word had, and an unmarked one would be upheld for one of them.
 pub proof fn the_mark_agrees_with_the_judge(terms: Terms, speech: Speech, challenger_ids: [Text]) {
   require not challenger_ids.is_empty()
-  claim terms.lists(speech.answer) == (any meaning in terms.meanings {
+  claim terms.listed().has(speech.answer) == (any meaning in terms.meanings {
     judge([], speech, meaning, challenger_ids).verdict is :upheld
   })
 }

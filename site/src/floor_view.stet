@@ -1,6 +1,6 @@
 // The word that's on the floor, and whatever the user has to do about it.
 import icons { Icon }
-import ../../share/terms { meaning_key }
+import ../../share/terms { Listed, meaning_key }
 import ../../src/chamber { Chamber, Turn }
 import ../../src/floor
 import ./deadline_view { Deadline }
@@ -11,6 +11,7 @@ pub view Floor(room: Chamber, turn: Turn, answer: Text?) {
   live speaker = name_of(room.seats, turn.speaker_id)
   live is_speaker = room.seats.any(seat => seat.is_you and seat.id == turn.speaker_id)
   live is_your_move = room.seats.any(seat => seat.is_you and seat.is_awaited)
+  live listed = room.terms.listed()
 
   <section class="floor baize" aria-label="The floor" tabindex="-1">
     <p class="eyebrow">
@@ -21,7 +22,7 @@ pub view Floor(room: Chamber, turn: Turn, answer: Text?) {
       if answer is some(meaning) {
         if @is_speaker { "You say it means " } else { "{@speaker} says it means " }
         <strong>"“{meaning}”"</strong>
-        <UnlistedMark terms={room.terms} answer={meaning}/>
+        <UnlistedMark listed={@listed} answer={meaning}/>
       }
     </p>
     <p class="clue">
@@ -29,7 +30,7 @@ pub view Floor(room: Chamber, turn: Turn, answer: Text?) {
       <span>
         {clue(room, turn.word)}
         if phrasebook_meaning(room, turn.word) is some(meaning) {
-          <UnlistedMark terms={room.terms} answer={meaning}/>
+          <UnlistedMark listed={@listed} answer={meaning}/>
         }
       </span>
     </p>
@@ -39,7 +40,7 @@ pub view Floor(room: Chamber, turn: Turn, answer: Text?) {
     if not @is_your_move {
       <Waiting room={room}/>
     } else if answer is none {
-      <AnswerForm room={room} turn={turn}/>
+      <AnswerForm room={room} turn={turn} listed={@listed}/>
     } else {
       <ResponseButtons code={room.code} turn={turn}/>
     }
@@ -63,14 +64,15 @@ view Waiting(room: Chamber) {
 fn possible_meanings(room: Chamber, word: Str) -> List<Text> {
   listed = room.terms.meanings.map(meaning => Text(meaning))
   accepted = phrasebook_meaning(room, word) else return listed
-  if room.terms.lists(accepted) { listed } else { listed + [accepted] }
+  if room.terms.listed().has(accepted) { listed } else { listed + [accepted] }
 }
 
-view AnswerForm(room: Chamber, turn: Turn) {
+view AnswerForm(room: Chamber, turn: Turn, listed: Listed) {
   var answer = ""
   live choices = possible_meanings(room, turn.word)
   live chosen = @choices.first_where(choice => meaning_key(choice) == meaning_key(@answer))
 
+  // allow(unchecked-edit): its only field starts blank, and an answer replaces nothing.
   <form on.submit={await Server.floor.translate(room.code, turn.number, form)}>
     <div class="choices" role="group" aria-label="Meanings">
       for choice in @choices {
@@ -80,7 +82,7 @@ view AnswerForm(room: Chamber, turn: Turn) {
           aria-pressed={@chosen == choice}
           on.click={@answer = choice}
         >
-          <span>{choice}<UnlistedMark terms={room.terms} answer={choice}/></span>
+          <span>{choice}<UnlistedMark listed={listed} answer={choice}/></span>
         </button>
       }
     </div>

@@ -38,6 +38,7 @@ data Phrase { word: Text, meaning: Text, author: Text }
 Phrase is fields.Fields
 
 pub view Phrasebook(room: Chamber) {
+  live listed = room.terms.listed()
   live phrases = room.phrasebook.map(entry => Phrase {
     word: entry.turn.word,
     meaning: entry.answer,
@@ -71,7 +72,7 @@ pub view Phrasebook(room: Chamber) {
             {phrase.word}
           } else {
             {phrase.meaning}
-            <UnlistedMark terms={room.terms} answer={phrase.meaning}/>
+            <UnlistedMark listed={@listed} answer={phrase.meaning}/>
             <small class="author muted">" according to {phrase.author}"</small>
           }
         }
