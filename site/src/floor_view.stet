@@ -34,15 +34,15 @@ pub view Floor(room: Chamber, turn: Turn, answer: Text?) {
         }
       </span>
     </p>
-    if room.deadline is some(deadline) {
-      <Deadline key={deadline} room={room} turn={turn} deadline={deadline}/>
-    }
     if not @is_your_move {
       <Waiting room={room}/>
     } else if answer is none {
       <AnswerForm room={room} turn={turn} listed={@listed}/>
     } else {
       <ResponseButtons code={room.code} turn={turn}/>
+    }
+    if room.deadline is some(deadline) {
+      <Deadline key={deadline} room={room} turn={turn} deadline={deadline}/>
     }
   </section>
 }
