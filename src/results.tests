@@ -89,7 +89,7 @@ test "a host who ends the summit while ahead doesn't win, and nobody moves up"
     tab = game.open("cy")
     expect tab.texts(css(".finale h2")) == ["Nobody wins"]
     expect tab.is_visible(
-      "ann had the best reputation, but a host who ends a summit early can't win it."
+      "ann was in first place, but a host who ends a summit early can't win it."
     )
     expect not tab.screen().contains("walked out")
     expect tab.texts(css(".standings strong")) == ["ann", "cy", "bo"]
