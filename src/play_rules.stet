@@ -41,8 +41,9 @@ pub fn keep(before: State, after: State, edit tx: saved_state.Tx) {
   // The wait ends with a response, which needn't edit the summit, or when someone leaves.
   none_after_response =
     after.responses.all_changes(before.responses, (key, _, _) => not is_overdue(after, key.0))
-  none_after_edit = all_edits(before, after, (code, was, _) => {
-    was.stage is not :responding(_) or not is_overdue(after, code)
+  none_after_edit = all_edits(before, after, (code, was, now) => {
+    is_same_table = now.stage == was.stage and now.delegates == was.delegates
+    was.stage is not :responding(_) or is_same_table or not is_overdue(after, code)
   })
 
   kept_promptness = tx.keeps_rule(

@@ -30,7 +30,7 @@ pub spec fn seats_are_sound(db: State) -> Bool {
 pub spec fn removals_are_sound(db: State) -> Bool {
   every code: Text {
     if db.summits.row(code) is some(summit) {
-      every id in summit.removed_ids { not summit.has_member(id) }
+      every id in summit.removed_ids { id != summit.host_id and not summit.delegate_ids().has(id) }
     }
   }
 }

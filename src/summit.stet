@@ -7,6 +7,7 @@ import ./rulings { Ruling, Speech, Turn }
 
 // A delegate leaves by walking out, or by being put out.
 pub data Delegate { id: Text, nation: Nation, has_left: Bool = false, was_put_out: Bool = false }
+  where has_left or not was_put_out
 
 // A summit is adjourned if its host ends it early, and deserted if too few delegates are left.
 pub type Ending = completed | adjourned | deserted
@@ -163,8 +164,8 @@ pub fn Summit.deadline(self) -> Moment? { (try @stage_began_at) + 5m }
 pub fn Summit.put_out(edit self, id: Str) {
   claim @delegate_ids() == (old self).delegate_ids()
 
-  seat = @delegates.find_where(delegate => delegate.id == id)
-    else panic("only a delegate is ever awaited")
+  seat = @delegates.find_where(delegate => delegate.id == id and not delegate.has_left)
+    else panic("whoever is awaited is still at the table")
   @delegates[seat].has_left = true
   @delegates[seat].was_put_out = true
 }

@@ -25,6 +25,7 @@ pub fn keep(before: State, after: State, edit tx: saved_state.Tx) {
 // Once there's an answer, play_rules.stet keeps its turn on the floor until the ruling.
 fn turn_is_next(was: Summit, now: Summit, turns: [Turn]) -> Bool {
   :translating(handed) = now.stage else return true
+  if now.stage == was.stage and now.delegates == was.delegates { return true }
   if was.stage is :gathering { return now.delegates.size >= 2 and turns.first() == handed }
   now.present_ids().size >= 2
     and owed_turn(turns, first_unanswered(was), now.present_ids()) == handed

@@ -3,17 +3,15 @@
 import server/rules
 import server/saved_state
 import ./state { State, database }
+import ./summit { Summit }
 
-const summits_per_change = 100  // since the store limits how much one change can write
-
+// Each summit has a change of its own, since the store limits how much one can write.
 pub fn start_timing() {
-  for batch in untimed_codes(database.state()).chunks(summits_per_change) {
+  for code in untimed_codes(database.state()) {
     database.change(rules.no_caller(), (db, tx) => {
       tx.allow_when_full()  // so that a full server still starts
-      for code in batch {
-        _ = db.summits.update(code, summit => {
-          summit.stage_began_at = summit.stage_began_at else tx.now
-        })
+      if db.summits.get(code) is some(summit) and is_untimed(summit) {
+        db.summits.put(code, Summit { ..summit, stage_began_at: tx.now })
       }
     })
   }
@@ -22,9 +20,12 @@ pub fn start_timing() {
 fn untimed_codes(db: State) -> List<Text> {
   var codes = List<Text>()
   for row in db.summits.all() {
-    summit = row.value()
-    if summit.stage.turn() is not none and summit.stage_began_at is none { codes.push(row.key()) }
+    if is_untimed(row.value()) { codes.push(row.key()) }
   }
 
   codes
+}
+
+fn is_untimed(summit: Summit) -> Bool {
+  summit.stage.turn() is not none and summit.stage_began_at is none
 }

@@ -1,6 +1,8 @@
 import json
 import server/private_rows { Private }
-import server/scenarios { checkpoint, kill, run_command, start, stored_rows, wait }
+import server/scenarios {
+  anonymous, checkpoint, kill, run_command, start, stored_rows, wait, wait_for,
+}
 import server/store
 import ./deal { Script }
 import ./main
@@ -18,7 +20,7 @@ EarlierState is saved_state.Stored {
   fn rules(_before: EarlierState, _after: EarlierState, edit _tx: saved_state.Tx) {}
 }
 
-const summit_count = summits_per_change + 1
+const summit_count = 101
 
 fn earlier_release() -> u8 {
   earlier = saved_state.Database<EarlierState>.new()
@@ -39,7 +41,9 @@ data Timing { stage_began_at: Int }  // in milliseconds
 
 Timing is json.Json
 
+// What has been saved by the time that the server answers its first request.
 fn saved_times() -> List<Moment> {
+  wait_for(5s, () => anonymous().get("/healthz").end is :status(200))
   stored_rows("summits").map(row => Moment.from_ms(json.decode<Timing>(row.value).stage_began_at))
 }
 

@@ -180,5 +180,12 @@ pub fn put_out(
 ) -> ProofOnly<Bool> fails nothing {
   claim result
 
+  prove if worlds.look_alike() and worlds.one.summits.row(code) is some(summit) {
+    every member_id: Text {
+      worlds.one.is_awaiting(code, summit, member_id)
+        == worlds.other.is_awaiting(code, summit, member_id)
+    }
+  }
+
   worlds.stay_alike_within_turn(code, db => floor.put_out(edit db, edit tx, code, number, id))
 }

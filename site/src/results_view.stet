@@ -41,9 +41,7 @@ pub view Finale(room: Chamber, results: Results) {
           }
         </h2>
         if @is_adjourned and @winners.is_empty() {
-          <p>
-            "{room.host} was in first place, but a host who ends a summit early can't win it."
-          </p>
+          <p>"{room.host} was in first place, but a host who ends a summit early can't win it."</p>
         }
         <ol class="standings">
           for standing in results.standings {
