@@ -53,7 +53,7 @@ One game is called a *summit*.
 - When the last listeners leave, the answer is ruled on at once. If nobody had challenged it, it enters the phrasebook, even if nobody accepted it.
 - A challenge that succeeds doesn't reveal the right meaning. Once the summit is over, its members see the original meanings of the words that were ruled on.
 - A delegate who walks out can watch, but can't come back or win, and their turns are skipped. An answer or a challenge that they've already made still counts. The summit ends when fewer than two are left, once any answer on the floor has been ruled on.
-- Being put out has all the effects of walking out, but placards and standings say "put out". A host who is put out, or walks out, stays the host, and so can still put others out.
+- Being put out has all the effects of walking out, but placards and standings say "put out". If nobody is left, the final screen says "Everyone walked out" only if they all did. A host who is put out, or walks out, stays the host, and so can still put others out.
 - Nobody is put out until someone presses the button and confirms, and until then a late move is accepted. Putting out someone who has just moved is refused.
 - Everyone in the summit sees the last minute of a wait counted down, by the server's clock, and the button then appears by itself. Time that the server spends stopped counts toward a wait.
 - A wait that began before waits were timed is counted from the first start of a server that times them.

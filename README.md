@@ -13,41 +13,45 @@ Create an account, with the code that `stet run` prints in place of mail. Then h
 - Anyone can join, and summits are kept for good. An account can host only 300 a day, but many accounts could fill the server, which stops all play.
 
 ## What's proved
-**For every mutation,** including any that's added later (src/state.stet and the four src/*_rules.stet):
+**For every mutation,** including any that's added later (src/state.stet and the five src/*_rules.stet):
 - Only the host changes the terms, begins, adjourns, cancels or calls a rematch. A rematch is a new summit on the terms of one that's over. Nobody is seated by someone else, and the terms and seats are fixed once play begins.
+- Someone whom the host removes is barred from that summit for good, and can't be seated in it. Nobody else is barred, and a new summit starts with nobody barred.
 - Unless its host adjourns it, a summit ends only when nobody at the table has a turn left, or fewer than two remain.
 - A summit begins with at least two delegates and a whole deal. Each meaning has a word of its own, and each delegate has a turn a round, in order of seating. Each delegate, and nobody else, has a private vocabulary of four words, which agrees with the dictionary. Nothing is dealt, changed or taken away afterward.
 - The turn on the floor is the next one that was dealt to someone still at the table.
 - Only the speaker answers, each other delegate responds only for themselves, and neither can be taken back.
-- No ruling is made until everyone who is still at the table, apart from the speaker, has responded. It's made in the same change in which the last of them responds or walks out.
+- No ruling is made until everyone who is still at the table, apart from the speaker, has responded. It's made in the same change in which the last of them responds or leaves.
+- Nobody is put out unless the summit is waiting for their move, and has been for five minutes. Only the host or a delegate at the table does it, and never while they're awaited themselves.
+- A wait is timed from the change that hands out the word or gives the answer, and nothing restarts or backdates it.
 - A ruling is the judge's verdict on the answer and the challenges that were really made. No ruling is ever changed, and nor is a summit that's over.
 
-**For all that a new server goes on to save** (src/soundness.stet): a summit has at most eight seats, and nobody has two. Only its delegates have points at stake. While it's under way, it's waiting for someone who is still at the table.
+**For all that a new server goes on to save** (src/soundness.stet): a summit has at most eight seats, and nobody has two. Nobody who was removed has one, and its host is never barred. Only its delegates have points at stake. While it's under way, it's waiting for someone who is still at the table.
 
-**For each move** (src/floor.stet): an answer, a response, a walkout or an adjournment is refused only if the caller isn't entitled to it then, or the answer isn't a valid meaning. A response is saved as it was sent, and so is an answer, once it has been tidied. Someone who walks out is saved as having left.
+**For each move** (src/floor.stet): an answer, a response, a walkout, a putting out or an adjournment is refused only if the caller isn't entitled to it then, or the answer isn't a valid meaning. A response is saved as it was sent, and so is an answer, once it has been tidied. Someone who walks out or is put out is saved as having left.
 
 **For the judge** (src/rulings.stet): an answer is accepted exactly when nobody challenges it. A challenge is judged against the word's latest accepted answer, or its original meaning if it has none. The test for "not on the list" picks out exactly the answers that the judge wouldn't take for any listed meaning. Drawing the mark is only tested.
 
 **For what a summit's screen is sent** (src/chamber.stet, src/screens.stet and src/phrasebook.stet):
 - Its host and delegates get in, and nobody else does.
-- It has the saved terms, and the word and the answer that will be judged. Its placards say truly which is the user's, who has walked out and who is awaited.
+- It has the saved terms, and the word and the answer that will be judged. Its placards say truly which is the user's, who has walked out or been put out, and who is awaited.
 - The phrasebook has exactly the meanings that the judge goes by.
 - A delegate's notes are what they were taught, and one is overruled exactly when the phrasebook differs from it. Someone who was taught nothing has none.
 - Each reputation is 10 plus what the rulings add up to. A challenger wins one point from a wrong speaker or loses one to a right speaker, so the table's total never changes.
-- Once it's over, the winners are exactly those still at the table who have the best reputation, apart from a host who ended it early. So nobody who walked out wins, and nobody moves up into such a host's place (src/summit.stet).
+- Once it's over, the winners are exactly those still at the table who have the best reputation, apart from a host who ended it early. So nobody who left wins, and nobody moves up into such a host's place (src/summit.stet).
 
 **For the secrets:**
 - Neither a summit's screen nor the list of summits depends on what anyone else was taught, on how they responded before the ruling, or, until the summit is over, on the original dictionary and the turns to come (src/secrecy.stet).
-- No reply or refusal from any of the game's twelve mutations depends on those secrets. Nor does anything that they save for others to see, unless the call ends a turn, which is meant to bring a ruling or the next word. Beginning a summit shows nothing of its deal but the first word (src/write_secrecy.stet).
+- No reply or refusal from any of the game's thirteen mutations depends on those secrets. Nor does anything that they save for others to see, unless the call ends a turn, which is meant to bring a ruling or the next word. Beginning a summit shows nothing of its deal but the first word (src/write_secrecy.stet).
 - The compiler checks that only four functions, and what they call, can open a private row.
 
 **For hosting** (src/codes.stet): no code is drawn for a new summit unless Stet's rate limiter has allowed it.
 
 ### Where the proofs stop
 - They take Stet's store and sign-in on trust, and are about calls that return. They don't rule out a panic, which would save nothing.
+- The five minutes go by the server's clock, so setting that forward shortens a wait.
 - Whether two spellings are the same meaning is only tested, and so is tidying one.
 - They don't say that a deal is random, which secrecy needs too. Nor do they limit what a call that ends a turn saves, beyond the rules for every mutation.
-- They're about this build's changes. Soundness isn't checked in rows that another release saved, apart from nobody having two seats. That the total never changes, and that nobody who walked out wins, rest on it.
+- They're about this build's changes. Soundness isn't checked in rows that another release saved, apart from nobody having two seats. That the total never changes, and that nobody who left wins, rest on it.
 - The proofs of secrecy name each route, and a test fails if the game gains one that it doesn't list. They leave out the routes for accounts, Stet's stream of changes, and timing. Players can still infer things from play, which is the game.
 
 ## What's checked as it runs
@@ -56,9 +60,11 @@ Each save is also checked against the rules for every mutation, and that nobody 
 ## What's only tested
 - That a summit comes to an end, with the same scores as a plain model, over generated games.
 - That each rule refuses a change that breaks it.
-- That a fair call to convene, in the lobby or for a rematch is accepted, that seats stay in order of arrival, and that a host stops at 300 summits a day.
+- That a fair call to convene, in the lobby or for a rematch is accepted and takes effect, that seats stay in order of arrival, and that a host stops at 300 summits a day.
 - The odds of the deal, that it can't be worked out from its spellings or from one's own notes, the limits on a host's list, and the wording of refusals.
-- The rest of what the screens are sent: the list of summits, names, the user's own response, the places and tallies in the standings, and the reveal of the original meanings.
+- That a wait which an earlier release saved is timed from this one's first start. That nobody can be put out until five minutes after it has been timed is proved.
+- The countdown, and that it follows the server's clock.
+- The rest of what the screens are sent: the list of summits, names, who is offered the button to put someone out, the user's own response, the places and tallies in the standings, and the reveal of the original meanings.
 - That an invitation gives away nothing of play, and that the routes for accounts give away no answer, response or address. That search skips a few writes, which `stet test` names.
 - Races, stale screens, lost replies, crashes and restarts, and the largest summit on the built server.
 - How the page draws what it's sent, and accounts.
