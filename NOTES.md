@@ -3,13 +3,13 @@
 One game is called a *summit*.
 
 ## Open questions
-- **Should "not on the list" also follow a struck-out meaning?** The mark was asked for in five places, and is in those alone. So "now sоup" has none in a delegate's notes, or in the final reveal. The phrasebook beside each has it.
+- **Is it all right that a response can be worked out when it's forced?** Everyone sees who has no challenge card, and such a delegate can only accept. So "Has responded" on their placard can mean only one thing. Nothing shows how someone with a choice responded.
 
 ## Rules that always hold
 ### Who may see and do what
 - A visitor can only sign in, create an account or reset a password.
 - Anyone who is signed in can host a summit. With a summit's code, they see its title, its host and whether a seat is free, and can take one. They see nothing else of it. Staff and admins are no different.
-- A summit's host and delegates see its list of meanings, who is seated, the word and the answer on the floor, who has responded, the rulings, the phrasebook and everyone's reputation.
+- A summit's host and delegates see its list of meanings, who is seated, the word and the answer on the floor, who has responded, who holds a challenge card, the rulings, the phrasebook and everyone's reputation.
 - Only the host can change a summit's terms, begin it, end it early, cancel it or call a rematch. The host learns no more of the language than any delegate.
 - Nobody is seated by someone else, or twice. Only the host can take someone else's seat away.
 - Someone whom the host has removed never has a seat in that summit again. Nobody else is barred, and the host never is.
@@ -20,6 +20,7 @@ One game is called a *summit*.
 - Nobody ever sees the words that someone else was taught.
 - Nobody sees an original meaning that they weren't taught until the summit is over, or which word a later turn will bring.
 - Nobody sees how someone else responded until the ruling.
+- Cards and prizes give none of those away. Others see a card as spent only once the ruling is made, and nothing is paid or shown as due before the end.
 
 ### Play
 - Once a summit has begun, its terms, its seats, its language and what each delegate was taught don't change.
@@ -32,9 +33,11 @@ One game is called a *summit*.
 - A wait starts for a speaker when they're handed the word, and for listeners when the answer is given. Other people's responses and departures don't restart it, and nor does restarting the server.
 - An answer that nobody challenges enters the phrasebook, and is the word's meaning from then on.
 - A challenge is judged against the phrasebook if the word is there, and against the original meaning otherwise.
-- Each challenger wins a point from a speaker who was wrong, and loses one to a speaker who was right. Reputation moves in no other way.
+- Each challenger wins a point from a speaker who was wrong, and loses one to a speaker who was right.
+- In a high-stakes summit, nobody challenges twice without being handed a word in between.
+- Reputation moves only by challenges and, once, at the end of a high-stakes summit, by 2 for each phrasebook entry that then differs from its word's original meaning. Those go to the entry's author, and nobody loses them.
 - A ruling is never changed or removed, and a summit that's over stays over.
-- Of those still at the table, the best reputation wins. A tie is shared.
+- Of those still at the table, the best reputation wins, counting what inventions earned. A tie is shared.
 - No host wins a summit that they ended early, however long ago. Nobody moves up, so nobody wins with a worse reputation than someone still at the table.
 
 ## Other rules
@@ -46,9 +49,10 @@ One game is called a *summit*.
 - Reputation can fall below zero, so nobody sits out.
 - A speaker is as likely to be handed a word that they were taught as one that they weren't. After the first round, one turn in five brings back an earlier word instead. Words also come back, even in the first round, once those of the kind that was drawn have all been dealt.
 - An answer is one of the listed meanings, or the speaker's own words. Capitals, invisible characters, curly or straight quotation marks, and the kind or number of spaces between words don't count when it's judged, but spelling does, so "ice cream" isn't "icecream".
-- An answer that the judge wouldn't take for any listed meaning is marked "not on the list" for everyone: on the floor, in the clue under the word, among the speaker's choices, in the phrasebook and in the minutes. The mark is a badge with an icon, so nothing that's typed can pass for it.
+- An answer that the judge wouldn't take for any listed meaning is marked "not on the list" for everyone: on the floor, in the clue under the word, among the speaker's choices, in the phrasebook, in the minutes, and after the new meaning in a delegate's notes and in the final reveal. The mark is a badge with an icon, so nothing that's typed can pass for it.
 - An answer, a listed meaning, a title or a name is saved without its invisible characters, apart from those that shape emoji and letters. One with nothing to see counts as blank.
 - A phrasebook entry is replaced if its word comes up again and a different answer goes unchallenged.
+- An entry is "according to" its *author*, the speaker whose accepted answer put its present meaning there. Repeating that meaning, in any spelling that the judge takes for it, changes the entry's spelling but not its author.
 - An answer that survives a challenge doesn't enter the phrasebook.
 - When the last listeners leave, the answer is ruled on at once. If nobody had challenged it, it enters the phrasebook, even if nobody accepted it.
 - A challenge that succeeds doesn't reveal the right meaning. Once the summit is over, its members see the original meanings of the words that were ruled on.
@@ -57,8 +61,18 @@ One game is called a *summit*.
 - Nobody is put out until someone presses the button and confirms, and until then a late move is accepted. Putting out someone who has just moved is refused.
 - Everyone in the summit sees the last minute of a wait counted down, by the server's clock, and the button then appears by itself. Time that the server spends stopped counts toward a wait.
 - A wait that began before waits were timed is counted from the first start of a server that times them.
-- If the host ends a summit early, the turn on the floor is dropped, and reputations and places stand. If that leaves no winner, the final screen says so, and why.
+- If the host ends a summit early, the turn on the floor is dropped, and reputations and places stand, once any inventions have been paid. If that leaves no winner, the final screen says so, and why.
 - A summit can only be canceled before it begins.
 - An account can host 300 summits in any 24 hours. Canceled ones count, and so does each press of a host's rematch button. A restart resets the count.
 - The first screen lists up to 60 of someone's summits, with those that aren't over first. An older one still opens by its link.
 - A rematch can only be called once a summit is over. It has the same terms, a new language and nobody barred. Only its host is seated until the others choose to join.
+
+### High stakes
+- It's one of the terms, and starts on in the form for a new summit. The lobby and the table say whether it's on. A summit from before there was such a term has it off.
+- With it off, there are no cards or prizes, and the standings count each accepted answer that changed a word's meaning as an invention.
+- Each delegate starts with one challenge card. A challenge spends it, whatever the verdict, and it comes back when they're next handed a word. Nobody holds two, and someone who has left holds none.
+- Someone without a card can only accept. Their challenge is refused, and isn't a response, so they're still awaited and can be put out. Their screen says when the card returns, or that they have no turn left to bring it back.
+- During play, placards show who holds a card. A challenger's own screen shows theirs as spent at once.
+- Inventions are paid however the summit ends. An entry that was replaced earns nothing, and nor does one that the judge would take for the original meaning. It makes no difference whether the meaning is listed, or whether the author was taught the word.
+- Someone who left, and a host who ends the summit early, are paid, but still can't win.
+- The standings show reputation from play, what inventions earned and the total, and count only the inventions that were paid. The final reveal names the author beside each paid word.
