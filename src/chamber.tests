@@ -196,7 +196,7 @@ test "an accepted bluff enters the phrasebook, and strikes out what another dele
     expect bo.texts(css(".phrasebook td:not(:empty)"))
       == [word, "a unicorn not on the list according to ann"]
     expect bo.texts(css(".notes del")) == [taught]
-    expect bo.texts(css(".notes ins")) == ["now a unicorn"]
+    expect bo.texts(css(".notes ins")) == ["now a unicorn not on the list"]
   })
 }
 

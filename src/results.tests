@@ -61,7 +61,7 @@ test "the end names the winner, and reveals just the words that were ruled on"
     ]
 
     cells = tab.texts(css(".truth td:not(:empty)"))
-    expect cells.size == 4 and cells[..2] == [word, "{original} now a unicorn"]
+    expect cells.size == 4 and cells[..2] == [word, "{original} now a unicorn not on the list"]
     expect tab.texts(css(".truth del")) == [original]
   })
 }

@@ -70,3 +70,20 @@ test "wherever an answer is drawn, it has one mark unless the judge takes it for
     expect tab.count(css(".minutes .unlisted")) == 2 * marks
   })
 }
+
+test "a new meaning is marked in a delegate's notes and in the reveal, unless it's listed" {
+  set_time_limit(2m)
+  (answer, shown) = each((false_soup, "now {false_soup} not on the list"), ("SOUP", "now SOUP"))
+  play(() => {
+    game = begin_game(["ann", "bo"])
+      .redealt_until(it => { it.taught_meaning("bo") is some(taught) and taught != "soup" })
+
+    game.play_turn(answer)
+    tab = game.open("bo")
+    expect tab.texts(css(".notes ins")) == [shown]
+
+    game.walk_out("ann")
+    wait(2s)
+    expect tab.texts(css(".notes ins")) == [shown] and tab.texts(css(".truth ins")) == [shown]
+  })
+}

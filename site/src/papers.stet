@@ -2,11 +2,12 @@
 import fields
 import icons { Icon }
 import extra/data_table
+import ../../share/terms { Listed }
 import ../../src/chamber { Chamber, Note }
 import ./unlisted_mark { UnlistedMark }
 import ./wording { name_of }
 
-pub view Notes(notes: List<Note>) {
+pub view Notes(notes: List<Note>, listed: Listed) {
   <section class="notes card stack">
     <header class="row">
       <h2>"Your notes"</h2>
@@ -16,7 +17,7 @@ pub view Notes(notes: List<Note>) {
       for note in notes {
         <div>
           <dt class="word">{note.word}</dt>
-          <dd><Correction original={note.taught} overruled_by={note.overruled_by}/></dd>
+          <dd><Correction original={note.taught} overruled_by={note.overruled_by} listed={listed}/></dd>
         </div>
       }
     </dl>
@@ -24,10 +25,10 @@ pub view Notes(notes: List<Note>) {
 }
 
 // A meaning, which is struck out if the phrasebook has given its word another.
-pub view Correction(original: Str, overruled_by: Text?) {
+pub view Correction(original: Str, overruled_by: Text?, listed: Listed) {
   if overruled_by is some(meaning) {
     <del>{original}</del>
-    <ins>" now {meaning}"</ins>
+    <ins>" now {meaning}"<UnlistedMark listed={listed} answer={meaning}/></ins>
   } else {
     {original}
   }

@@ -3,6 +3,7 @@ import fields
 import icons { Icon }
 import router
 import extra/data_table
+import ../../share/terms { Listed }
 import ../../src/chamber { Chamber, Results, Seat, Standing }
 import ../../src/lobby
 import ../../src/rematch
@@ -14,6 +15,7 @@ import ./wording { and_list, departure, name_of, seat_of }
 pub view Finale(room: Chamber, results: Results) {
   live winners = results.standings.filter(it => it.is_winner).map(it => name_of(room.seats, it.id))
   live is_adjourned = room.stage is :over(:adjourned)
+  live listed = room.terms.listed()
 
   <title>{room.terms.title}</title>
   <hgroup>
@@ -50,11 +52,11 @@ pub view Finale(room: Chamber, results: Results) {
         </ol>
         <RematchButton room={room}/>
       </section>
-      if not results.words.is_empty() { <Truth results={results}/> }
+      if not results.words.is_empty() { <Truth results={results} listed={@listed}/> }
     </div>
     <aside class="stack">
       <Phrasebook room={room}/>
-      if not room.your_notes.is_empty() { <Notes notes={room.your_notes}/> }
+      if not room.your_notes.is_empty() { <Notes notes={room.your_notes} listed={@listed}/> }
     </aside>
     <Minutes room={room}/>
   </div>
@@ -107,7 +109,7 @@ data TruthRow { word: Text, original: Text, now: Text? }
 
 TruthRow is fields.Fields
 
-view Truth(results: Results) {
+view Truth(results: Results, listed: Listed) {
   live rows =
     results.words.map(it => TruthRow { word: it.word, original: it.original, now: it.overruled_by })
   live columns = [
@@ -132,7 +134,7 @@ view Truth(results: Results) {
         if field == "word" {
           {row.word}
         } else {
-          <Correction original={row.original} overruled_by={row.now}/>
+          <Correction original={row.original} overruled_by={row.now} listed={listed}/>
         }
       }
     </data_table.Table>
