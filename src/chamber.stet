@@ -14,6 +14,7 @@ import ./summit { Stage }
 
 // The page knows these by the names that they have here.
 pub type Note = phrasebook.Note
+pub type Phrase = phrasebook.Phrase
 pub type Results = results.Results
 pub type Ruling = rulings.Ruling
 pub type Standing = results.Standing
@@ -36,7 +37,7 @@ pub data Chamber {
   your_notes: List<Note>,
   your_response: Response?,
   rulings: List<Ruling>,
-  phrasebook: List<Ruling>,
+  phrasebook: List<Phrase>,
   results: Results?,
   rematch_code: Text?,
 }

@@ -200,6 +200,23 @@ test "an accepted bluff enters the phrasebook, and strikes out what another dele
   })
 }
 
+test "an entry is according to whoever first gave its meaning, and not whoever repeats it" {
+  set_time_limit(2m)
+  (answer, author) = each(("WOMBAT", "bo"), ("emu", "ann"))
+  play(() => {
+    game = begin_game(["ann", "bo"]).redealt_until(it => {
+      it.play_turn("hat", challengers: ["bo"])
+      word = it.turn().word
+      it.play_turn("wombat")
+      it.turn().word == word
+    })
+
+    game.play_turn(answer)
+    expect game.open("bo").texts(css(".phrasebook td:has(.author)"))
+      == ["{answer} not on the list according to {author}"]
+  })
+}
+
 test "when an overruled word comes back, its speaker is told, and offered the new meaning" {
   play(() => {
     tab = game_with_overruled_word().open("ann")

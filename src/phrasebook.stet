@@ -1,15 +1,22 @@
 // The language as delegates know it: the public phrasebook, and their own notes beside it.
 import ./language { Entry }
-import ./rulings { Ruling, Speech, is_same_meaning, judge, phrasebook_entry }
+import ./rulings { Ruling, Speech, author_of, is_same_meaning, judge, phrasebook_entry }
+
+pub data Phrase { word: Text, meaning: Text, author_id: Text }
 
 // `overruled_by` is the phrasebook's meaning, if that isn't the one that they were taught.
 pub data Note { key word: Text, taught: Text, overruled_by: Text? }
 
-// The rulings that are in force, newest first.
-pub fn entries(rulings: [Ruling]) -> List<Ruling> {
+// The entries that are in force, newest first.
+pub fn entries(rulings: [Ruling]) -> List<Phrase> {
   claim is_in_force(result, rulings)
 
-  rulings.filter(ruling => phrasebook_entry(rulings, ruling.turn.word) == ruling).reversed()
+  in_force = rulings.filter(ruling => phrasebook_entry(rulings, ruling.turn.word) == ruling)
+  in_force.reversed().map(ruling => Phrase {
+    word: ruling.turn.word,
+    meaning: ruling.answer,
+    author_id: author_of(rulings, ruling.turn.word) else panic("every entry has an author"),
+  })
 }
 
 // Returns what the word means now, if the phrasebook has changed that.
@@ -35,11 +42,17 @@ pub fn notes(rulings: [Ruling], vocabulary: [Entry]) -> List<Note> {
 
 // ## What the claims mean
 
-// `shown` has every entry that the judge would look up, and no other.
-pub spec fn is_in_force(shown: [Ruling], rulings: [Ruling]) -> Bool {
-  (every entry in shown { phrasebook_entry(rulings, entry.turn.word) == entry })
+// `shown` has every entry that the judge would look up, and no other, each with its author.
+pub spec fn is_in_force(shown: [Phrase], rulings: [Ruling]) -> Bool {
+  (every it in shown {
+    phrasebook_entry(rulings, it.word) is some(entry)
+      and it.meaning == entry.answer
+      and author_of(rulings, it.word) == it.author_id
+  })
     and every word: Text {
-      if phrasebook_entry(rulings, word) is some(entry) { shown.has(entry) }
+      if phrasebook_entry(rulings, word) is not none {
+        any it in shown { it.word == word }
+      }
     }
 }
 
@@ -64,7 +77,7 @@ pub spec fn are_notes_on(shown: [Note], vocabulary: [Entry]) -> Bool {
 // Nobody is misled by the phrasebook that they're shown. A challenge is judged by its meaning for
 // the word, and by the original if it has none.
 pub proof fn never_misleads(
-  shown: [Ruling],
+  shown: [Phrase],
   rulings: [Ruling],
   speech: Speech,
   original: Str,
@@ -74,12 +87,10 @@ pub proof fn never_misleads(
 
   spec is_upheld = judge(rulings, speech, original, challenger_ids).verdict is :upheld
   claim every entry in shown {
-    if entry.turn.word == speech.turn.word {
-      is_upheld == is_same_meaning(speech.answer, entry.answer)
-    }
+    if entry.word == speech.turn.word { is_upheld == is_same_meaning(speech.answer, entry.meaning) }
   }
 
-  claim if (every entry in shown { entry.turn.word != speech.turn.word }) {
+  claim if (every entry in shown { entry.word != speech.turn.word }) {
     is_upheld == is_same_meaning(speech.answer, original)
   }
 }

@@ -3,7 +3,8 @@ import ./rulings { Turn, Verdict }
 fn history(turns: [(Str, Str, Verdict)]) -> List<Ruling> {
   List.filled_by(turns.size, number => {
     (word, answer, verdict) = turns[number]
-    Ruling { turn: Turn { number, speaker_id: "ann", word }, answer, challenger_ids: [], verdict }
+    turn = Turn { number, speaker_id: "speaker {number}", word }
+    Ruling { turn, answer, challenger_ids: [], verdict }
   })
 }
 
@@ -12,7 +13,18 @@ test "the phrasebook has each accepted word once, with its latest meaning" {
     ("zub", "hat", :accepted), ("plim", "tea", :accepted), ("zub", "map", :accepted),
     ("mog", "bed", :upheld), ("plim", "key", :exposed),
   ])
-  expect entries(rulings).map(it => Text("{it.turn.word} {it.answer}")) == ["zub map", "plim tea"]
+  expect entries(rulings).map(it => Text("{it.word} {it.meaning}")) == ["zub map", "plim tea"]
+}
+
+test "an entry's author changes only when a different meaning is accepted" {
+  rulings = history([
+    ("zub", "wombat", :accepted), ("plim", "emu", :accepted), ("zub", "WOMBAT", :accepted),
+    ("zub", "emu", :exposed), ("zub", "wombat", :upheld), ("zub", "emu", :accepted),
+    ("zub", "wombat", :accepted), ("zub", "wombat", :accepted),
+  ])
+  (turn_count, author) = each((1, 0), (3, 0), (5, 0), (6, 5), (7, 6), (8, 6))
+  entry = entries(rulings[..turn_count]).first_where(it => it.word == "zub")
+  expect entry?.author_id == Text("speaker {author}")
 }
 
 test "a note is overruled only by an entry that disagrees with it" {

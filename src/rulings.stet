@@ -33,6 +33,25 @@ pub fn phrasebook_entry(rulings: [Ruling], word: Str) -> Ruling? {
   rulings.last_where(ruling => ruling.turn.word == word and ruling.verdict is :accepted)
 }
 
+// Returns the speaker whose accepted answer put the word's present meaning in the phrasebook.
+pub fn author_of(rulings: [Ruling], word: Str) -> Text? {
+  claim (result is none) == (phrasebook_entry(rulings, word) is none)
+  claim every id: Text {
+    (result == id) == (any i in 0..rulings.size {
+      gave_present_meaning(rulings, i, word) and rulings[i].turn.speaker_id == id
+    })
+  }
+
+  var source: Size? = none
+  for at, ruling in rulings {
+    if ruling.turn.word != word or ruling.verdict is not :accepted { continue }
+    is_repeat = source is some(first) and is_same_meaning(rulings[first].answer, ruling.answer)
+    if not is_repeat { source = at }
+  }
+
+  rulings[try source].turn.speaker_id
+}
+
 // `original` is what the word meant when the summit began.
 pub fn judge(earlier: [Ruling], speech: Speech, original: Str, challenger_ids: [Text]) -> Ruling {
   spec word = speech.turn.word
@@ -90,4 +109,20 @@ spec fn is_last_acceptance(rulings: [Ruling], at: Int, word: Str) -> Bool {
   0 <= at < rulings.size
     and is_acceptance(rulings[at], word)
     and every later in at + 1..rulings.size { not is_acceptance(rulings[later], word) }
+}
+
+// It was accepted when the phrasebook didn't already say that, and nothing else has been since.
+spec fn gave_present_meaning(rulings: [Ruling], at: Int, word: Str) -> Bool {
+  0 <= at < rulings.size
+    and is_acceptance(rulings[at], word)
+    and (every i in 0..at {
+      if is_last_acceptance(rulings[..at], i, word) {
+        not is_same_meaning(rulings[i].answer, rulings[at].answer)
+      }
+    })
+    and every later in at + 1..rulings.size {
+      if is_acceptance(rulings[later], word) {
+        is_same_meaning(rulings[later].answer, rulings[at].answer)
+      }
+    }
 }

@@ -17,7 +17,9 @@ pub view Notes(notes: List<Note>, listed: Listed) {
       for note in notes {
         <div>
           <dt class="word">{note.word}</dt>
-          <dd><Correction original={note.taught} overruled_by={note.overruled_by} listed={listed}/></dd>
+          <dd>
+            <Correction original={note.taught} overruled_by={note.overruled_by} listed={listed}/>
+          </dd>
         </div>
       }
     </dl>
@@ -34,16 +36,16 @@ pub view Correction(original: Str, overruled_by: Text?, listed: Listed) {
   }
 }
 
-data Phrase { word: Text, meaning: Text, author: Text }
+data PhraseRow { word: Text, meaning: Text, author: Text }
 
-Phrase is fields.Fields
+PhraseRow is fields.Fields
 
 pub view Phrasebook(room: Chamber) {
   live listed = room.terms.listed()
-  live phrases = room.phrasebook.map(entry => Phrase {
-    word: entry.turn.word,
-    meaning: entry.answer,
-    author: name_of(room.seats, entry.turn.speaker_id),
+  live phrases = room.phrasebook.map(entry => PhraseRow {
+    word: entry.word,
+    meaning: entry.meaning,
+    author: name_of(room.seats, entry.author_id),
   })
 
   live columns = [

@@ -33,7 +33,9 @@ pub view Session(room: Chamber, turn: chamber.Turn, answer: Text?) {
       <Floor key={turn.number} room={room} turn={turn} answer={answer}/>
     </div>
     <aside class="stack">
-      if not room.your_notes.is_empty() { <Notes notes={room.your_notes} listed={room.terms.listed()}/> }
+      if not room.your_notes.is_empty() {
+        <Notes notes={room.your_notes} listed={room.terms.listed()}/>
+      }
       <Phrasebook room={room}/>
       <MeaningList room={room}/>
     </aside>

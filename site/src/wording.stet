@@ -33,7 +33,7 @@ pub fn outcome(ruling: Ruling, seats: [Seat]) -> Text {
 }
 
 pub fn phrasebook_meaning(room: Chamber, word: Str) -> Text? {
-  room.phrasebook.first_where(entry => entry.turn.word == word)?.answer
+  room.phrasebook.first_where(entry => entry.word == word)?.meaning
 }
 
 // What the user has to go on for a word.
