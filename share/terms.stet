@@ -17,13 +17,13 @@ pub type Meaning = Text
 pub type Rounds = Int where 1 <= it <= max_rounds, "Choose from 1 to 5 rounds."
 pub type Meanings = List<Meaning> where min_meanings <= it.size <= max_meanings
 
-pub data Terms { title: Title, meanings: Meanings, rounds: Rounds }
+pub data Terms { title: Title, meanings: Meanings, rounds: Rounds, is_high_stakes: Bool = false }
 
 // The terms as a host types them, with a meaning on each line.
-pub data TypedTerms { title: Title, meanings: Text, rounds: Rounds = 3 }
+pub data TypedTerms { title: Title, meanings: Text, rounds: Rounds = 3, is_high_stakes: Bool = false }
 
 pub fn Terms.as_typed(self) -> TypedTerms {
-  TypedTerms { title: @title, meanings: @meanings.join("\n"), rounds: @rounds }
+  TypedTerms { title: @title, meanings: @meanings.join("\n"), rounds: @rounds, is_high_stakes: @is_high_stakes }
 }
 
 // Leaves only what can be seen, with one plain space between words. An invisible character could

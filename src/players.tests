@@ -12,15 +12,15 @@ import ./summits { convened }
 // The first of the clients is the host.
 pub data Game { code: Text, clients: Map<Text, TestClient> }
 
-pub fn begin_game(names: List<Text> = ["ann", "bo", "cy"], rounds: Int = 2) -> Game {
+pub fn begin_game(names: List<Text> = ["ann", "bo", "cy"], rounds: Int = 2, is_high_stakes: Bool = false) -> Game {
   var clients = Map<Text, TestClient>()
   for name in names { clients[name] = joined(name) }
-  begin_with(clients, rounds)
+  begin_with(clients, rounds, is_high_stakes)
 }
 
-fn begin_with(take clients: Map<Text, TestClient>, rounds: Int) -> Game {
+fn begin_with(take clients: Map<Text, TestClient>, rounds: Int, is_high_stakes: Bool) -> Game {
   host = copy clients.values()[0]
-  code = convened(host, rounds: rounds)
+  code = convened(host, rounds: rounds, is_high_stakes: is_high_stakes)
   for _, client in clients { client.send(Server.lobby.take_seat(code)) }
   host.send(Server.lobby.begin(code, lineup_of(host, code)))
   Game { code, clients }
@@ -28,9 +28,9 @@ fn begin_with(take clients: Map<Text, TestClient>, rounds: Int) -> Game {
 
 // Begins new summits with the same people until one has the luck that a scene needs.
 pub fn Game.redealt_until<E>(self, is_lucky: fn(Game) -> Bool fails E) -> Game {
-  rounds = @hosts_room().terms.rounds
+  terms = @hosts_room().terms
   for _ in 0..300 {
-    game = begin_with(@clients, rounds)
+    game = begin_with(@clients, terms.rounds, terms.is_high_stakes)
     if is_lucky(game) { return game }
   }
 

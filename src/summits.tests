@@ -5,13 +5,22 @@ import ./main { play }
 import ./players { begin_game }
 import ./summit { sample_meanings }
 
-pub fn sample_terms(title: Str = "Talks", rounds: Int = 2) -> TypedTerms {
-  TypedTerms { title, meanings: sample_meanings.join("\n"), rounds }
+pub fn sample_terms(
+  title: Str = "Talks",
+  rounds: Int = 2,
+  is_high_stakes: Bool = false,
+) -> TypedTerms {
+  TypedTerms { title, meanings: sample_meanings.join("\n"), rounds, is_high_stakes }
 }
 
 // Returns the code of a new summit.
-pub fn convened(host: TestClient, title: Str = "Talks", rounds: Int = 2) -> Text {
-  host.send(Server.summits.convene(sample_terms(title, rounds)))
+pub fn convened(
+  host: TestClient,
+  title: Str = "Talks",
+  rounds: Int = 2,
+  is_high_stakes: Bool = false,
+) -> Text {
+  host.send(Server.summits.convene(sample_terms(title, rounds, is_high_stakes)))
 }
 
 test "a summit is convened once, even if that's sent again after a crash" with scenarios {

@@ -7,7 +7,7 @@ import ../share/terms {
 
 pub fn parse(typed: TypedTerms) -> Terms {
   title = Title.of(tidy(typed.title)) else fail calls.invalid("Enter a title.", field: "title")
-  Terms { title, meanings: parse_meanings(typed.meanings), rounds: typed.rounds }
+  Terms { title, meanings: parse_meanings(typed.meanings), rounds: typed.rounds, is_high_stakes: typed.is_high_stakes }
 }
 
 fn parse_meanings(text: Str) -> Meanings {

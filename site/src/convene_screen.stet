@@ -7,7 +7,7 @@ import ./layout { Shell }
 import ./terms_fields { TermsFields }
 
 view ConveneScreen() at "/convene" in Shell {
-  var draft = Draft<TypedTerms>.blank()
+  var draft = Draft<TypedTerms>.blank().preset((edit new) => new.is_high_stakes.set(true))
 
   <title>"Host a summit"</title>
   <div class="sheet stack">

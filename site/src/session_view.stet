@@ -7,6 +7,7 @@ import ./how_to_play { HowToPlayButton }
 import ./minutes { LatestRuling, Minutes }
 import ./papers { MeaningList, Notes, Phrasebook }
 import ./placards { Placards }
+import ./stakes_badge { StakesBadge }
 
 pub view Session(room: Chamber, turn: chamber.Turn, answer: Text?) {
   live you = room.seats.first_where(seat => seat.is_you)
@@ -20,6 +21,7 @@ pub view Session(room: Chamber, turn: chamber.Turn, answer: Text?) {
       <h1>{room.terms.title}</h1>
       <p>"Round {@round} of {room.terms.rounds}"</p>
     </hgroup>
+    <StakesBadge is_high_stakes={room.terms.is_high_stakes}/>
     <div class="row end">
       <HowToPlayButton/>
       if @you?.has_left == false { <WalkOutButton code={room.code}/> }

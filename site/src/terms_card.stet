@@ -2,6 +2,7 @@
 import editing { Draft }
 import ../../src/chamber { Chamber }
 import ../../src/lobby
+import ./stakes_badge { StakesBadge }
 import ./terms_fields { TermsFields }
 
 pub view TermsCard(room: Chamber, edit is_editing: Bool) {
@@ -15,6 +16,7 @@ pub view TermsCard(room: Chamber, edit is_editing: Bool) {
     if @is_editing {
       <TermsEditor room={room} on.close={@is_editing = false}/>
     } else {
+      <p><StakesBadge is_high_stakes={room.terms.is_high_stakes}/></p>
       <p class="muted">
         "{room.terms.rounds.with_noun("round", "rounds")}, with a word for each of these {room.terms.meanings.size} meanings."
       </p>

@@ -51,4 +51,8 @@ pub view TermsFields(edit draft: Draft<TypedTerms>) {
       }
     </select>
   </label>
+  <div>
+    <label><input type="checkbox" checked={edit @draft.is_high_stakes}/> "High stakes"</label>
+    <small class="muted">"Challenges are scarce, and inventions pay."</small>
+  </div>
 }
