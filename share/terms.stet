@@ -20,10 +20,20 @@ pub type Meanings = List<Meaning> where min_meanings <= it.size <= max_meanings
 pub data Terms { title: Title, meanings: Meanings, rounds: Rounds, is_high_stakes: Bool = false }
 
 // The terms as a host types them, with a meaning on each line.
-pub data TypedTerms { title: Title, meanings: Text, rounds: Rounds = 3, is_high_stakes: Bool = false }
+pub data TypedTerms {
+  title: Title,
+  meanings: Text,
+  rounds: Rounds = 3,
+  is_high_stakes: Bool = false,
+}
 
 pub fn Terms.as_typed(self) -> TypedTerms {
-  TypedTerms { title: @title, meanings: @meanings.join("\n"), rounds: @rounds, is_high_stakes: @is_high_stakes }
+  TypedTerms {
+    title: @title,
+    meanings: @meanings.join("\n"),
+    rounds: @rounds,
+    is_high_stakes: @is_high_stakes,
+  }
 }
 
 // Leaves only what can be seen, with one plain space between words. An invisible character could

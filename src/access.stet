@@ -56,6 +56,12 @@ pub fn check_listener(turn: Turn, user_id: Str) {
   }
 }
 
+pub fn check_challenger(summit: Summit, user_id: Str) {
+  if summit.terms.is_high_stakes and not summit.holds_card(user_id) {
+    fail calls.forbidden("You've spent your challenge card, so you can only accept.")
+  }
+}
+
 // Says why this member can't put anyone out, however long the summit has waited.
 pub fn obstacle_to_putting_out(db: State, user_id: Str, code: Str, summit: Summit) -> Text? {
   if db.is_awaiting(code, summit, user_id) { return "Make your own move first." }

@@ -42,9 +42,10 @@ test "only staff can tell what a member's email address is" with scenarios {
 
 test "nobody else can tell whether a delegate has accepted or challenged" with scenarios {
   set_time_limit(5m)
+  is_high_stakes = each(false, true)
   two_worlds.run(play, worlds => {
     // Di never responds, so there's no ruling, whatever the outsiders try.
-    game = begin_game(["ann", "bo", "cy", "di"])
+    game = begin_game(["ann", "bo", "cy", "di"], is_high_stakes: is_high_stakes)
     (bo, bo_id) = (game.client("bo"), game.room("bo").seats[1].id)
     game.translate("ann", "hat")
     _ = worlds.secretly_either(

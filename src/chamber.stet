@@ -50,6 +50,7 @@ pub data Seat {
   is_awaited: Bool,
   has_left: Bool,
   was_put_out: Bool,
+  has_card: Bool,
   reputation: Int,
 }
 
@@ -81,6 +82,12 @@ export query server_time(_user: User, now: Now) -> Moment { now }
 fn chamber_for(db: State, user: User, code: Str) -> Chamber {
   summit = access.as_member(db, user.id, code)
   awaited_ids = db.awaited_ids(code, summit)
+  your_response = if summit.stage.turn() is some(turn) {
+    access.response(db, user, code, turn)
+  } else {
+    none
+  }
+
   Chamber {
     code,
     terms: summit.terms,
@@ -94,17 +101,15 @@ fn chamber_for(db: State, user: User, code: Str) -> Chamber {
       is_awaited: awaited_ids.has(delegate.id),
       has_left: delegate.has_left,
       was_put_out: delegate.was_put_out,
+      has_card: summit.holds_card(delegate.id)
+        and not (delegate.id == user.id and your_response is some(:challenge)),
       reputation: reputation.of(summit.rulings, delegate.id),
     }),
     stage: summit.stage,
     deadline: summit.deadline(),
     may_put_out: access.obstacle_to_putting_out(db, user.id, code, summit) is none,
     your_notes: phrasebook.notes(summit.rulings, access.vocabulary(db, user, code)),
-    your_response: if summit.stage.turn() is some(turn) {
-      access.response(db, user, code, turn)
-    } else {
-      none
-    },
+    your_response,
     rulings: summit.rulings,
     phrasebook: phrasebook.entries(summit.rulings),
     results: access.original_meanings(db, user, code).map(it => results.Results(summit, it)),

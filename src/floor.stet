@@ -49,7 +49,8 @@ export mutation respond(
     == ((old db).summits.row(code) is some(was)
       and was.stage is :responding(speech)
       and speech.turn.number == turn_number
-      and (old db).is_awaiting(code, was, tx.user_id))
+      and (old db).is_awaiting(code, was, tx.user_id)
+      and (response is :accept or not was.terms.is_high_stakes or was.holds_card(tx.user_id)))
   claim if succeeds {
     db.responses.row((code, turn_number, tx.user_id)) == Private(tx.user_id, response)
   }
@@ -62,6 +63,7 @@ export mutation respond(
     fail calls.invalid("You've already responded, and can't take that back.")
   }
 
+  if response is :challenge { access.check_challenger(summit, tx.user_id) }
   db.responses.insert((code, turn.number, tx.user_id), Private(tx.user_id, response))
   referee.move_on(edit db, code, tx.now)
 }

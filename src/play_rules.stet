@@ -1,5 +1,6 @@
 // The rules of play, which `State.rules` holds every mutation to. `was` is a summit before a
 // change, and `now` is the same one after it.
+import server/private_rows { Private }
 import server/saved_state
 import ./rulings { Response, Ruling, Speech, Turn }
 import ./state { State, all_edits }
@@ -21,6 +22,14 @@ pub fn keep(before: State, after: State, edit tx: saved_state.Tx) {
 
   kept_listeners = tx.keeps_rule("the other delegates each respond for themselves", own_response)
   proved require kept_listeners
+
+  had_card = after.responses.all_changes(before.responses, (key, _, added) => {
+    (some(summit), some(sealed)) = (before.summits.get(key.0), added) else return true
+    not (summit.terms.is_high_stakes and is_challenge(sealed)) or summit.holds_card(key.2)
+  })
+
+  kept_cards = tx.keeps_rule("at high stakes, a challenge needs a card", had_card)
+  proved require kept_cards
 
   own_answer =
     all_edits(before, after, (_, was, now) => { speaker_answers_once(was, now, tx.user_id) })
@@ -71,6 +80,11 @@ fn may_respond(was: Summit?, turn_number: Int, user_id: Str) -> Bool {
   speech.turn.number == turn_number
     and speech.turn.speaker_id != user_id
     and summit.present_ids().has(user_id)
+}
+
+// The claim in main.stet lets only `State.rules` reach this.
+fn is_challenge(sealed: Private<Response>) -> Bool {
+  sealed.read(private_rows.read_as(sealed.owner)) is some(:challenge)
 }
 
 fn history_is_kept(was: Summit, now: Summit) -> Bool {

@@ -12,7 +12,11 @@ import ./summits { convened }
 // The first of the clients is the host.
 pub data Game { code: Text, clients: Map<Text, TestClient> }
 
-pub fn begin_game(names: List<Text> = ["ann", "bo", "cy"], rounds: Int = 2, is_high_stakes: Bool = false) -> Game {
+pub fn begin_game(
+  names: List<Text> = ["ann", "bo", "cy"],
+  rounds: Int = 2,
+  is_high_stakes: Bool = false,
+) -> Game {
   var clients = Map<Text, TestClient>()
   for name in names { clients[name] = joined(name) }
   begin_with(clients, rounds, is_high_stakes)
@@ -79,6 +83,11 @@ pub fn Game.verdicts(self) -> List<Verdict> { @hosts_room().rulings.map(ruling =
 
 pub fn Game.awaited(self) -> List<Text> {
   @hosts_room().seats.filter(seat => seat.is_awaited).map(seat => seat.name)
+}
+
+// Those whose placards have a card on this player's screen.
+pub fn Game.card_holders(self, viewer: Str = "ann") -> List<Text> {
+  @room(viewer).seats.filter(seat => seat.has_card).map(seat => seat.name)
 }
 
 // What they were taught that the word on the floor means.

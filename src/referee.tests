@@ -1,5 +1,5 @@
 // Plays generated summits through the real mutations, beside a plain model that keeps one meaning
-// for each word and one score for each delegate.
+// for each word, one score for each delegate and a set of spent cards.
 import server/private_rows { Private }
 import server/saved_state
 import ./deal { Deal }
@@ -12,12 +12,18 @@ type Luck = Int where 0 <= it < 24
 // What the delegate who is waited for does next, unless the host puts them out.
 data Move { luck: Luck, is_bold: Bool }
 
-data Model { meanings: Map<Text, Text>, scores: Map<Text, Int>, challengers: List<Text> = [] }
+data Model {
+  meanings: Map<Text, Text>,
+  scores: Map<Text, Int>,
+  challengers: List<Text> = [],
+  spent: Set<Text> = Set(),
+}
 
 fn Model.rule_on(edit self, speech: rulings.Speech) {
   is_right = @meanings.get(speech.turn.word) == speech.answer
   if @challengers.is_empty() { @meanings[speech.turn.word] = speech.answer }
   for challenger in replace(edit @challengers, []) {
+    @spent.add(challenger)
     @scores.get_or_insert(speech.turn.speaker_id, 0) += if is_right { 1 } else { -1 }
     @scores.get_or_insert(challenger, 0) += if is_right { -1 } else { 1 }
   }
@@ -42,12 +48,22 @@ fn make_move(edit db: State, edit model: Model, move: Move, time: Moment) {
     answer: Text = if move.is_bold { sample_meanings[move.luck % 8] } else { truth }
     floor.translate(edit db, edit tx, "S", turn.number, answer)
   } else {
-    response: rulings.Response = if move.is_bold { :challenge } else { :accept }
-    floor.respond(edit db, edit tx, "S", saved(before).current_turn().number, response)
-    if move.is_bold { model.challengers.push(id) }
+    number = saved(before).current_turn().number
+    may_challenge = not (saved(before).terms.is_high_stakes and model.spent.has(id))
+    if move.is_bold and may_challenge {
+      floor.respond(edit db, edit tx, "S", number, :challenge)
+      model.challengers.push(id)
+    } else {
+      if move.is_bold {
+        expect floor.respond(edit db, edit tx, "S", number, :challenge) fails _
+      }
+
+      floor.respond(edit db, edit tx, "S", number, :accept)
+    }
   }
 
   if saved(before).stage is :responding(speech) and awaited.size == 1 { model.rule_on(speech) }
+  if saved(db).stage is :translating(next) { _ = model.spent.swap_remove(next.speaker_id) }
   saved_state.run_rules(before, db, edit tx)
   expect tx.broken_rule is none
 }
@@ -57,6 +73,7 @@ test "any summit comes to an end, with the scores of a plain model" (moves: List
   ids = everyone[..each(2, 3, 4)]
   var begun = gathering(ids)
   begun.terms.rounds = 5
+  begun.terms.is_high_stakes = each(false, true)
   script = Deal(begun.terms, ids).script
   begun.move_to(:translating(script.turns[0]), Moment.epoch())
 
@@ -74,6 +91,10 @@ test "any summit comes to an end, with the scores of a plain model" (moves: List
     if saved(db).stage is :over(_) { break }
     make_move(edit db, edit model, cycle[i % cycle.size], Moment.epoch() + 5m * (i + 1))
     expect ids.map(id => reputation.of(saved(db).rulings, id)) == model.scores.values()
+    if begun.terms.is_high_stakes and saved(db).stage is not :over(_) {
+      expect ids.filter(id => saved(db).holds_card(id))
+        == saved(db).present_ids().filter(id => not model.spent.has(id))
+    }
   }
 
   expect saved(db).stage is :over(_)

@@ -10,7 +10,7 @@ import ./state { State }
 import ./zero_sum
 
 // The word and the answer are those that will be judged, and the deadline is the real one. The
-// placards say who is the user, who has left and how, and who is awaited.
+// placards say who is the user, who has left and how, who is awaited and who holds a card.
 pub spec fn floor_is_true(room: Chamber, db: State, user_id: Str, code: Str) -> Bool {
   summit = db.summits.row(code) else return false
   room.stage == summit.stage
@@ -21,6 +21,8 @@ pub spec fn floor_is_true(room: Chamber, db: State, user_id: Str, code: Str) -> 
     and every seat in room.seats {
       seat.is_you == (seat.id == user_id)
         and seat.is_awaited == db.is_awaiting(code, summit, seat.id)
+        and seat.has_card
+          == (summit.holds_card(seat.id) and not (seat.is_you and room.your_response == :challenge))
     }
 }
 

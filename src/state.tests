@@ -174,6 +174,19 @@ test "a response is filed under its sender, belongs to them, and follows an answ
   expect broken_rule(unanswered, "bo", it => put_response(edit it, "bo", :accept)) == rule
 }
 
+test "at high stakes, a challenge needs a card" {
+  var db = challenged_by([])
+  earlier = Ruling { turn: first_turn, answer: "tea", challenger_ids: ["bo"], verdict: :exposed }
+  _ = db.summits.update("S", it => it.rulings.push(earlier))
+  expect broken_rule(db, "bo", it => put_response(edit it, "bo", :challenge)) is none
+
+  _ = db.summits.update("S", it => { it.terms.is_high_stakes = true })
+  expect broken_rule(db, "bo", it => put_response(edit it, "bo", :challenge))
+    == "at high stakes, a challenge needs a card"
+  expect broken_rule(db, "bo", it => put_response(edit it, "bo", :accept)) is none
+  expect broken_rule(db, "cy", it => put_response(edit it, "cy", :challenge)) is none
+}
+
 test "only the speaker answers, and only once" {
   (rule, waiting) = ("only the speaker answers, and only once", at_stage(:translating(first_turn)))
   expect broken_by_edit(waiting, "ann", it => { it.stage = :responding(bluff) }) is none

@@ -2,6 +2,7 @@
 import calls
 import ../share/nations { Nation }
 import ../share/terms { Terms, max_delegates }
+import ./cards
 import ./reputation
 import ./rulings { Ruling, Speech, Turn }
 
@@ -148,6 +149,19 @@ pub fn Summit.open_turn(self, number: Int) -> Turn {
   }
 
   turn
+}
+
+// A challenge that's yet to be ruled on is a secret, so it doesn't count here.
+pub fn Summit.holds_card(self, id: Str) -> Bool {
+  claim result
+    == (@terms.is_high_stakes
+      and @stage.turn() is some(open)
+      and (any it in @delegates { it.id == id and not it.has_left })
+      and (open.speaker_id == id or not cards.is_spent(@rulings, id)))
+
+  turn = @stage.turn() else return false
+  if not @terms.is_high_stakes or not @present_ids().has(id) { return false }
+  id == turn.speaker_id or not cards.is_spent(@rulings, id)
 }
 
 pub fn Summit.walk_out(edit self, user_id: Str) {

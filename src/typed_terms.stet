@@ -7,7 +7,12 @@ import ../share/terms {
 
 pub fn parse(typed: TypedTerms) -> Terms {
   title = Title.of(tidy(typed.title)) else fail calls.invalid("Enter a title.", field: "title")
-  Terms { title, meanings: parse_meanings(typed.meanings), rounds: typed.rounds, is_high_stakes: typed.is_high_stakes }
+  Terms {
+    title,
+    meanings: parse_meanings(typed.meanings),
+    rounds: typed.rounds,
+    is_high_stakes: typed.is_high_stakes,
+  }
 }
 
 fn parse_meanings(text: Str) -> Meanings {

@@ -22,7 +22,7 @@ fn json_reply(body: Str) -> TestResponse {
 const visit = `{"inside": {"code": "S", "host": "ann", "is_host": true,`
   + `"terms": {"title": "T", "meanings": ["a", "b", "c", "d", "e", "f", "g", "h"], "rounds": 1},`
   + `"seats": [{"id": "a", "name": "ann", "nation": "vesk", "is_you": true, "is_awaited": true,`
-  + `"has_left": false, "was_put_out": false, "reputation": 10}],`
+  + `"has_left": false, "was_put_out": false, "has_card": false, "reputation": 10}],`
   + `"stage": {"translating": {"number": 0, "speaker_id": "a", "word": "zub"}},`
   + `"deadline": "DEADLINE", "may_put_out": false,`
   + `"your_notes": [], "rulings": [], "phrasebook": []}}`
