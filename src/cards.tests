@@ -1,4 +1,5 @@
 import tasks
+import test_tabs { css }
 import server/scenarios { kill, start, wait }
 import ./floor
 import ./main { play }
@@ -101,5 +102,59 @@ test "with high stakes off there are no cards, and a delegate can challenge ever
     game.play_turn("yak", challengers: ["cy"])
     game.play_turn("emu", challengers: ["cy"])
     expect game.reputations() == [9, 9, 12]
+  })
+}
+
+// ## Through the page
+
+test "placards show who holds a card, and others' screens don't show a secret challenge"
+    with test_tabs {
+  set_time_limit(2m)
+  response = each("Accept", "Challenge")
+  play(() => {
+    game = high_stakes()
+    game.translate("ann", "yak")
+    (ann, bo, cy) = (game.open("ann"), game.open("bo"), game.open("cy"))
+    cy.click(response)
+    wait(2s)
+    for tab in [ann, bo] {
+      expect tab.texts(css(".hand")) == ["Holds a card", "Holds a card", "Holds a card"]
+      expect tab.texts(css(".doing")) == ["Has spoken", "Deciding…", "Has responded"]
+    }
+
+    bo.click("Accept")
+    wait(2s)
+    cys = if response == "Accept" { "Holds a card" } else { "No card" }
+    expect ann.texts(css(".hand")) == ["Holds a card", "Holds a card", cys]
+  })
+}
+
+test "someone with no card can only accept, and is told whether it will come back" with test_tabs {
+  set_time_limit(2m)
+  returns = "You get it back when you're next handed a word."
+  (name, rounds, outlook) = each(
+    ("di", 1, returns),
+    ("ann", 2, returns),
+    ("ann", 1, "You have no turn left, so it won't come back."),
+  )
+  play(() => {
+    game = begin_game(["ann", "bo", "cy", "di"], rounds: rounds, is_high_stakes: true)
+    game.play_turn("wombat", challengers: ["cy"])
+    game.play_turn("yak", challengers: [name])
+    game.translate("cy", "emu")
+    tab = game.open(name)
+    expect tab.is_disabled("Challenge") and tab.texts(css(".no-card")) == ["{no_card} {outlook}"]
+    tab.click("Accept")
+    expect game.room(name).your_response == :accept
+  })
+}
+
+test "with high stakes off, the table says nothing of cards" with test_tabs {
+  play(() => {
+    game = begin_game()
+    game.play_turn("yak", challengers: ["cy"])
+    game.translate("bo", "emu")
+    tab = game.open("cy")
+    expect not tab.is_disabled("Challenge") and not tab.screen().contains("card")
   })
 }

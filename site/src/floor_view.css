@@ -32,7 +32,7 @@
   background: #0004;
   font-size: .92rem;
 }
-.waiting { color: var(--brass) }
+.waiting, .no-card { color: var(--brass) }
 
 form { width: 100%; max-width: none; justify-items: center }
 .choices { display: flex; flex-wrap: wrap; justify-content: center; gap: .4rem }
@@ -72,7 +72,8 @@ form { width: 100%; max-width: none; justify-items: center }
   text-align: center;
   white-space: normal;
 }
-.responses button:hover { translate: 0 -2px }
+.responses button:enabled:hover { translate: 0 -2px }
+.responses button:disabled { box-shadow: none; opacity: .4 }
 .responses strong {
   display: flex;
   align-items: center;

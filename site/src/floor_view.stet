@@ -39,7 +39,7 @@ pub view Floor(room: Chamber, turn: Turn, answer: Text?) {
     } else if answer is none {
       <AnswerForm room={room} turn={turn} listed={@listed}/>
     } else {
-      <ResponseButtons code={room.code} turn={turn}/>
+      <ResponseButtons room={room} turn={turn}/>
     }
     if room.deadline is some(deadline) {
       <Deadline key={deadline} room={room} turn={turn} deadline={deadline}/>
@@ -105,12 +105,15 @@ view AnswerForm(room: Chamber, turn: Turn, listed: Listed) {
   </form>
 }
 
-view ResponseButtons(code: Text, turn: Turn) {
+view ResponseButtons(room: Chamber, turn: Turn) {
+  live has_card = room.seats.any(seat => seat.is_you and seat.has_card)
+  live may_challenge = @has_card or not room.terms.is_high_stakes
+
   <div class="responses">
     <button
       class="plain accept"
       aria-label="Accept"
-      on.click={await Server.floor.respond(code, turn.number, :accept)}
+      on.click={await Server.floor.respond(room.code, turn.number, :accept)}
     >
       <strong><Icon name={icons.handshake}/>"Accept"</strong>
       <small>"If everyone does, it becomes true"</small>
@@ -118,10 +121,33 @@ view ResponseButtons(code: Text, turn: Turn) {
     <button
       class="plain challenge"
       aria-label="Challenge"
-      on.click={await Server.floor.respond(code, turn.number, :challenge)}
+      disabled={not @may_challenge}
+      on.click={await Server.floor.respond(room.code, turn.number, :challenge)}
     >
       <strong><Icon name={icons.swords}/>"Challenge"</strong>
-      <small>"Stake a point that it's wrong"</small>
+      <small>
+        if @has_card {
+          "Spend your card, and stake a point that it's wrong"
+        } else {
+          "Stake a point that it's wrong"
+        }
+      </small>
     </button>
   </div>
+  if not @may_challenge {
+    <p class="no-card">
+      "You've spent your challenge card, so you can only accept. "
+      if has_turn_to_come(room, turn) {
+        "You get it back when you're next handed a word."
+      } else {
+        "You have no turn left, so it won't come back."
+      }
+    </p>
+  }
+}
+
+// Each delegate speaks once a round, in order of seating.
+fn has_turn_to_come(room: Chamber, turn: Turn) -> Bool {
+  seat = room.seats.find_where(it => it.is_you) else return false
+  (room.terms.rounds - 1) * room.seats.size + seat > turn.number
 }

@@ -24,6 +24,21 @@
 .name { display: flex; align-items: baseline; gap: .3rem }
 .name strong { font: 700 1.15rem/1.4 var(--font-heading) }
 .awaited .doing { color: var(--primary-text); font-weight: 700 }
+.hand {
+  display: flex;
+  grid-column: 1;
+  align-items: center;
+  justify-self: start;
+  gap: .3em;
+  margin-block: .2rem;
+  padding: 0 .4rem;
+  border: 1px dashed var(--muted-foreground);
+  border-radius: 4px;
+  color: var(--muted-foreground);
+  font-size: .75rem;
+  white-space: nowrap;
+}
+.hand.held { border: 1px solid transparent; background: var(--brass); color: var(--ink); font-weight: 600 }
 .score {
   grid-area: 1 / 2 / span 3;
   align-self: center;

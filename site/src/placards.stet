@@ -1,9 +1,10 @@
 // The delegates around the table, each with their reputation and what they're doing.
+import icons { Icon }
 import ../../src/chamber { Seat }
 import ./flag { Flag }
 import ./wording { departure }
 
-pub view Placards(seats: List<Seat>, speaker_id: Str, is_answered: Bool) {
+pub view Placards(seats: List<Seat>, speaker_id: Str, is_answered: Bool, is_high_stakes: Bool) {
   <ol class="placards" aria-label="Delegates">
     for seat in seats {
       is_speaker = seat.id == speaker_id
@@ -20,6 +21,11 @@ pub view Placards(seats: List<Seat>, speaker_id: Str, is_answered: Bool) {
             {activity(is_speaker, is_answered, seat.is_awaited)}
           }
         </p>
+        if seat.has_card {
+          <p class="hand held"><Icon name={icons.swords}/>"Holds a card"</p>
+        } else if is_high_stakes and not seat.has_left {
+          <p class="hand">"No card"</p>
+        }
         <p class="score"><b>"{seat.reputation}"</b><small>" reputation"</small></p>
       </li>
     }

@@ -28,7 +28,12 @@ pub view Session(room: Chamber, turn: chamber.Turn, answer: Text?) {
       if room.is_host { <AdjournButton code={room.code}/> }
     </div>
   </header>
-  <Placards seats={room.seats} speaker_id={turn.speaker_id} is_answered={answer is not none}/>
+  <Placards
+    seats={room.seats}
+    speaker_id={turn.speaker_id}
+    is_answered={answer is not none}
+    is_high_stakes={room.terms.is_high_stakes}
+  />
   <div class="desk" class.answered={answer is not none}>
     <div class="stack">
       <LatestRuling room={room}/>
