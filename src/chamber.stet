@@ -51,7 +51,7 @@ pub data Seat {
   has_left: Bool,
   was_put_out: Bool,
   has_card: Bool,
-  reputation: Int,
+  reputation: Int,  // from play, without any prize
 }
 
 export query visit(user: User, db: State, code: Text) -> Visit {

@@ -1,10 +1,12 @@
 // Plays generated summits through the real mutations, beside a plain model that keeps one meaning
-// for each word, one score for each delegate and a set of spent cards.
+// and author for each word, one score for each delegate and a set of spent cards.
 import server/private_rows { Private }
 import server/saved_state
 import ./deal { Deal }
 import ./floor
+import ./phrasebook
 import ./reputation
+import ./results { Results }
 import ./summit { gathering, sample_meanings }
 
 type Luck = Int where 0 <= it < 24
@@ -17,11 +19,18 @@ data Model {
   scores: Map<Text, Int>,
   challengers: List<Text> = [],
   spent: Set<Text> = Set(),
+  authors: Map<Text, Text> = Map(),
 }
 
 fn Model.rule_on(edit self, speech: rulings.Speech) {
   is_right = @meanings.get(speech.turn.word) == speech.answer
-  if @challengers.is_empty() { @meanings[speech.turn.word] = speech.answer }
+  if @challengers.is_empty() {
+    @meanings[speech.turn.word] = speech.answer
+    if not is_right or not @authors.has(speech.turn.word) {
+      @authors[speech.turn.word] = speech.turn.speaker_id
+    }
+  }
+
   for challenger in replace(edit @challengers, []) {
     @spent.add(challenger)
     @scores.get_or_insert(speech.turn.speaker_id, 0) += if is_right { 1 } else { -1 }
@@ -98,4 +107,18 @@ test "any summit comes to an end, with the scores of a plain model" (moves: List
   }
 
   expect saved(db).stage is :over(_)
+  expect phrasebook.entries(saved(db).rulings).all(it => model.authors.get(it.word) == it.author_id)
+  for original in script.dictionary {
+    if begun.terms.is_high_stakes and model.meanings.get(original.word) != original.meaning {
+      author = model.authors.get(original.word) else panic("someone changed it")
+      model.scores.get_or_insert(author, 0) += 2
+    }
+  }
+
+  best = saved(db).present_ids().filter_map(id => model.scores.get(id).map(it => it)).max()
+  for standing in Results(saved(db), script.dictionary).standings {
+    expect model.scores.get(standing.id) == standing.total
+    expect standing.is_winner
+      == (saved(db).present_ids().has(standing.id) and best == standing.total)
+  }
 }

@@ -1,7 +1,8 @@
-// The score, which is added up from the rulings.
+// The score, which is added up from the rulings and, at the end, any prizes.
 import ./rulings { Ruling, Verdict }
 
 pub const starting_reputation = 10
+const prize_per_invention = 2
 
 // What a speaker wins from each challenger.
 table speakers_gain(verdict: Verdict) -> Int {
@@ -42,16 +43,28 @@ pub fn of(rulings: [Ruling], delegate_id: Str) -> Int {
   starting_reputation + rulings.sum(ruling => change(ruling, delegate_id))
 }
 
-// Returns those of the contenders who have the best reputation.
-pub fn leaders(rulings: [Ruling], contender_ids: [Text]) -> List<Text> {
+// `payee_ids` has an author once for each invention that they're paid for.
+pub fn prize(payee_ids: [Text], delegate_id: Str) -> Int {
+  prize_per_invention * payee_ids.count(id => id == delegate_id)
+}
+
+pub fn total(rulings: [Ruling], payee_ids: [Text], delegate_id: Str) -> Int {
+  claim result == score(rulings, delegate_id) + 2 * payee_ids.count(id => id == delegate_id)
+
+  of(rulings, delegate_id) + prize(payee_ids, delegate_id)
+}
+
+// Returns those of the contenders who have the best total.
+pub fn leaders(rulings: [Ruling], payee_ids: [Text], contender_ids: [Text]) -> List<Text> {
   claim every id: Text {
     result.has(id)
-      == (contender_ids.has(id)
-        and every rival in contender_ids { score(rulings, rival) <= score(rulings, id) })
+      == (contender_ids.has(id) and every rival in contender_ids {
+        total(rulings, payee_ids, rival) <= total(rulings, payee_ids, id)
+      })
   }
 
-  best = contender_ids.map(id => of(rulings, id)).max() else return []
-  contender_ids.filter(id => of(rulings, id) == best)
+  best = contender_ids.map(id => total(rulings, payee_ids, id)).max() else return []
+  contender_ids.filter(id => total(rulings, payee_ids, id) == best)
 }
 
 // ## What the claims mean

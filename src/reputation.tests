@@ -18,13 +18,13 @@ test "each challenger stakes one point against one of the speaker's" {
     ruled("cy", :accepted, []),
   ]
   expect everyone.map(id => of(history, id)) == [12, 8, 10]
-  expect leaders(history, everyone) == ["ann"]
+  expect leaders(history, [], everyone) == ["ann"]
 }
 
 test "reputation can fall below zero, and a tie is shared" {
   history = List.filled(6, ruled("ann", :exposed, ["bo", "cy"]))
   expect everyone.map(id => of(history, id)) == [-2, 16, 16]
-  expect leaders(history, everyone) == ["bo", "cy"]
-  expect leaders(history, ["ann"]) == ["ann"]
-  expect leaders([], everyone) == everyone and leaders(history, []).is_empty()
+  expect leaders(history, [], everyone) == ["bo", "cy"]
+  expect leaders(history, [], ["ann"]) == ["ann"]
+  expect leaders([], [], everyone) == everyone and leaders(history, [], []).is_empty()
 }

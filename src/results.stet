@@ -1,63 +1,86 @@
 // How a summit turned out.
 import ./language { Entry }
 import ./phrasebook
+import ./prizes
 import ./reputation
 import ./rulings { Ruling, is_same_meaning }
 import ./summit { Summit }
 
 pub data Results { standings: List<Standing>, words: List<WordFate> }
 
-// Those who tie share a place, and someone who left has none.
-pub data Standing { key id: Text, place: Int?, is_winner: Bool, inventions: Int, catches: Int }
+// Those who tie share a place, and someone who left has none. `total` is their reputation from play
+// and their `prize`.
+pub data Standing {
+  key id: Text,
+  place: Int?,
+  is_winner: Bool,
+  inventions: Int,
+  catches: Int,
+  prize: Int,
+  total: Int,
+}
 
-pub data WordFate { word: Text, original: Text, overruled_by: Text? }
+pub data WordFate { word: Text, original: Text, overruled_by: Text?, payee_id: Text? }
 
-pub spec fn Results.names_the_winners(self, summit: Summit) -> Bool {
+pub spec fn Results.are_true(self, summit: Summit, dictionary: [Entry]) -> Bool {
   (every id in summit.delegate_ids() {
     any it in @standings { it.id == id }
-  }) and every it in @standings { it.is_winner == summit.is_won_by(it.id) }
+  }) and every it in @standings { it.is_true(summit, dictionary) }
+}
+
+spec fn Standing.is_true(self, summit: Summit, dictionary: [Entry]) -> Bool {
+  @is_winner == summit.is_won_by(dictionary, @id)
+    and @prize == prizes.earned(summit, dictionary, @id)
+    and @total == summit.total(dictionary, @id)
 }
 
 // `originals` has each word that was ruled on.
 pub fn Results.new(summit: Summit, originals: [Entry]) -> Results {
-  claim result.names_the_winners(summit)
+  claim result.are_true(summit, originals)
 
-  standings = summit.delegate_ids().map(id => standing(summit, originals, id))
+  payee_ids = prizes.payee_ids(summit, originals)
+  winner_ids = summit.winner_ids(originals)
+  standings = summit.delegate_ids().map(id => Standing {
+    id,
+    place: place_of(summit, payee_ids, id),
+    is_winner: winner_ids.has(id),
+    inventions: if summit.terms.is_high_stakes {
+      payee_ids.count(it => it == id)
+    } else {
+      changes_made(summit.rulings, originals, id)
+    },
+    catches: summit.rulings.count(it => it.verdict is :exposed and it.challenger_ids.has(id)),
+    prize: reputation.prize(payee_ids, id),
+    total: reputation.total(summit.rulings, payee_ids, id),
+  })
+
   Results {
     standings: standings.sorted_by(it => it.place else Int.max_value()),
     words: originals.map(entry => WordFate {
       word: entry.word,
       original: entry.meaning,
       overruled_by: phrasebook.overruling(summit.rulings, entry),
+      payee_id: prizes.payee(summit, entry),
     }),
   }
 }
 
-fn standing(summit: Summit, originals: [Entry], id: Str) -> Standing {
-  claim result.id == id and result.is_winner == summit.is_won_by(id)
+fn place_of(summit: Summit, payee_ids: [Text], id: Str) -> Int? {
+  contenders = summit.present_ids()
+  if not contenders.has(id) { return none }
+  total = reputation.total(summit.rulings, payee_ids, id)
+  1 + contenders.count(rival => reputation.total(summit.rulings, payee_ids, rival) > total)
+}
 
-  history = summit.rulings
-  var inventions = 0
+fn changes_made(history: [Ruling], originals: [Entry], id: Str) -> Int {
+  var changes = 0
   for i, ruling in history {
     if ruling.turn.speaker_id == id and changed_the_language(history[..i], ruling, originals) {
-      inventions += 1
+      changes += 1
     }
   }
 
-  Standing {
-    id,
-    place: place_of(summit, id),
-    is_winner: summit.winner_ids().has(id),
-    inventions,
-    catches: history.count(it => it.verdict is :exposed and it.challenger_ids.has(id)),
-  }
-}
-
-fn place_of(summit: Summit, id: Str) -> Int? {
-  contenders = summit.present_ids()
-  if not contenders.has(id) { return none }
-  score = reputation.of(summit.rulings, id)
-  1 + contenders.count(rival => reputation.of(summit.rulings, rival) > score)
+  changes
 }
 
 fn changed_the_language(earlier: [Ruling], ruling: Ruling, originals: [Entry]) -> Bool {

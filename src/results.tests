@@ -28,12 +28,44 @@ test "ties share a place, a leader who walked out has none, and only a new meani
   ]
 
   Results { standings, words } = Results(ended, [Entry { word: "zub", meaning: "soup" }])
-  expect words == [WordFate { word: "zub", original: "soup", overruled_by: "HAT" }]
+  expect words == [WordFate { word: "zub", original: "soup", overruled_by: "HAT", payee_id: none }]
   expect standings == [
-    Standing { id: "cy", place: 1, is_winner: true, inventions: 1, catches: 0 },
-    Standing { id: "di", place: 1, is_winner: true, inventions: 0, catches: 0 },
-    Standing { id: "ann", place: 3, is_winner: false, inventions: 0, catches: 0 },
-    Standing { id: "bo", place: none, is_winner: false, inventions: 0, catches: 1 },
+    Standing {
+      id: "cy",
+      place: 1,
+      is_winner: true,
+      inventions: 1,
+      catches: 0,
+      prize: 0,
+      total: 10,
+    },
+    Standing {
+      id: "di",
+      place: 1,
+      is_winner: true,
+      inventions: 0,
+      catches: 0,
+      prize: 0,
+      total: 10,
+    },
+    Standing {
+      id: "ann",
+      place: 3,
+      is_winner: false,
+      inventions: 0,
+      catches: 0,
+      prize: 0,
+      total: 8,
+    },
+    Standing {
+      id: "bo",
+      place: none,
+      is_winner: false,
+      inventions: 0,
+      catches: 1,
+      prize: 0,
+      total: 12,
+    },
   ]
 }
 

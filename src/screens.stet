@@ -64,11 +64,12 @@ pub proof fn placards_add_up(room: Chamber, db: State, code: Text) {
   }
 }
 
-// A summit that's over shows who won. deal_rules.stet sees to it that it has a script.
+// A summit that's over shows what was paid and who won. deal_rules.stet sees to it that it has a
+// script.
 pub spec fn winners_are_true(room: Chamber, db: State, code: Str) -> Bool {
   summit = db.summits.row(code) else return false
   match room.results {
-    some(results) => summit.stage is :over(_) and results.names_the_winners(summit)
+    some(results) => summit.stage is :over(_) and results.are_true(summit, db.dictionary(code))
     none => summit.stage is not :over(_) or db.scripts.row(code)?.owner != code
   }
 }

@@ -6,6 +6,7 @@ import server/saved_state
 import server/store
 import ./deal { Script, Vocabulary }
 import ./deal_rules
+import ./language { Entry }
 import ./play_rules
 import ./roles { Role }
 import ./rulings { Response, Turn }
@@ -79,6 +80,12 @@ pub fn State.awaited_ids(self, code: Str, summit: Summit) -> List<Text> {
 
 fn yet_to_respond(roll: [(Text, Bool)], turn: Turn) -> List<Text> {
   roll.filter(((id, has_responded)) => id != turn.speaker_id and not has_responded).map(it => it.0)
+}
+
+// The original meanings, for claims to go by. No code can call this.
+pub spec fn State.dictionary(self, code: Str) -> List<Entry> {
+  stored = @scripts.row(code) else return []
+  stored.read(private_rows.read_as(code))?.dictionary else []
 }
 
 // Returns none if no rematch was called, or if it was canceled.

@@ -3,6 +3,8 @@ import calls
 import ../share/nations { Nation }
 import ../share/terms { Terms, max_delegates }
 import ./cards
+import ./language { Entry }
+import ./prizes
 import ./reputation
 import ./rulings { Ruling, Speech, Turn }
 
@@ -58,37 +60,43 @@ pub fn Summit.present_ids(self) -> List<Text> {
   @delegates.filter(delegate => not delegate.has_left).map(delegate => delegate.id)
 }
 
-// Of those still at the table when it's over, the best reputation wins, unless it belongs to a host
-// who ended the summit early.
-pub spec fn Summit.is_won_by(self, id: Str) -> Bool {
+// `dictionary` has the original meanings, which decide what inventions earn.
+pub spec fn Summit.total(self, dictionary: [Entry], id: Str) -> Int {
+  reputation.score(@rulings, id) + prizes.earned(self, dictionary, id)
+}
+
+// Of those still at the table when it's over, the best total wins, unless it belongs to a host who
+// ended the summit early.
+pub spec fn Summit.is_won_by(self, dictionary: [Entry], id: Str) -> Bool {
   @stage is :over(ending)
     and not (ending is :adjourned and id == @host_id)
     and (any it in @delegates { it.id == id and not it.has_left })
     and every rival in @delegates {
-      rival.has_left or reputation.score(@rulings, rival.id) <= reputation.score(@rulings, id)
+      rival.has_left or @total(dictionary, rival.id) <= @total(dictionary, id)
     }
 }
 
-pub fn Summit.winner_ids(self) -> List<Text> {
-  claim every id: Text { result.has(id) == @is_won_by(id) }
+pub fn Summit.winner_ids(self, originals: [Entry]) -> List<Text> {
+  claim every id: Text { result.has(id) == @is_won_by(originals, id) }
 
   :over(ending) = @stage else return []
-  leader_ids = reputation.leaders(@rulings, @present_ids())
+  leader_ids = reputation.leaders(@rulings, prizes.payee_ids(self, originals), @present_ids())
   if ending is :adjourned { leader_ids.filter(id => id != @host_id) } else { leader_ids }
 }
 
 // The final screen and the list of summits both claim to go by `is_won_by`, so these cover them.
-pub proof fn no_win_is_stolen(summit: Summit, id: Text) {
+pub proof fn no_win_is_stolen(summit: Summit, dictionary: [Entry], id: Text) {
   spec had_it_run_out = Summit { ..summit, stage: :over(:completed) }
 
   // Ending a summit early costs its host the win, and makes no difference to anyone else.
   claim if summit.stage is :over(:adjourned) {
-    summit.is_won_by(id) == (id != summit.host_id and had_it_run_out.is_won_by(id))
+    summit.is_won_by(dictionary, id)
+      == (id != summit.host_id and had_it_run_out.is_won_by(dictionary, id))
   }
 
   claim every rival_id in summit.present_ids() {
-    if reputation.score(summit.rulings, id) < reputation.score(summit.rulings, rival_id) {
-      not summit.is_won_by(id)
+    if summit.total(dictionary, id) < summit.total(dictionary, rival_id) {
+      not summit.is_won_by(dictionary, id)
     }
   }
 }

@@ -22,9 +22,9 @@ pub data Listing {
 const max_listed = 60
 
 export query mine(user: User, db: State) -> List<Listing> {
-  most_pressing(access.summits_of(db, user).map(((code, summit)) => {
+  most_pressing(access.summits_of(db, user)).map(((code, summit)) => {
     listing(db, code, summit, progress_for(db, user, code, summit))
-  }))
+  })
 }
 
 fn listing(db: State, code: Str, summit: Summit, progress: Progress) -> Listing {
@@ -37,19 +37,25 @@ fn listing(db: State, code: Str, summit: Summit, progress: Progress) -> Listing 
   }
 }
 
-// Gives those that aren't over first, and then the newest first.
-fn most_pressing(take listings: List<Listing>) -> List<Listing> {
-  listings.sort_by(it => (it.progress is :won | :over, -it.convened_at.ms()))
-  listings.truncate(max_listed)
-  listings
+// Gives those that aren't over first, and then the newest first. The rest are dropped before
+// anyone works out who won them, since that takes judging each word.
+fn most_pressing(take summits: List<(Text, Summit)>) -> List<(Text, Summit)> {
+  summits.sort_by(((_, summit)) => (summit.stage is :over(_), -summit.convened_at.ms()))
+  summits.truncate(max_listed)
+  summits
 }
 
 fn progress_for(db: State, user: User, code: Str, summit: Summit) -> Progress {
-  claim (result is :won) == summit.is_won_by(user.id)
+  claim if db.summits.row(code) == summit {
+    (result is :won) == summit.is_won_by(db.dictionary(code), user.id)
+  }
 
   match summit.stage {
     :gathering => :gathering
-    :over(_) => if summit.winner_ids().has(user.id) { :won } else { :over }
+    :over(_) => {
+      originals = access.original_meanings(db, user, code) else panic("it's theirs, and it's over")
+      if summit.winner_ids(originals).has(user.id) { :won } else { :over }
+    }
     else => if db.is_awaiting(code, summit, user.id) { :your_move } else { :under_way }
   }
 }

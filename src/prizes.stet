@@ -1,0 +1,38 @@
+// What inventions earn. Prizes aren't saved. They're read off a summit that's over, which never
+// changes, so they can't be paid twice.
+import ./language { Entry }
+import ./phrasebook
+import ./rulings { author_of, is_same_meaning, phrasebook_entry }
+import ./summit { Summit }
+
+// Returns whoever is paid for this word, if anyone is.
+pub fn payee(summit: Summit, original: Entry) -> Text? {
+  claim every id: Text { (result == id) == is_paid(summit, original, id) }
+
+  if not summit.terms.is_high_stakes or summit.stage is not :over(_) { return none }
+  if phrasebook.overruling(summit.rulings, original) is none { return none }
+  author_of(summit.rulings, original.word)
+}
+
+// This has an author once for each word that they're paid for.
+pub fn payee_ids(summit: Summit, originals: [Entry]) -> List<Text> {
+  claim every id: Text {
+    2 * result.count(it => it == id) == earned(summit, originals, id)
+  }
+
+  originals.filter_map(original => payee(summit, original))
+}
+
+// ## What the claims mean
+
+pub spec fn is_paid(summit: Summit, original: Entry, id: Str) -> Bool {
+  summit.terms.is_high_stakes
+    and summit.stage is :over(_)
+    and phrasebook_entry(summit.rulings, original.word) is some(entry)
+    and not is_same_meaning(entry.answer, original.meaning)
+    and author_of(summit.rulings, original.word) == id
+}
+
+pub spec fn earned(summit: Summit, dictionary: [Entry], id: Str) -> Int {
+  2 * dictionary.count(original => is_paid(summit, original, id))
+}
