@@ -1,7 +1,7 @@
-// The term that turns on challenge cards and prizes.
+// The term that turns on challenge cards and prizes, and how the page shows it and the prizes.
 import calls { Edit }
 import test_tabs { css }
-import server/scenarios { wait }
+import server/scenarios { kill, start, wait }
 import ./account { joined }
 import ./floor
 import ./lobby { room_of }
@@ -53,5 +53,85 @@ test "a rematch copies high stakes, which can be turned on in the lobby but not 
 
     ann.send(Server.floor.adjourn(code))
     expect room_of(ann, ann.send(Server.rematch.call(code))).terms.is_high_stakes
+  })
+}
+
+test "How to play explains both rules" {
+  play(() => {
+    tab = begin_game(is_high_stakes: true).open("bo")
+    tab.click("How to play")
+    expect tab.texts(css("dialog ul h3"))
+      == ["High stakes: challenges are scarce", "High stakes: inventions pay"]
+  })
+}
+
+// ## Prizes
+
+test "the standings add each prize to play, and the reveal names who was paid" {
+  set_time_limit(2m)
+  is_high_stakes = each(true, false)
+  play(() => {
+    game = begin_game(rounds: 1, is_high_stakes: is_high_stakes).redealt_until(it => {
+      it.play_turn("wombat")
+      it.play_turn("yak", challengers: ["cy"])
+      spoken = it.room("cy").rulings.map(ruling => ruling.turn.word)
+      it.taught_meaning("cy") is not none and not spoken.has(it.turn().word)
+    })
+
+    tab = game.open("bo")
+    expect tab.texts(css(".score b")) == ["10", "9", "11"]
+    game.play_turn(game.taught_meaning("cy") else "")
+    wait(2s)
+    expect tab.texts(css(".truth ins")) == ["now wombat not on the list"]
+    if is_high_stakes {
+      expect tab.texts(css(".finale h2")) == ["ann wins"]
+      expect tab.texts(css(".standings strong")) == ["ann", "cy", "bo"]
+      expect tab.texts(css(".standings b")) == ["12", "11", "9"]
+      expect tab.texts(css(".standings small")) == [
+        "10 from play, and 2 for 1 invention · 0 bluffs caught",
+        "11 from play, and 0 for 0 inventions · 1 bluff caught",
+        "9 from play, and 0 for 0 inventions · 0 bluffs caught",
+      ]
+      expect tab.texts(css(".truth ins + .payee")) == ["invented by ann"]
+    } else {
+      expect tab.texts(css(".finale h2")) == ["cy wins"]
+      expect tab.texts(css(".standings b")) == ["11", "10", "9"]
+    }
+
+    expect tab.count(css(".payee")) == if is_high_stakes { 1 } else { 0 }
+    expect game.client("ann").open_tab("/").is_visible("You won") == is_high_stakes
+  })
+}
+
+test "someone who walks out is paid, once, but doesn't win" {
+  set_time_limit(2m)
+  play(() => {
+    game = begin_game(["ann", "bo"], rounds: 3, is_high_stakes: true)
+    game.play_turn("wombat")
+    game.walk_out("ann")
+    for _ in 0..2 {
+      tab = game.open("bo")
+      expect tab.texts(css(".finale h2")) == ["bo wins"]
+      expect tab.texts(css(".standings strong")) == ["bo", "ann"]
+      expect tab.texts(css(".standings b")) == ["10", "12"]
+      tab.close()
+      kill()
+      start([])
+    }
+  })
+}
+
+test "a host who ends the summit is told that inventions count, and can't win by theirs" {
+  set_time_limit(2m)
+  play(() => {
+    game = begin_game(rounds: 3, is_high_stakes: true)
+    game.play_turn("wombat")
+    game.play_turn("yak", challengers: ["cy"])
+    tab = game.open("ann")
+    tab.click("End early")
+    expect tab.screen().contains("inventions are paid, and the best total wins")
+    tab.click("End it now")
+    expect tab.texts(css(".finale h2")) == ["Nobody wins"]
+    expect tab.texts(css(".standings b")) == ["12", "11", "9"]
   })
 }

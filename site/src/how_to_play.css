@@ -13,5 +13,6 @@ li {
   counter-increment: step;
 }
 h3 { margin-bottom: .3rem; font-size: 1.15rem }
-h3::before { content: counter(step, upper-roman) ". "; color: var(--primary-text) }
+ol h3::before { content: counter(step, upper-roman) ". "; color: var(--primary-text) }
 p { color: var(--muted-foreground); font-size: .92rem }
+h2 { outline: none }

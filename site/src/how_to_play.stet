@@ -29,6 +29,20 @@ pub view HowToPlay() {
       </p>
     </li>
   </ol>
+  <ul class="steps" aria-label="High stakes">
+    <li>
+      <h3>"High stakes: challenges are scarce"</h3>
+      <p>
+        "With High stakes on, you start with one challenge card. A challenge spends it, right or wrong, and you get it back when you're next handed a word. Until then, you can only accept."
+      </p>
+    </li>
+    <li>
+      <h3>"High stakes: inventions pay"</h3>
+      <p>
+        "With High stakes on, each phrasebook entry that differs from its word's original meaning at the end earns its author 2 reputation. Repeating an entry doesn't make it yours, but replacing it does."
+      </p>
+    </li>
+  </ul>
 }
 
 pub view HowToPlayButton() {
@@ -40,7 +54,8 @@ pub view HowToPlayButton() {
   if @is_open {
     <dialog.Dialog aria-label="How to play" on.close={@is_open = false}>
       <div class="stack">
-        <h2>"How to play"</h2>
+        // Focus on the button would open the dialog scrolled to its end.
+        <h2 tabindex="-1" autofocus>"How to play"</h2>
         <HowToPlay/>
         <button on.click={@is_open = false}>"Back to the table"</button>
       </div>

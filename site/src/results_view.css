@@ -27,3 +27,4 @@
 .place { width: 1ch; font-size: 1rem }
 
 .changed { color: var(--red-ink) }
+.payee { display: block; font-size: .78rem }

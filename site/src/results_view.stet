@@ -47,12 +47,18 @@ pub view Finale(room: Chamber, results: Results) {
         }
         <ol class="standings">
           for standing in results.standings {
-            <StandingRow standing={standing} seat={seat_of(room.seats, standing.id)}/>
+            <StandingRow
+              standing={standing}
+              seat={seat_of(room.seats, standing.id)}
+              is_high_stakes={room.terms.is_high_stakes}
+            />
           }
         </ol>
         <RematchButton room={room}/>
       </section>
-      if not results.words.is_empty() { <Truth results={results} listed={@listed}/> }
+      if not results.words.is_empty() {
+        <Truth results={results} seats={room.seats} listed={@listed}/>
+      }
     </div>
     <aside class="stack">
       <Phrasebook room={room}/>
@@ -86,7 +92,7 @@ view RematchButton(room: Chamber) {
   }
 }
 
-view StandingRow(standing: Standing, seat: Seat) {
+view StandingRow(standing: Standing, seat: Seat, is_high_stakes: Bool) {
   <li class.winner={standing.is_winner}>
     <span class="place">
       if standing.place is some(place) { "{place}" } else { "–" }
@@ -96,22 +102,28 @@ view StandingRow(standing: Standing, seat: Seat) {
       <strong>{seat.name}</strong>
       <small>
         if seat.has_left { "{departure(seat)} · " }
+        if is_high_stakes { "{seat.reputation} from play, and {standing.prize} for " }
         "{standing.inventions.with_noun("invention", "inventions")} · "
         "{standing.catches.with_noun("bluff", "bluffs")} caught"
       </small>
     </div>
     <span class="sr-only">"Reputation "</span>
-    <b>"{seat.reputation}"</b>
+    <b>"{standing.total}"</b>
   </li>
 }
 
-data TruthRow { word: Text, original: Text, now: Text? }
+data TruthRow { word: Text, original: Text, now: Text?, payee: Text? }
 
 TruthRow is fields.Fields
 
-view Truth(results: Results, listed: Listed) {
-  live rows =
-    results.words.map(it => TruthRow { word: it.word, original: it.original, now: it.overruled_by })
+view Truth(results: Results, seats: List<Seat>, listed: Listed) {
+  live rows = results.words.map(it => TruthRow {
+    word: it.word,
+    original: it.original,
+    now: it.overruled_by,
+    payee: it.payee_id.map(id => name_of(seats, id)),
+  })
+
   live columns = [
     data_table.column("word", "Word", width: 130, cell_class: "word"),
     data_table.column("now", "Meaning", cell_class: "wrap"),
@@ -135,6 +147,7 @@ view Truth(results: Results, listed: Listed) {
           {row.word}
         } else {
           <Correction original={row.original} overruled_by={row.now} listed={listed}/>
+          if row.payee is some(name) { <small class="payee muted">" invented by {name}"</small> }
         }
       }
     </data_table.Table>

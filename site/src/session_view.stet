@@ -25,7 +25,9 @@ pub view Session(room: Chamber, turn: chamber.Turn, answer: Text?) {
     <div class="row end">
       <HowToPlayButton/>
       if @you?.has_left == false { <WalkOutButton code={room.code}/> }
-      if room.is_host { <AdjournButton code={room.code}/> }
+      if room.is_host {
+        <AdjournButton code={room.code} is_high_stakes={room.terms.is_high_stakes}/>
+      }
     </div>
   </header>
   <Placards
@@ -64,11 +66,16 @@ view WalkOutButton(code: Text) {
   </button>
 }
 
-view AdjournButton(code: Text) {
+view AdjournButton(code: Text, is_high_stakes: Bool) {
   <button
     class="ghost small"
     on.click={
-      detail = "This turn is dropped, and the best reputation so far wins, unless it's yours."
+      detail = if is_high_stakes {
+        "This turn is dropped, inventions are paid, and the best total wins, unless it's yours."
+      } else {
+        "This turn is dropped, and the best reputation so far wins, unless it's yours."
+      }
+
       if await dialog.confirm(
         "End the summit?",
         detail,
