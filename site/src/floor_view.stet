@@ -109,6 +109,16 @@ view ResponseButtons(room: Chamber, turn: Turn) {
   live has_card = room.seats.any(seat => seat.is_you and seat.has_card)
   live may_challenge = @has_card or not room.terms.is_high_stakes
 
+  if not @may_challenge {
+    <p class="no-card">
+      "You've spent your challenge card, so you can only accept. "
+      if has_turn_to_come(room, turn) {
+        "You get it back when you're next handed a word."
+      } else {
+        "You have no turn left, so it won't come back."
+      }
+    </p>
+  }
   <div class="responses">
     <button
       class="plain accept"
@@ -134,16 +144,6 @@ view ResponseButtons(room: Chamber, turn: Turn) {
       </small>
     </button>
   </div>
-  if not @may_challenge {
-    <p class="no-card">
-      "You've spent your challenge card, so you can only accept. "
-      if has_turn_to_come(room, turn) {
-        "You get it back when you're next handed a word."
-      } else {
-        "You have no turn left, so it won't come back."
-      }
-    </p>
-  }
 }
 
 // Each delegate speaks once a round, in order of seating.

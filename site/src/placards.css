@@ -26,7 +26,7 @@
 .awaited .doing { color: var(--primary-text); font-weight: 700 }
 .hand {
   display: flex;
-  grid-column: 1;
+  grid-column: 1 / -1;
   align-items: center;
   justify-self: start;
   gap: .3em;
