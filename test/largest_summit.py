@@ -46,11 +46,11 @@ class Player:
             return json.loads(reply.read() or "null")
 
 
-def play():
-    players = [Player(f"delegate{i}") for i in range(8)]
+def play(players, is_high_stakes):
     host = players[0]
     meanings = "\n".join(str(i).ljust(60, "é") for i in range(40))
-    code = host.call("summits/convene", typed={"title": "Talks", "meanings": meanings, "rounds": 5})
+    terms = {"title": "Talks", "meanings": meanings, "rounds": 5, "is_high_stakes": is_high_stakes}
+    code = host.call("summits/convene", typed=terms)
     for player in players:
         player.call("lobby/take_seat", code=code)
 
@@ -70,7 +70,19 @@ def play():
 
     room = host.call("chamber/visit", code=code)["inside"]
     assert [seat["reputation"] for seat in room["seats"]] == [-25] + [15] * 7
-    assert [it["place"] for it in room["results"]["standings"]] == [1] * 7 + [8]
+    standings = room["results"]["standings"]
+    if not is_high_stakes:
+        assert [it["place"] for it in standings] == [1] * 7 + [8]
+        return
+
+    # Each word pays the last speaker whose answer for it was accepted.
+    accepted = [it["turn"] for it in room["rulings"] if it["verdict"] == "accepted"]
+    payees = list({turn["word"]: turn["speaker_id"] for turn in accepted}.values())
+    totals = {it["id"]: it["reputation"] + 2 * payees.count(it["id"]) for it in room["seats"]}
+    assert {it["id"]: it["total"] for it in standings} == totals
+    for player, seat in zip(players, room["seats"]):
+        listing = next(it for it in player.call("summits/mine") if it["code"] == code)
+        assert (listing["progress"] == "won") == (totals[seat["id"]] == max(totals.values()))
 
 
 with LOG.open("w") as log:
@@ -78,7 +90,9 @@ with LOG.open("w") as log:
     server = subprocess.Popen([os.environ["PROGRAM"]], env=settings, stdout=log, stderr=log)
     try:
         wait_for_log(r"^ready ")
-        play()
+        delegates = [Player(f"delegate{i}") for i in range(8)]
+        play(delegates, is_high_stakes=False)
+        play(delegates, is_high_stakes=True)
     finally:
         server.terminate()
         server.wait()
