@@ -5,6 +5,7 @@ import ../share/terms { Terms, TypedTerms }
 import ./access
 import ./account
 import ./codes
+import ./language { Entry }
 import ./state { State }
 import ./summit { Summit }
 import ./typed_terms
@@ -53,7 +54,13 @@ fn progress_for(db: State, user: User, code: Str, summit: Summit) -> Progress {
   match summit.stage {
     :gathering => :gathering
     :over(_) => {
-      originals = access.original_meanings(db, user, code) else panic("it's theirs, and it's over")
+      // Without prizes, the original meanings make no difference to who won.
+      originals: List<Entry> = if summit.terms.is_high_stakes {
+        access.original_meanings(db, user, code) else panic("it's theirs, and it's over")
+      } else {
+        []
+      }
+
       if summit.winner_ids(originals).has(user.id) { :won } else { :over }
     }
     else => if db.is_awaiting(code, summit, user.id) { :your_move } else { :under_way }
