@@ -3,6 +3,7 @@ import calls
 import server/backend { User }
 import server/private_rows { Private }
 import ./language { Entry }
+import ./prizes
 import ./rulings { Response, Turn }
 import ./state { State }
 import ./summit { Summit }
@@ -98,6 +99,14 @@ pub fn original_meanings(db: State, user: User, code: Str) -> List<Entry>? {
       and saved.has_member(user.id)
       and saved.stage is :over(_)
       and every entry in entries { saved.rulings.any(ruling => ruling.turn.word == entry.word) }
+  }
+
+  // The words that it leaves out earn nothing, and so decide nothing.
+  claim if result is some(entries) and db.summits.row(code) is some(saved) {
+    every id: Text {
+      prizes.earned(saved, entries, id) == prizes.earned(saved, db.dictionary(code), id)
+        and saved.is_won_by(entries, id) == saved.is_won_by(db.dictionary(code), id)
+    }
   }
 
   summit = try db.summits.get(code)

@@ -65,6 +65,10 @@ export mutation respond(
 
   if response is :challenge { access.check_challenger(summit, tx.user_id) }
   db.responses.insert((code, turn.number, tx.user_id), Private(tx.user_id, response))
+  prove if soundness.has_sound_cards(old db, code, summit) {
+    soundness.has_sound_cards(db, code, summit)
+  }
+
   referee.move_on(edit db, code, tx.now)
 }
 

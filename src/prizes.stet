@@ -23,13 +23,32 @@ pub fn payee_ids(summit: Summit, originals: [Entry]) -> List<Text> {
   originals.filter_map(original => payee(summit, original))
 }
 
+// No invention goes unpaid or is paid to two people, and only someone whose answer for the word was
+// accepted is paid for it.
+pub proof fn each_is_paid_once(summit: Summit, original: Entry) {
+  spec paid_id = payee(summit, original)
+  claim (paid_id is not none) == (is_due(summit) and has_changed(summit, original))
+  claim every id: Text {
+    if is_paid(summit, original, id) {
+      paid_id == id and any it in summit.rulings {
+        it.verdict is :accepted and it.turn.word == original.word and it.turn.speaker_id == id
+      }
+    }
+  }
+}
+
 // ## What the claims mean
 
-pub spec fn is_paid(summit: Summit, original: Entry, id: Str) -> Bool {
-  summit.terms.is_high_stakes
-    and summit.stage is :over(_)
-    and phrasebook_entry(summit.rulings, original.word) is some(entry)
+spec fn is_due(summit: Summit) -> Bool { summit.terms.is_high_stakes and summit.stage is :over(_) }
+
+spec fn has_changed(summit: Summit, original: Entry) -> Bool {
+  phrasebook_entry(summit.rulings, original.word) is some(entry)
     and not is_same_meaning(entry.answer, original.meaning)
+}
+
+pub spec fn is_paid(summit: Summit, original: Entry, id: Str) -> Bool {
+  is_due(summit)
+    and has_changed(summit, original)
     and author_of(summit.rulings, original.word) == id
 }
 

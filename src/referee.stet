@@ -2,6 +2,7 @@
 // nothing, so no query can get at them through it.
 import server/private_rows
 import ../share/terms { min_delegates }
+import ./cards
 import ./deal { Script }
 import ./rulings
 import ./soundness
@@ -12,9 +13,14 @@ import ./turn_rules
 // Call this when someone has responded or left, since the summit may have been waiting for only
 // them.
 pub fn move_on(edit db: State, code: Str, time: Moment) {
-  // These two carry the proofs in soundness.stet across a ruling.
+  // These three carry the proofs in soundness.stet across a ruling.
   claim if (old db).summits.row(code) is some(was) and soundness.is_fit_for_ruling(db, code, was) {
     db.summits.row(code) is some(now) and soundness.has_sound_stakes(now)
+  }
+
+  claim if (old db).summits.row(code) is some(was)
+      and soundness.has_sound_cards(old db, code, was) {
+    db.summits.row(code) is some(now) and soundness.has_sound_cards(db, code, now)
   }
 
   claim if db.summits.row(code) is some(now) and now.stage is :responding(speech) {
@@ -41,7 +47,14 @@ pub fn move_on(edit db: State, code: Str, time: Moment) {
       })
 
       prove if summit.delegates.all_distinct(it => it.id) { challenger_ids.all_distinct(id => id) }
+      spec had_cards = summit.terms.is_high_stakes and soundness.has_sound_cards(db, code, summit)
+      prove if had_cards {
+        every id in challenger_ids { not cards.is_spent(summit.rulings, id) }
+      }
+
       summit.rulings.push(rulings.judge(summit.rulings, speech, original, challenger_ids))
+      proof cards.stay_spaced(summit.rulings)
+      prove if had_cards { cards.are_spaced(summit.rulings) }
       summit.move_to(stage_from(turn.number + 1, summit, script), time)
     }
     else => return

@@ -44,9 +44,24 @@ pub fn author_of(rulings: [Ruling], word: Str) -> Text? {
 
   var source: Size? = none
   for at, ruling in rulings {
+    invariant match source {
+      some(i) => gave_present_meaning(rulings[..at], i, word)
+      none => every earlier in rulings[..at] { not is_acceptance(earlier, word) }
+    }
+
+    proof has_last_acceptance(rulings[..at], word)
     if ruling.turn.word != word or ruling.verdict is not :accepted { continue }
     is_repeat = source is some(first) and is_same_meaning(rulings[first].answer, ruling.answer)
     if not is_repeat { source = at }
+  }
+
+  prove every i in 0..rulings.size {
+    if source is some(found) and gave_present_meaning(rulings, i, word) { i == found }
+  } by {
+    if source is some(found) {
+      has_one_source(rulings, word, i, found)
+      has_one_source(rulings, word, found, i)
+    }
   }
 
   rulings[try source].turn.speaker_id
@@ -125,4 +140,24 @@ spec fn gave_present_meaning(rulings: [Ruling], at: Int, word: Str) -> Bool {
         is_same_meaning(rulings[later].answer, rulings[at].answer)
       }
     }
+}
+
+proof fn has_last_acceptance(rulings: [Ruling], word: Str) {
+  claim every i in 0..rulings.size {
+    if is_acceptance(rulings[i], word) {
+      any last in i..rulings.size { is_last_acceptance(rulings, last, word) }
+    }
+  }
+
+  if rulings.find_last_where(it => is_acceptance(it, word)) is some(last) {
+    prove is_last_acceptance(rulings, last, word)
+  }
+}
+
+proof fn has_one_source(rulings: [Ruling], word: Str, one: Int, other: Int) {
+  claim if gave_present_meaning(rulings, one, word) and gave_present_meaning(rulings, other, word) {
+    other <= one
+  }
+
+  if 0 <= one < other < rulings.size { has_last_acceptance(rulings[..other], word) }
 }

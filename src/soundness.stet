@@ -1,7 +1,9 @@
 // What's true of the saved summits at all times. A new server starts out sound, and `State.rules`
 // has every change prove that it stays so. None of this runs, so it doesn't test rows that another
 // release saved.
-import ./rulings { Turn }
+import server/private_rows { Private }
+import ./cards
+import ./rulings { Response, Turn }
 import ./state { State }
 import ./summit { Summit }
 
@@ -10,6 +12,7 @@ pub spec fn is_sound(db: State) -> Bool {
     and removals_are_sound(db)
     and stakes_are_sound(db)
     and responses_are_sound(db)
+    and cards_are_sound(db)
     and none_is_stuck(db)
 }
 
@@ -66,6 +69,26 @@ spec fn could_have_responded(summit: Summit, number: Int, id: Str) -> Bool {
     }
     :over(_) => true
   }
+}
+
+// At high stakes, nobody has challenged twice without being handed a word in between. That counts a
+// challenge that's yet to be ruled on.
+pub spec fn cards_are_sound(db: State) -> Bool {
+  every code: Text {
+    if db.summits.row(code) is some(summit) { has_sound_cards(db, code, summit) }
+  }
+}
+
+pub spec fn has_sound_cards(db: State, code: Str, summit: Summit) -> Bool {
+  if not summit.terms.is_high_stakes { return true }
+  cards.are_spaced(summit.rulings)
+    and if summit.stage is :responding(speech) {
+      every id: Text {
+        if db.responses.row((code, speech.turn.number, id)) == Private(id, Response.challenge) {
+          not cards.is_spent(summit.rulings, id)
+        }
+      }
+    }
 }
 
 // A summit that's under way is waiting for someone who is still at the table.

@@ -161,6 +161,7 @@ pub State is saved_state.Stored {
       proved require if soundness.is_sound(before) { soundness.removals_are_sound(after) }
       proved require if soundness.is_sound(before) { soundness.stakes_are_sound(after) }
       proved require if soundness.is_sound(before) { soundness.responses_are_sound(after) }
+      proved require if soundness.is_sound(before) { soundness.cards_are_sound(after) }
       proved require if soundness.is_sound(before) { soundness.none_is_stuck(after) }
       proved require if soundness.is_sound(before) { soundness.is_sound(after) }
     }

@@ -1,4 +1,4 @@
-// The proof that a table's total reputation never changes. None of this runs.
+// The proof that a table's total reputation from play never changes. None of this runs.
 import ./reputation { points_won, score }
 import ./rulings { Ruling }
 
