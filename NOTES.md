@@ -3,7 +3,7 @@
 One game is called a *summit*.
 
 ## Open questions
-- **Is it all right that a response can be worked out when it's forced?** Everyone sees who has no challenge card, and such a delegate can only accept. So "Has responded" on their placard can mean only one thing. Nothing shows how someone with a choice responded.
+- **Is it all right that a word whose answers have all been exposed is shown only to those who were taught it?** The ticket counts every word that has been ruled on. But such a word still has its original meaning, which nothing in the minutes gives, so showing it would break the rule that nobody sees an original meaning that they weren't taught. That rule was kept. The word appears for everyone once an answer for it is accepted or upheld.
 
 ## Rules that always hold
 ### Who may see and do what
@@ -19,8 +19,9 @@ One game is called a *summit*.
 ### Secrets
 - Nobody ever sees the words that someone else was taught.
 - Nobody sees an original meaning that they weren't taught until the summit is over, or which word a later turn will bring.
-- Nobody sees how someone else responded until the ruling.
+- Nobody sees how someone else responded until the ruling. It's all right that someone with no card is known to have accepted.
 - Cards and prizes give none of those away. Others see a card as spent only once the ruling is made, and nothing is paid or shown as due before the end.
+- Nor do the words beside the meanings. They show only what the user could look up in their own notes, the phrasebook and the minutes, where an upheld answer is already known to be right.
 
 ### Play
 - Once a summit has begun, its terms, its seats, its language and what each delegate was taught don't change.
@@ -33,6 +34,8 @@ One game is called a *summit*.
 - A wait starts for a speaker when they're handed the word, and for listeners when the answer is given. Other people's responses and departures don't restart it, and nor does restarting the server.
 - An answer that nobody challenges enters the phrasebook, and is the word's meaning from then on.
 - A challenge is judged against the phrasebook if the word is there, and against the original meaning otherwise.
+- A word is never shown beside a meaning that it doesn't have now.
+- Showing words beside the meanings changes no answer, ruling or score.
 - Each challenger wins a point from a speaker who was wrong, and loses one to a speaker who was right.
 - In a high-stakes summit, nobody challenges twice without being handed a word in between.
 - Reputation moves only by challenges and, once, at the end of a high-stakes summit, by 2 for each phrasebook entry that then differs from its word's original meaning. Those go to the entry's author, and nobody loses them.
@@ -67,6 +70,13 @@ One game is called a *summit*.
 - The first screen lists up to 60 of someone's summits, with those that aren't over first. An older one still opens by its link.
 - A rematch can only be called once a summit is over. It has the same terms, a new language and nobody barred. Only its host is seated until the others choose to join.
 
+### Meanings that are spoken for
+- In the list of meanings at the table, and among the speaker's choices, each meaning has beside it the words that have it now, once each and in alphabetical order. That goes for those who only watch too.
+- The words that count are those in the user's own notes, and those for which an answer has been accepted or upheld in this summit. An answer on the floor, or one that was exposed, adds none and moves none.
+- A word's meaning now is the one that a challenge would be judged against, in any spelling that the judge takes for it.
+- A word whose meaning isn't on the list is beside no listed meaning. When the speaker is offered that meaning, every word that has it is beside it, after the mark.
+- Any meaning can still be chosen, and pressing one fills in the meaning alone.
+
 ### High stakes
 - It's one of the terms, and starts on in the form for a new summit. The lobby and the table say whether it's on. A summit from before there was such a term has it off.
 - With it off, there are no cards or prizes, and the standings count each accepted answer that changed a word's meaning as an invention.
@@ -75,4 +85,4 @@ One game is called a *summit*.
 - During play, placards show who holds a card. A challenger's own screen shows theirs as spent at once.
 - Inventions are paid however the summit ends. An entry that was replaced earns nothing, and nor does one that the judge would take for the original meaning. It makes no difference whether the meaning is listed, or whether the author was taught the word.
 - Someone who left, and a host who ends the summit early, are paid, but still can't win.
-- The standings show reputation from play, what inventions earned and the total, and count only the inventions that were paid. The final reveal names the author beside each paid word.
+- The standings show reputation from play, what inventions earned and the total, and count only the inventions that were paid. With none, they say "10 from play, and no inventions". The final reveal names the author beside each paid word.
