@@ -6,7 +6,7 @@ import ./account { joined }
 import ./floor
 import ./lobby { room_of }
 import ./main { play }
-import ./players { begin_game }
+import ./players { begin_game, begin_watched_game }
 import ./rematch
 import ./summits { sample_terms }
 
@@ -89,8 +89,8 @@ test "the standings add each prize to play, and the reveal names who was paid" {
       expect tab.texts(css(".standings b")) == ["12", "11", "9"]
       expect tab.texts(css(".standings small")) == [
         "10 from play, and 2 for 1 invention · 0 bluffs caught",
-        "11 from play, and 0 for 0 inventions · 1 bluff caught",
-        "9 from play, and 0 for 0 inventions · 0 bluffs caught",
+        "11 from play, and no inventions · 1 bluff caught",
+        "9 from play, and no inventions · 0 bluffs caught",
       ]
       expect tab.texts(css(".truth ins + .payee")) == ["invented by ann"]
     } else {
@@ -100,6 +100,20 @@ test "the standings add each prize to play, and the reveal names who was paid" {
 
     expect tab.count(css(".payee")) == if is_high_stakes { 1 } else { 0 }
     expect game.client("ann").open_tab("/").is_visible("You won") == is_high_stakes
+  })
+}
+
+test "the standings say in words that someone was paid for no inventions" {
+  set_time_limit(2m)
+  play(() => {
+    game = begin_watched_game(is_high_stakes: true)
+    game.play_turn("wombat")
+    game.client("hal").send(Server.floor.adjourn(game.code))
+    expect game.open("hal").texts(css(".standings small")) == [
+      "10 from play, and 2 for 1 invention · 0 bluffs caught",
+      "10 from play, and no inventions · 0 bluffs caught",
+      "10 from play, and no inventions · 0 bluffs caught",
+    ]
   })
 }
 

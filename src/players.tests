@@ -10,7 +10,7 @@ import ./rulings { Response, Turn, Verdict }
 import ./summits { convened }
 
 // The first of the clients is the host.
-pub data Game { code: Text, clients: Map<Text, TestClient> }
+pub data Game { code: Text, clients: Map<Text, TestClient>, is_host_seated: Bool }
 
 pub fn begin_game(
   names: List<Text> = ["ann", "bo", "cy"],
@@ -19,22 +19,30 @@ pub fn begin_game(
 ) -> Game {
   var clients = Map<Text, TestClient>()
   for name in names { clients[name] = joined(name) }
-  begin_with(clients, rounds, is_high_stakes)
+  begin_with(clients, rounds, is_high_stakes, is_host_seated: true)
 }
 
-fn begin_with(take clients: Map<Text, TestClient>, rounds: Int, is_high_stakes: Bool) -> Game {
+// Hal hosts and only watches, while Ann, Bo and Cy play.
+pub fn begin_watched_game(is_high_stakes: Bool = false) -> Game {
+  var clients = Map<Text, TestClient>()
+  for name in ["hal", "ann", "bo", "cy"] { clients[name] = joined(name) }
+  begin_with(clients, 3, is_high_stakes, is_host_seated: false)
+}
+
+fn begin_with(take clients: Map<Text, TestClient>, rounds: Int, is_high_stakes: Bool, is_host_seated: Bool) -> Game {
   host = copy clients.values()[0]
   code = convened(host, rounds: rounds, is_high_stakes: is_high_stakes)
   for _, client in clients { client.send(Server.lobby.take_seat(code)) }
+  if not is_host_seated { host.send(Server.lobby.give_up_seat(code)) }
   host.send(Server.lobby.begin(code, lineup_of(host, code)))
-  Game { code, clients }
+  Game { code, clients, is_host_seated }
 }
 
 // Begins new summits with the same people until one has the luck that a scene needs.
 pub fn Game.redealt_until<E>(self, is_lucky: fn(Game) -> Bool fails E) -> Game {
   terms = @hosts_room().terms
   for _ in 0..300 {
-    game = begin_with(@clients, terms.rounds, terms.is_high_stakes)
+    game = begin_with(@clients, terms.rounds, terms.is_high_stakes, @is_host_seated)
     if is_lucky(game) { return game }
   }
 
@@ -58,7 +66,7 @@ pub fn Game.redealt_until_word_returns(self, answer: Str) -> Game {
   @redealt_until(game => {
     first_word = game.turn().word
     game.play_turn(answer)
-    for _ in 1..game.clients.size {
+    for _ in 1..game.hosts_room().seats.size {
       if game.turn().word == first_word { return false }
       game.play_turn("hat")
     }

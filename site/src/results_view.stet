@@ -102,8 +102,14 @@ view StandingRow(standing: Standing, seat: Seat, is_high_stakes: Bool) {
       <strong>{seat.name}</strong>
       <small>
         if seat.has_left { "{departure(seat)} · " }
-        if is_high_stakes { "{seat.reputation} from play, and {standing.prize} for " }
-        "{standing.inventions.with_noun("invention", "inventions")} · "
+        inventions = standing.inventions.with_noun("invention", "inventions")
+        if not is_high_stakes {
+          "{inventions} · "
+        } else if standing.inventions == 0 {
+          "{seat.reputation} from play, and no inventions · "
+        } else {
+          "{seat.reputation} from play, and {standing.prize} for {inventions} · "
+        }
         "{standing.catches.with_noun("bluff", "bluffs")} caught"
       </small>
     </div>
