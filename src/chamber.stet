@@ -1,9 +1,11 @@
 // What someone sees when they open a summit.
 import server/backend { Now, User }
+import ../share/glossary { Gloss }
 import ../share/nations { Nation }
 import ../share/terms { Terms }
 import ./access
 import ./account
+import ./known_words
 import ./phrasebook
 import ./reputation
 import ./results
@@ -38,6 +40,7 @@ pub data Chamber {
   your_response: Response?,
   rulings: List<Ruling>,
   phrasebook: List<Phrase>,
+  known_words: List<Gloss>,
   results: Results?,
   rematch_code: Text?,
 }
@@ -81,6 +84,7 @@ export query server_time(_user: User, now: Now) -> Moment { now }
 
 fn chamber_for(db: State, user: User, code: Str) -> Chamber {
   summit = access.as_member(db, user.id, code)
+  vocabulary = access.vocabulary(db, user, code)
   awaited_ids = db.awaited_ids(code, summit)
   your_response = if summit.stage.turn() is some(turn) {
     access.response(db, user, code, turn)
@@ -108,10 +112,11 @@ fn chamber_for(db: State, user: User, code: Str) -> Chamber {
     stage: summit.stage,
     deadline: summit.deadline(),
     may_put_out: access.obstacle_to_putting_out(db, user.id, code, summit) is none,
-    your_notes: phrasebook.notes(summit.rulings, access.vocabulary(db, user, code)),
+    your_notes: phrasebook.notes(summit.rulings, vocabulary),
     your_response,
     rulings: summit.rulings,
     phrasebook: phrasebook.entries(summit.rulings),
+    known_words: known_words.glosses(summit.rulings, vocabulary),
     results: access.original_meanings(db, user, code).map(it => results.Results(summit, it)),
     rematch_code: db.rematch_of(code),
   }

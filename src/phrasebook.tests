@@ -1,6 +1,6 @@
 import ./rulings { Turn, Verdict }
 
-fn history(turns: [(Str, Str, Verdict)]) -> List<Ruling> {
+pub fn history(turns: [(Str, Str, Verdict)]) -> List<Ruling> {
   List.filled_by(turns.size, number => {
     (word, answer, verdict) = turns[number]
     turn = Turn { number, speaker_id: "speaker {number}", word }

@@ -1,9 +1,12 @@
 // Plays generated summits through the real mutations, beside a plain model that keeps one meaning
-// and author for each word, one score for each delegate and a set of spent cards.
+// and author for each word, one score for each delegate, a set of spent cards and a set of the
+// words whose meanings everyone has heard.
 import server/private_rows { Private }
 import server/saved_state
-import ./deal { Deal }
+import ../share/glossary { Glossary }
+import ./deal { Deal, Vocabulary }
 import ./floor
+import ./known_words
 import ./phrasebook
 import ./reputation
 import ./results { Results }
@@ -20,10 +23,12 @@ data Model {
   challengers: List<Text> = [],
   spent: Set<Text> = Set(),
   authors: Map<Text, Text> = Map(),
+  heard: Set<Text> = Set(),
 }
 
 fn Model.rule_on(edit self, speech: rulings.Speech) {
   is_right = @meanings.get(speech.turn.word) == speech.answer
+  if is_right or @challengers.is_empty() { @heard.add(speech.turn.word) }
   if @challengers.is_empty() {
     @meanings[speech.turn.word] = speech.answer
     if not is_right or not @authors.has(speech.turn.word) {
@@ -36,6 +41,13 @@ fn Model.rule_on(edit self, speech: rulings.Speech) {
     @scores.get_or_insert(speech.turn.speaker_id, 0) += if is_right { 1 } else { -1 }
     @scores.get_or_insert(challenger, 0) += if is_right { -1 } else { 1 }
   }
+}
+
+fn Model.words_for(self, meaning: Str, taught: Vocabulary) -> List<Text> {
+  @meanings.keys().sorted().filter(word => {
+    is_known = @heard.has(word) or taught.entries.any(it => it.word == word)
+    is_known and @meanings.get(word) == meaning
+  })
 }
 
 fn saved(db: State) -> Summit { db.summits.get("S") else panic("it's never removed") }
@@ -83,7 +95,7 @@ test "any summit comes to an end, with the scores of a plain model" (moves: List
   var begun = gathering(ids)
   begun.terms.rounds = 5
   begun.terms.is_high_stakes = each(false, true)
-  script = Deal(begun.terms, ids).script
+  Deal { script, vocabularies } = Deal(begun.terms, ids)
   begun.move_to(:translating(script.turns[0]), Moment.epoch())
 
   var db = State {}
@@ -100,6 +112,13 @@ test "any summit comes to an end, with the scores of a plain model" (moves: List
     if saved(db).stage is :over(_) { break }
     make_move(edit db, edit model, cycle[i % cycle.size], Moment.epoch() + 5m * (i + 1))
     expect ids.map(id => reputation.of(saved(db).rulings, id)) == model.scores.values()
+    for taught in [Vocabulary { entries: [] }, vocabularies.values()[i % ids.size]] {
+      glossary = Glossary(known_words.glosses(saved(db).rulings, taught.entries))
+      for meaning in sample_meanings {
+        expect glossary.words_for(meaning) == model.words_for(meaning, taught)
+      }
+    }
+
     if begun.terms.is_high_stakes and saved(db).stage is not :over(_) {
       expect ids.filter(id => saved(db).holds_card(id))
         == saved(db).present_ids().filter(id => not model.spent.has(id))
