@@ -47,7 +47,7 @@ test "three people play a turn, and each screen keeps up" {
     cy.click("Accept")
     wait(2s)
     expect ann.texts(css(".score b")) == ["9", "11", "10"]
-    bo.click("goat")
+    bo.click(css(".choices .meaning", text: "goat"))
     bo.click("Declare it")
     expect bo.texts(css(".speech")) == ["You say it means “goat”"]
   })
@@ -60,7 +60,8 @@ test "a delegate sees which seat is theirs, the whole list, and that they've acc
     tab = game.open("bo")
     expect tab.texts(css(".placards .name:has(small) strong")) == ["bo"]
     tab.click("The 8 meanings on the list")
-    expect tab.texts(css(".tags li")) == ["soup", "hat", "rain", "goat", "key", "bed", "tea", "map"]
+    expect tab.texts(css(".tags .meaning"))
+      == ["soup", "hat", "rain", "goat", "key", "bed", "tea", "map"]
     tab.click("Accept")
     expect tab.is_visible("You've accepted, in secret. Waiting for cy.")
   })
@@ -222,7 +223,7 @@ test "when an overruled word comes back, its speaker is told, and offered the ne
     tab = game_with_overruled_word().open("ann")
     expect tab.texts(css(".clue"))
       == ["The phrasebook says “a unicorn”, which overrules your notes. not on the list"]
-    tab.click(css(".choices button", text: "a unicorn not on the list"))
+    tab.click(css(".choices .meaning", text: "a unicorn not on the list"))
     expect tab.value("Your translation") == "a unicorn"
       and not tab.screen().contains("isn't on the list")
   })

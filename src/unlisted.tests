@@ -33,8 +33,8 @@ test "when its word comes back, a look-alike is marked in the clue and among the
   play(() => {
     tab = begin_game(rounds: 3).redealt_until_word_returns(false_soup).open("ann")
     expect tab.texts(css(".clue .unlisted")) == ["not on the list"]
-    expect tab.texts(css(".choices button:has(.unlisted)")) == ["{false_soup} not on the list"]
-    expect tab.texts(css(".choices button")).has("soup")
+    expect tab.texts(css(".choices .meaning:has(.unlisted)")) == ["{false_soup} not on the list"]
+    expect tab.texts(css(".choices .meaning")).has("soup")
   })
 }
 

@@ -38,6 +38,7 @@ form { width: 100%; max-width: none; justify-items: center }
 .choices { display: flex; flex-wrap: wrap; justify-content: center; gap: .4rem }
 .choices button {
   width: auto;
+  max-width: 100%;
   padding: .35rem .8rem;
   border: 1px solid #fff6;
   border-radius: 1.2rem;

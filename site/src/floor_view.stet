@@ -1,9 +1,11 @@
 // The word that's on the floor, and whatever the user has to do about it.
 import icons { Icon }
+import ../../share/glossary { Glossary }
 import ../../share/terms { Listed, meaning_key }
 import ../../src/chamber { Chamber, Turn }
 import ../../src/floor
 import ./deadline_view { Deadline }
+import ./spoken_for { SpokenFor }
 import ./unlisted_mark { UnlistedMark }
 import ./wording { and_list, clue, name_of, phrasebook_meaning }
 
@@ -71,6 +73,7 @@ view AnswerForm(room: Chamber, turn: Turn, listed: Listed) {
   var answer = ""
   live choices = possible_meanings(room, turn.word)
   live chosen = @choices.first_where(choice => meaning_key(choice) == meaning_key(@answer))
+  live glossary = Glossary(room.known_words)
 
   // allow(unchecked-edit): its only field starts blank, and an answer replaces nothing.
   <form on.submit={await Server.floor.translate(room.code, turn.number, form)}>
@@ -82,7 +85,10 @@ view AnswerForm(room: Chamber, turn: Turn, listed: Listed) {
           aria-pressed={@chosen == choice}
           on.click={@answer = choice}
         >
-          <span>{choice}<UnlistedMark listed={listed} answer={choice}/></span>
+          <span>
+            <span class="meaning">{choice}<UnlistedMark listed={listed} answer={choice}/></span>
+            <SpokenFor glossary={@glossary} meaning={choice}/>
+          </span>
         </button>
       }
     </div>

@@ -2,8 +2,10 @@
 import fields
 import icons { Icon }
 import extra/data_table
+import ../../share/glossary { Glossary }
 import ../../share/terms { Listed }
 import ../../src/chamber { Chamber, Note }
+import ./spoken_for { SpokenFor }
 import ./unlisted_mark { UnlistedMark }
 import ./wording { name_of }
 
@@ -85,10 +87,14 @@ pub view Phrasebook(room: Chamber) {
 }
 
 pub view MeaningList(room: Chamber) {
+  live glossary = Glossary(room.known_words)
+
   <details class="card">
     <summary>"The {room.terms.meanings.size} meanings on the list"</summary>
     <ul class="tags">
-      for meaning in room.terms.meanings { <li>{meaning}</li> }
+      for meaning in room.terms.meanings {
+        <li><span class="meaning">{meaning}</span><SpokenFor glossary={@glossary} meaning={meaning}/></li>
+      }
     </ul>
   </details>
 }
