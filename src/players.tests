@@ -29,7 +29,12 @@ pub fn begin_watched_game(is_high_stakes: Bool = false) -> Game {
   begin_with(clients, 3, is_high_stakes, is_host_seated: false)
 }
 
-fn begin_with(take clients: Map<Text, TestClient>, rounds: Int, is_high_stakes: Bool, is_host_seated: Bool) -> Game {
+fn begin_with(
+  take clients: Map<Text, TestClient>,
+  rounds: Int,
+  is_high_stakes: Bool,
+  is_host_seated: Bool,
+) -> Game {
   host = copy clients.values()[0]
   code = convened(host, rounds: rounds, is_high_stakes: is_high_stakes)
   for _, client in clients { client.send(Server.lobby.take_seat(code)) }

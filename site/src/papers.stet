@@ -93,7 +93,9 @@ pub view MeaningList(room: Chamber) {
     <summary>"The {room.terms.meanings.size} meanings on the list"</summary>
     <ul class="tags">
       for meaning in room.terms.meanings {
-        <li><span class="meaning">{meaning}</span><SpokenFor glossary={@glossary} meaning={meaning}/></li>
+        <li>
+          <span class="meaning">{meaning}</span><SpokenFor glossary={@glossary} meaning={meaning}/>
+        </li>
       }
     </ul>
   </details>
