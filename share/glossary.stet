@@ -21,6 +21,12 @@ pub fn Glossary.words_for(self, meaning: Str) -> List<Text> {
   @entries.filter(it => it.meaning_key == wanted).map(it => it.word)
 }
 
+pub proof fn finds_just_its_glosses(glosses: [Gloss], meaning: Str, word: Text) {
+  claim Glossary(glosses).words_for(meaning).has(word) == (any it in glosses {
+    it.word == word and meaning_key(it.meaning) == meaning_key(meaning)
+  })
+}
+
 test "a meaning has the words that the judge would take it for, however they were spelled" {
   glossary = Glossary([
     Gloss { word: "hob", meaning: "THE  CAT\u{2019}S hat" },

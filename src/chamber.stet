@@ -63,6 +63,10 @@ export query visit(user: User, db: State, code: Text) -> Visit {
       and (saved.host_id == user.id or saved.delegate_ids().has(user.id)))
   claim if succeeds and result is :inside(room) { screens.floor_is_true(room, db, user.id, code) }
   claim if succeeds and result is :inside(room) { screens.papers_are_true(room, db, user.id, code) }
+  claim if succeeds and result is :inside(room) {
+    screens.glosses_are_true(room, db, user.id, code)
+  }
+
   claim if succeeds and result is :inside(room) { screens.scores_are_true(room, db, code) }
   claim if succeeds and result is :inside(room) { screens.winners_are_true(room, db, code) }
   claim if succeeds and result is :inside(room) and db.vocabularies.row((code, user.id)) is none {

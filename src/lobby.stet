@@ -5,6 +5,7 @@ import server/private_rows { Private }
 import ../share/terms { Terms, TypedTerms, max_delegates, min_delegates }
 import ./access
 import ./deal { Deal }
+import ./sound_meanings
 import ./state { State }
 import ./typed_terms
 
@@ -75,6 +76,10 @@ pub spec fn Beginning.opens_like(self, other: Beginning) -> Bool {
 
 pub Beginning is backend.Change {
   fn save(self, _user: User, edit db: State, edit tx: Tx) {
+    claim if succeeds and sound_meanings.notes_are_sound(old db) {
+      sound_meanings.notes_are_sound(db)
+    }
+
     var summit = access.as_host(db, tx.user_id, @code)
     summit.check_gathering()
     @seen.check_unchanged(Lineup { terms: summit.terms, delegate_ids: summit.delegate_ids() })
@@ -83,6 +88,13 @@ pub Beginning is backend.Change {
     for delegate_id, vocabulary in @deal.vocabularies {
       invariant every id, taught in @deal.vocabularies {
         _rest.has(id) or db.vocabularies.row((@code, id)) == Private(id, taught)
+      }
+
+      invariant every code: Text, id: Text {
+        identical(db.vocabularies.row((code, id)), (old db).vocabularies.row((code, id)))
+          or (code == @code
+            and sound_meanings.opened(db.vocabularies.row((code, id))) is some(taught)
+            and taught.agrees_with(@deal.script))
       }
 
       db.vocabularies.insert((@code, delegate_id), Private(delegate_id, vocabulary))

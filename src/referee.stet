@@ -5,6 +5,7 @@ import ../share/terms { min_delegates }
 import ./cards
 import ./deal { Script }
 import ./rulings
+import ./sound_meanings
 import ./soundness
 import ./state { State }
 import ./summit { Stage, Summit }
@@ -25,6 +26,13 @@ pub fn move_on(edit db: State, code: Str, time: Moment) {
 
   claim if db.summits.row(code) is some(now) and now.stage is :responding(speech) {
     soundness.awaits_a_response(db, code, now, speech.turn)
+  }
+
+  // This does the same for sound_meanings.stet.
+  claim if (old db).summits.row(code) is some(was)
+      and sound_meanings.opened(db.scripts.row(code)) is some(script)
+      and sound_meanings.fit(was.rulings, script) {
+    db.summits.row(code) is some(now) and sound_meanings.fit(now.rulings, script)
   }
 
   // It leaves no trace of the secrets unless the summit moves on, which write_secrecy.stet needs.

@@ -1,10 +1,13 @@
 // What it means for a summit's screen to tell the truth. `chamber.visit` claims these of its reply.
 import server/private_rows { Private }
+import ../share/glossary { Glossary }
 import ./chamber { Chamber }
 import ./deal { Vocabulary }
+import ./known_words
 import ./phrasebook
 import ./reputation
-import ./rulings { phrasebook_entry }
+import ./rulings { Speech, is_same_meaning, judge, phrasebook_entry }
+import ./sound_meanings { opened }
 import ./soundness
 import ./state { State }
 import ./zero_sum
@@ -44,6 +47,44 @@ pub spec fn papers_are_true(room: Chamber, db: State, user_id: Str, code: Str) -
   }
 
   phrasebook.is_in_force(room.phrasebook, summit.rulings) and are_corrected and are_own
+}
+
+// The words to put beside the meanings are those that the user could look up for themselves.
+pub spec fn glosses_are_true(room: Chamber, db: State, user_id: Str, code: Str) -> Bool {
+  summit = db.summits.row(code) else return false
+  taught = match db.vocabularies.row((code, user_id)) {
+    some(stored) if stored.owner == user_id => opened(stored)?.entries else []
+    else => []
+  }
+
+  known_words.are_glosses_of(room.known_words, summit.rulings, taught)
+}
+
+// Nobody is misled by the words beside a meaning. A word is there exactly when the user knows it,
+// and a speaker who gave that meaning for it would be upheld.
+pub proof fn glossary_agrees_with_the_judge(
+  room: Chamber,
+  db: State,
+  user_id: Text,
+  code: Text,
+  speech: Speech,
+  challenger_ids: [Text],
+) {
+  require sound_meanings.are_sound(db) and glosses_are_true(room, db, user_id, code)
+  require not challenger_ids.is_empty()
+
+  spec word = speech.turn.word
+  spec is_upheld = db.summits.row(code) is some(summit)
+    and opened(db.scripts.row(code)) is some(script)
+    and script.original_meaning(word) is some(original)
+    and judge(summit.rulings, speech, original, challenger_ids).verdict is :upheld
+  claim Glossary(room.known_words).words_for(speech.answer).has(word)
+    == (is_upheld and any it in room.known_words { it.word == word })
+
+  proof glossary.finds_just_its_glosses(room.known_words, speech.answer, word)
+  prove every gloss in room.known_words {
+    if gloss.word == word { is_upheld == is_same_meaning(speech.answer, gloss.meaning) }
+  }
 }
 
 // Every delegate has a placard, with the reputation that the minutes add up to.

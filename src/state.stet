@@ -10,6 +10,7 @@ import ./language { Entry }
 import ./play_rules
 import ./roles { Role }
 import ./rulings { Response, Turn }
+import ./sound_meanings
 import ./soundness
 import ./summit { Summit }
 import ./summit_rules
@@ -164,6 +165,13 @@ pub State is saved_state.Stored {
       proved require if soundness.is_sound(before) { soundness.cards_are_sound(after) }
       proved require if soundness.is_sound(before) { soundness.none_is_stuck(after) }
       proved require if soundness.is_sound(before) { soundness.is_sound(after) }
+      proved require if sound_meanings.notes_are_sound(before) {
+        sound_meanings.notes_are_sound(after)
+      }
+
+      proved require if sound_meanings.verdicts_are_sound(before) {
+        sound_meanings.verdicts_are_sound(after)
+      }
     }
   }
 
