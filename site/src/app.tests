@@ -25,7 +25,7 @@ const visit = `{"inside": {"code": "S", "host": "ann", "is_host": true,`
   + `"has_left": false, "was_put_out": false, "has_card": false, "reputation": 10}],`
   + `"stage": {"translating": {"number": 0, "speaker_id": "a", "word": "zub"}},`
   + `"deadline": "DEADLINE", "may_put_out": false,`
-  + `"your_notes": [], "rulings": [], "phrasebook": []}}`
+  + `"your_notes": [], "rulings": [], "phrasebook": [], "known_words": []}}`
 
 test "the countdown goes by the server's clock, and not the device's"
     with test_tabs, Server = FakeServer { time: Moment.epoch() } {
