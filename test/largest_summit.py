@@ -70,14 +70,20 @@ def play(players, is_high_stakes):
 
     room = host.call("chamber/visit", code=code)["inside"]
     assert [seat["reputation"] for seat in room["seats"]] == [-25] + [15] * 7
+    accepted = [it for it in room["rulings"] if it["verdict"] == "accepted"]
+    for player in players:
+        screen = player.call("chamber/visit", code=code)["inside"]
+        known = {note["word"]: note["taught"] for note in screen["your_notes"]}
+        known.update({it["turn"]["word"]: it["answer"] for it in accepted})
+        assert [(it["word"], it["meaning"]) for it in screen["known_words"]] == sorted(known.items())
+
     standings = room["results"]["standings"]
     if not is_high_stakes:
         assert [it["place"] for it in standings] == [1] * 7 + [8]
         return
 
     # Each word pays the last speaker whose answer for it was accepted.
-    accepted = [it["turn"] for it in room["rulings"] if it["verdict"] == "accepted"]
-    payees = list({turn["word"]: turn["speaker_id"] for turn in accepted}.values())
+    payees = list({it["turn"]["word"]: it["turn"]["speaker_id"] for it in accepted}.values())
     totals = {it["id"]: it["reputation"] + 2 * payees.count(it["id"]) for it in room["seats"]}
     assert {it["id"]: it["total"] for it in standings} == totals
     for player, seat in zip(players, room["seats"]):
