@@ -1,6 +1,6 @@
 # The Interpreter Is Ill
 
-A bluffing game for two to eight people, about a made-up language. A host lists everyday meanings, and the app gives each a nonsense word and teaches every delegate four. Delegates take turns translating words that they may not know. The others accept, or stake a point of reputation on a challenge. An answer that nobody challenges enters the public phrasebook, and is what the word means from then on. At *high stakes*, a delegate has one challenge between their turns, and each invention that lasts to the end earns its author 2 points. NOTES.md has all the rules.
+A bluffing game for two to eight people, about a made-up language. A host lists everyday meanings, and the app gives each a nonsense word and teaches every delegate four. Delegates take turns translating words that they may not know. The others accept, or stake a point of reputation on a challenge. An answer that nobody challenges enters the public phrasebook, and is what the word means from then on. Beside each meaning, the table shows the words that you know to have it. At *high stakes*, a delegate has one challenge between their turns, and each invention that lasts to the end earns its author 2 points. NOTES.md has all the rules.
 
     stet run --watch    # serves it at http://127.0.0.1:8081, with no settings
     stet test           # needs Node 22.15 or later, and Chromium
@@ -26,23 +26,24 @@ Create an account, with the code that `stet run` prints in place of mail. Then h
 - A wait is timed from the change that hands out the word or gives the answer, and nothing restarts or backdates it.
 - A ruling is the judge's verdict on the answer and the challenges that were really made. No ruling is ever changed, and nor is a summit that's over.
 
-**For all that a new server goes on to save** (src/soundness.stet): a summit has at most eight seats, and nobody has two. Nobody who was removed has one, and its host is never barred. Only its delegates have points at stake. At high stakes, nobody has challenged twice without being handed a word in between. While it's under way, it's waiting for someone who is still at the table.
+**For all that a new server goes on to save** (src/soundness.stet and src/sound_meanings.stet): a summit has at most eight seats, and nobody has two. Nobody who was removed has one, and its host is never barred. Only its delegates have points at stake. At high stakes, nobody has challenged twice without being handed a word in between. While it's under way, it's waiting for someone who is still at the table. What anyone was taught is the word's original meaning, and so is an upheld answer for a word that isn't in the phrasebook.
 
 **For each move** (src/floor.stet): an answer, a response, a walkout, a putting out or an adjournment is refused only if the caller isn't entitled to it then, or the answer isn't a valid meaning. So a challenge is never refused for want of a card if high stakes is off, or if its delegate has been handed a word since their last. A response is saved as it was sent, and so is an answer, once it has been tidied. Someone who walks out or is put out is saved as having left.
 
 **For the judge** (src/rulings.stet): an answer is accepted exactly when nobody challenges it. A challenge is judged against the word's latest accepted answer, or its original meaning if it has none. The test for "not on the list" picks out exactly the answers that the judge wouldn't take for any listed meaning. Drawing the mark is only tested. An entry's author is the speaker whose accepted answer put its present meaning there, whoever has repeated it since.
 
-**For what a summit's screen is sent** (src/chamber.stet, src/screens.stet, src/phrasebook.stet and src/prizes.stet):
+**For what a summit's screen is sent** (src/chamber.stet, src/screens.stet, src/phrasebook.stet, src/known_words.stet and src/prizes.stet):
 - Its host and delegates get in, and nobody else does.
 - It has the saved terms, and the word and the answer that will be judged. Its placards say truly which is the user's, who has walked out or been put out, who is awaited, and who holds a card.
 - The phrasebook has exactly the meanings that the judge goes by, each with its author.
 - A delegate's notes are what they were taught, and one is overruled exactly when the phrasebook differs from it. Someone who was taught nothing has none.
+- The words to put beside the meanings are exactly those that the user was taught, or for which an answer was accepted or upheld, once each and in alphabetical order. Looking a meaning up among them finds a word exactly when a challenge to that meaning for it would fail. Drawing them beside the right meaning is only tested.
 - Each reputation from play is 10 plus what the rulings add up to. A challenger wins one point from a wrong speaker or loses one to a right speaker, so play never changes the table's total.
 - Each total in the standings is that reputation and a prize. At the end of a high-stakes summit, the prize is 2 for each entry of which they're the author and which differs from its original meaning. In any other summit it's 0, and before the end there are no standings.
 - Once it's over, the winners are exactly those still at the table who have the best total, apart from a host who ended it early. So nobody who left wins, and nobody moves up into such a host's place (src/summit.stet).
 
 **For the secrets:**
-- Neither a summit's screen nor the list of summits depends on what anyone else was taught, on how they responded before the ruling, or, until the summit is over, on the original dictionary and the turns to come (src/secrecy.stet). That includes cards and prizes.
+- Neither a summit's screen nor the list of summits depends on what anyone else was taught, on how they responded before the ruling, or, until the summit is over, on the original dictionary and the turns to come (src/secrecy.stet). That includes cards, prizes and the words beside the meanings.
 - No reply or refusal from any of the game's thirteen mutations depends on those secrets. Nor does anything that they save for others to see, unless the call ends a turn, which is meant to bring a ruling or the next word. Beginning a summit shows nothing of its deal but the first word (src/write_secrecy.stet).
 - The compiler checks that only four functions, and what they call, can open a private row.
 
@@ -53,20 +54,21 @@ Create an account, with the code that `stet run` prints in place of mail. Then h
 - The five minutes go by the server's clock, so setting that forward shortens a wait.
 - Whether two spellings are the same meaning is only tested, and so is tidying one.
 - They don't say that a deal is random, which secrecy needs too. Nor do they limit what a call that ends a turn saves, beyond the rules for every mutation.
-- They're about this build's changes. Soundness isn't checked in rows that another release saved, apart from nobody having two seats. That play never changes the total, and that nobody who left wins, rest on it.
+- They're about this build's changes. Soundness isn't checked in rows that another release saved, apart from nobody having two seats. That play never changes the total, that nobody who left wins, and that a word is only found under the meaning that it has now, rest on it.
 - The proofs of secrecy name each route, and a test fails if the game gains one that it doesn't list. They leave out the routes for accounts, Stet's stream of changes, and timing. Players can still infer things from play, which is the game, and they know that someone with no card can only have accepted.
 
 ## What's checked as it runs
 Each save is also checked against the rules for every mutation, and that nobody has two seats. That only staff can set someone else's name is checked there, and isn't proved.
 
 ## What's only tested
-- That a summit comes to an end, with the same scores, cards, authors and winners as a plain model, over generated games.
+- That a summit comes to an end, with the same scores, cards, authors, words beside each meaning and winners as a plain model, over generated games.
 - That each rule refuses a change that breaks it.
 - That a fair call to convene, in the lobby or for a rematch is accepted and takes effect, that seats stay in order of arrival, and that a host stops at 300 summits a day.
 - The odds of the deal, that it can't be worked out from its spellings or from one's own notes, the limits on a host's list, and the wording of refusals.
 - That a wait which an earlier release saved is timed from this one's first start. That nobody can be put out until five minutes after it has been timed is proved.
 - That high stakes starts on in the form, and is off in a summit that an earlier release saved.
 - What someone with no card is told about its return.
+- That pressing a meaning with words beside it fills in the meaning alone, and that they fit on a phone. No mutation reads those words, so that's the only way that they could change an answer, a ruling or a score.
 - The countdown, and that it follows the server's clock.
 - The rest of what the screens are sent: the list of summits, names, who is offered the button to put someone out, the user's own response, the places and tallies in the standings, and the reveal of the original meanings and of who was paid for each.
 - That an invitation gives away nothing of play, and that the routes for accounts give away no answer, response or address. That search skips a few writes, which `stet test` names.
