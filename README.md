@@ -9,15 +9,15 @@ A bluffing game for two to eight people, about a made-up language. A host lists 
 Create an account, with the code that `stet run` prints in place of mail. Then host a *summit*, and send its link to the others. To try it alone, use a second browser. A built server also starts with no settings, but nobody can create an account until it has a mail relay, or `SMTP=log` to print the mail.
 
 ## Limits
-- An answer that isn't a listed meaning is marked "not on the list", which gives away "soup" typed with a Cyrillic "о". But two inventions that only look alike still differ, and nothing tells them apart.
+- An answer that isn't a listed meaning is marked "not on the list", which gives away "soup" typed with a Cyrillic "о". But two inventions, or two listed meanings, that only look alike still differ, and nothing tells them apart.
 - Anyone can join, and summits are kept for good. An account can host only 300 a day, but many accounts could fill the server, which stops all play.
 
 ## What's proved
-**For every mutation,** including any that's added later (src/state.stet and the five src/*_rules.stet):
-- Only the host changes the terms, begins, adjourns, cancels or calls a rematch. A rematch is a new summit on the terms of one that's over. Nobody is seated by someone else, and the terms and seats are fixed once play begins.
+**For every change that the server saves,** including any kind that's added later (src/state.stet and the five src/*_rules.stet):
+- Only the host changes the terms, begins a summit, ends it early, cancels it or calls a rematch. A rematch is a new summit on the terms of one that's over. Nobody is seated by someone else, and the terms and seats are fixed once play begins.
 - Someone whom the host removes is barred from that summit for good, and can't be seated in it. Nobody else is barred, and a new summit starts with nobody barred.
-- Unless its host adjourns it, a summit ends only when nobody at the table has a turn left, or fewer than two remain.
-- A summit begins with at least two delegates and a whole deal. Each meaning has a word of its own, and each delegate has a turn a round, in order of seating. Each delegate, and nobody else, has a private vocabulary of four words, which agrees with the dictionary. Nothing is dealt, changed or taken away afterward.
+- Unless its host ends it early, a summit ends only when nobody at the table has a turn left, or fewer than two remain.
+- A summit begins with at least two delegates. Each meaning has a word of its own, and each delegate has a turn a round, in order of seating. Each delegate, and nobody else, is privately taught four words, with their original meanings. None of this *deal* changes afterward.
 - The turn on the floor is the next one that was dealt to someone still at the table.
 - Only the speaker answers, each other delegate responds only for themselves, and neither can be taken back.
 - At high stakes, no challenge is saved unless its delegate holds a card.
@@ -26,44 +26,46 @@ Create an account, with the code that `stet run` prints in place of mail. Then h
 - A wait is timed from the change that hands out the word or gives the answer, and nothing restarts or backdates it.
 - A ruling is the judge's verdict on the answer and the challenges that were really made. No ruling is ever changed, and nor is a summit that's over.
 
-**For all that a new server goes on to save** (src/soundness.stet and src/sound_meanings.stet): a summit has at most eight seats, and nobody has two. Nobody who was removed has one, and its host is never barred. Only its delegates have points at stake. At high stakes, nobody has challenged twice without being handed a word in between. While it's under way, it's waiting for someone who is still at the table. What anyone was taught is the word's original meaning, and so is an upheld answer for a word that isn't in the phrasebook.
+**For every summit on a server that has only run this build** (src/soundness.stet and src/sound_meanings.stet): a summit has at most eight seats, and nobody has two. Nobody who was removed has one, and its host is never barred. Only its delegates have points at stake. At high stakes, nobody has challenged twice without being handed a word in between. While it's under way, it's waiting for someone who is still at the table. What anyone was taught is the word's original meaning, and so is an upheld answer for a word that isn't in the phrasebook.
 
-**For each move** (src/floor.stet): an answer, a response, a walkout, a putting out or an adjournment is refused only if the caller isn't entitled to it then, or the answer isn't a valid meaning. So a challenge is never refused for want of a card if high stakes is off, or if its delegate has been handed a word since their last. A response is saved as it was sent, and so is an answer, once it has been tidied. Someone who walks out or is put out is saved as having left.
+**For each move** (src/floor.stet): answering, responding, walking out, putting someone out and ending early are refused only if the caller may not do that now, or the answer is blank or too long. So a challenge is never refused for want of a card if high stakes is off, or if its delegate has been handed a word since their last. A response is saved as it was sent, and so is an answer, once it has been tidied. Someone who walks out or is put out is saved as having left.
 
-**For the judge** (src/rulings.stet): an answer is accepted exactly when nobody challenges it. A challenge is judged against the word's latest accepted answer, or its original meaning if it has none. The test for "not on the list" picks out exactly the answers that the judge wouldn't take for any listed meaning. Drawing the mark is only tested. An entry's author is the speaker whose accepted answer put its present meaning there, whoever has repeated it since.
+**For the judge** (src/rulings.stet): an answer is accepted exactly when nobody challenges it. A challenge is judged against the word's latest accepted answer, or its original meaning if it has none. An answer counts as "not on the list" exactly when the judge wouldn't take it for any listed meaning. Drawing the mark is only tested. An entry's author is the speaker whose accepted answer put its present meaning there, whoever has repeated it since.
 
 **For what a summit's screen is sent** (src/chamber.stet, src/screens.stet, src/phrasebook.stet, src/known_words.stet and src/prizes.stet):
 - Its host and delegates get in, and nobody else does.
-- It has the saved terms, and the word and the answer that will be judged. Its placards say truly which is the user's, who has walked out or been put out, who is awaited, and who holds a card.
+- It has the saved terms, and the word and the answer that will be judged. Its placards say truly which is the user's, who has walked out or been put out, who is awaited, and who holds a card. Until the ruling, others still see a challenger's card. That the challenger sees it go at once is only tested.
 - The phrasebook has exactly the meanings that the judge goes by, each with its author.
 - A delegate's notes are what they were taught, and one is overruled exactly when the phrasebook differs from it. Someone who was taught nothing has none.
-- The words to put beside the meanings are exactly those that the user was taught, or for which an answer was accepted or upheld, once each and in alphabetical order. Looking a meaning up among them finds a word exactly when a challenge to that meaning for it would fail. Drawing them beside the right meaning is only tested.
+- The words to put beside the meanings are exactly those that the user was taught, or for which an answer was accepted or upheld. Each is found under a meaning exactly when the judge would uphold that answer for it. Drawing them there, once each and in alphabetical order, is only tested.
 - Each reputation from play is 10 plus what the rulings add up to. A challenger wins one point from a wrong speaker or loses one to a right speaker, so play never changes the table's total.
 - Each total in the standings is that reputation and a prize. At the end of a high-stakes summit, the prize is 2 for each entry of which they're the author and which differs from its original meaning. In any other summit it's 0, and before the end there are no standings.
 - Once it's over, the winners are exactly those still at the table who have the best total, apart from a host who ended it early. So nobody who left wins, and nobody moves up into such a host's place (src/summit.stet).
 
 **For the secrets:**
-- Neither a summit's screen nor the list of summits depends on what anyone else was taught, on how they responded before the ruling, or, until the summit is over, on the original dictionary and the turns to come (src/secrecy.stet). That includes cards, prizes and the words beside the meanings.
-- No reply or refusal from any of the game's thirteen mutations depends on those secrets. Nor does anything that they save for others to see, unless the call ends a turn, which is meant to bring a ruling or the next word. Beginning a summit shows nothing of its deal but the first word (src/write_secrecy.stet).
-- The compiler checks that only four functions, and what they call, can open a private row.
+- Three things are saved as secrets: what each delegate was taught, each response, and the original meanings with the turns to come.
+- Neither a summit's screen nor the list of summits is made from anyone else's notes or saved response. Until the summit is over, they aren't made from the original meanings or the turns to come either (src/secrecy.stet). That includes cards, prizes and the words beside the meanings.
+- None of the game's thirteen actions gives a saved secret away in its reply or refusal. Nor does it save one where others can see it, unless it ends a turn, which is meant to bring a ruling or the next word. Beginning a summit shows nothing of its deal but the first word (src/write_secrecy.stet).
+- So a response stays hidden until the ruling. One part of that is only tested: that sending it leaves no other sign of whether it was a challenge.
+- The compiler checks that only four functions, and what they call, can open a saved secret.
 
-**For hosting** (src/codes.stet): no code is drawn for a new summit unless Stet's rate limiter has allowed it.
+**For hosting** (src/codes.stet): a code for a new summit is only made if Stet's rate limiter allows it. That this stops a host at 300 a day is only tested.
 
 ### Where the proofs stop
 - They take Stet's store and sign-in on trust, and are about calls that return. They don't rule out a panic, which would save nothing.
 - The five minutes go by the server's clock, so setting that forward shortens a wait.
-- Whether two spellings are the same meaning is only tested, and so is tidying one.
-- They don't say that a deal is random, which secrecy needs too. Nor do they limit what a call that ends a turn saves, beyond the rules for every mutation.
-- They're about this build's changes. Soundness isn't checked in rows that another release saved, apart from nobody having two seats. That play never changes the total, that nobody who left wins, and that a word is only found under the meaning that it has now, rest on it.
+- Whether two spellings are the same meaning is only tested, and so is tidying one. Verdicts, marks, authors, prizes and the words beside the meanings all go by that, and REVIEWS.md has cases that it gets wrong.
+- They don't say that a deal is random, which secrecy needs too. Nor do they rule out that a move which ends a turn saves a secret where others can see it.
+- They take a summit that another release saved on trust, apart from checking that nobody has two seats. If it was saved wrongly, play could change the table's total, someone who left could win, or a word could be beside the wrong meaning.
 - The proofs of secrecy name each route, and a test fails if the game gains one that it doesn't list. They leave out the routes for accounts, Stet's stream of changes, and timing. Players can still infer things from play, which is the game, and they know that someone with no card can only have accepted.
 
 ## What's checked as it runs
-Each save is also checked against the rules for every mutation, and that nobody has two seats. That only staff can set someone else's name is checked there, and isn't proved.
+Each save is also checked against the rules for every change, and that nobody has two seats. That only staff can set someone else's name is checked there, and isn't proved.
 
 ## What's only tested
 - That a summit comes to an end, with the same scores, cards, authors, words beside each meaning and winners as a plain model, over generated games.
 - That each rule refuses a change that breaks it.
-- That a fair call to convene, in the lobby or for a rematch is accepted and takes effect, that seats stay in order of arrival, and that a host stops at 300 summits a day.
+- That a fair call to convene, in the lobby or for a rematch is accepted and takes effect, and that seats stay in order of arrival.
 - The odds of the deal, that it can't be worked out from its spellings or from one's own notes, the limits on a host's list, and the wording of refusals.
 - That a wait which an earlier release saved is timed from this one's first start. That nobody can be put out until five minutes after it has been timed is proved.
 - That high stakes starts on in the form, and is off in a summit that an earlier release saved.
