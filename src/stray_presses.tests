@@ -1,6 +1,6 @@
 // Accept and Challenge appear unasked, where a listener may be about to tap something else.
-import test_tabs { BrowserTab, becomes_true, css }
-import server/scenarios { wait }
+import test_tabs { BoundingBox, BrowserTab, becomes_true, css }
+import server/scenarios { checkpoint, wait }
 import ./main { play }
 import ./players { Game, begin_game }
 
@@ -12,8 +12,15 @@ fn open_phone(game: Game, name: Str) -> BrowserTab {
   tab
 }
 
-// Returns at the moment that the buttons appear.
-fn wait_for_buttons(tab: BrowserTab) { expect becomes_true(2s, () => tab.is_visible("Accept")) }
+// Returns within 10 ms of when the buttons appear, which `becomes_true` is too coarse for.
+fn wait_for_buttons(tab: BrowserTab, answer: Str) {
+  for _ in 0..500 {
+    if tab.is_visible("Accept") and tab.has_text(css(".speech"), answer) { return }
+    wait(10ms)
+  }
+
+  panic("the buttons never appeared")
+}
 
 // Where a button's middle is within the floor. `click` and `tap` would wait until it's ready.
 fn middle_of(tab: BrowserTab, button: Str) -> (F64, F64) {
@@ -33,7 +40,7 @@ test "taps in the first second do nothing, then or later, and the next one count
     game = begin_game(["ann", "bo"], is_high_stakes: true)
     bo = open_phone(game, "bo")
     game.translate("ann", "yak")
-    wait_for_buttons(bo)
+    wait_for_buttons(bo, "yak")
     wait(200ms)
     tap_now(bo, "Challenge")
     wait(600ms)
@@ -64,7 +71,7 @@ test "someone else's response doesn't start the second again, but the next answe
     expect game.verdicts() == [:accepted]
 
     game.translate("bo", "emu")
-    wait_for_buttons(cy)
+    wait_for_buttons(cy, "emu")
     wait(500ms)
     tap_now(cy, "Accept")
     wait(1s)
@@ -72,5 +79,105 @@ test "someone else's response doesn't start the second again, but the next answe
     tap_now(cy, "Accept")
     wait(2s)
     expect game.awaited() == ["ann"]
+  })
+}
+
+// ## Any press
+
+type Arrival = while_watching | after_a_reload | in_a_hidden_tab | after_an_outage
+type Device = finger | mouse | keyboard
+
+// Returns at the moment that Bo can first see the buttons for the answer on the floor.
+fn bring_buttons(game: Game, bo: BrowserTab, arrival: Arrival) {
+  if arrival is :in_a_hidden_tab { bo.hide() }
+  game.translate("ann", "yak")
+  if arrival is not :while_watching {
+    wait(if arrival is :in_a_hidden_tab { 20s } else { 2s })
+  }
+
+  match arrival {
+    :while_watching => {}
+    :after_a_reload => bo.reload()
+    :in_a_hidden_tab => bo.show()
+    :after_an_outage => {
+      // He responds on another device, so this screen goes straight from one answer to a later one.
+      bo.set_network(:offline)
+      for name in game.awaited() { game.respond(name, :accept) }
+      game.play_turn("emu")
+      game.translate("cy", "gnu")
+      bo.set_network(:ok)
+    }
+  }
+
+  wait_for_buttons(bo, if arrival is :after_an_outage { "gnu" } else { "yak" })
+}
+
+fn press(tab: BrowserTab, button: Str, device: Device, held_for: Duration) {
+  (x, y) = middle_of(tab, button)
+  match device {
+    :finger => {
+      tab.finger_down(css(".floor"), x, y)
+      wait(held_for)
+      tab.finger_up()
+    }
+    :mouse => {
+      tab.point_at(css(".floor"), x, y)
+      tab.pointer_down()
+      wait(held_for)
+      tab.pointer_up()
+    }
+    :keyboard => {
+      tab.press_in(css(".floor"), "tab")
+      if button == "Challenge" { tab.press("tab") }
+      tab.key_down("space")
+      wait(held_for)
+      tab.key_up("space")
+    }
+  }
+}
+
+// The steps take time too, so it's all measured from when the buttons were seen.
+fn wait_until(ms: Int, after: scenarios.Checkpoint) {
+  wait(Duration.from_ms(after.at + ms - checkpoint().at))
+}
+
+test "a press counts only if it begins after the first second, however it or the buttons came" {
+  set_time_limit(5m)
+  (arrival, device) = (each(Arrival.all), each(Device.all))
+  play(() => {
+    game = begin_game(is_high_stakes: true)
+    bo = open_phone(game, "bo")
+    bring_buttons(game, bo, arrival)
+    seen = checkpoint()
+    for i, button in ["Challenge", "Accept", "Challenge", "Accept"] {
+      wait_until(200 * i, after: seen)
+      press(bo, button, device, held_for: 0s)
+      expect bo.is_visible(button)
+    }
+
+    wait_until(850, after: seen)
+    press(bo, "Challenge", device, held_for: 250ms)
+    expect game.room("bo").your_response is none
+
+    press(bo, "Challenge", device, held_for: 100ms)
+    wait(1s)
+    expect game.room("bo").your_response == :challenge
+  })
+}
+
+test "a finger that rests on the notes through the first second doesn't respond as it lifts" {
+  play(() => {
+    game = begin_game(is_high_stakes: true)
+    bo = open_phone(game, "bo")
+    notes = bo.bounding_box(css(".notes"))
+    (x, y) = (notes.width * 0.75, 20.0)
+    bo.finger_down(css(".notes"), x, y)
+    game.translate("ann", "yak")
+    wait(1500ms)
+    finger = BoundingBox { x: notes.x + x, y: notes.y + y, width: 1.0, height: 1.0 }
+    expect bo.is_enabled("Challenge") and bo.bounding_box("Challenge").overlaps(finger)
+    bo.finger_up()
+    wait(1s)
+    expect game.room("bo").your_response is none
   })
 }
