@@ -30,6 +30,7 @@ One game is called a *summit*.
 - Unless its host ends it early, a summit goes on until nobody at the table has a turn left, or fewer than two remain.
 - Only the delegate who was handed the word can translate it, and they can't take their answer back.
 - Each other delegate responds once, for themselves, and can't take it back.
+- No response comes from a press in the first second that its button is shown.
 - A ruling waits for the response of every delegate who is still at the table, apart from the speaker, and no longer.
 - A wait starts for a speaker when they're handed the word, and for listeners when the answer is given. Other people's responses and departures don't restart it, and nor does restarting the server.
 - An answer that nobody challenges enters the phrasebook, and is the word's meaning from then on.
@@ -54,6 +55,7 @@ One game is called a *summit*.
 - An answer is one of the listed meanings, or the speaker's own words. Capitals, invisible characters, curly or straight quotation marks, and the kind or number of spaces between words don't count when it's judged, but spelling does, so "ice cream" isn't "icecream".
 - An answer that the judge wouldn't take for any listed meaning is marked "not on the list" for everyone: on the floor, in the clue under the word, among the speaker's choices, in the phrasebook, in the minutes, and after the new meaning in a delegate's notes and in the final reveal. The mark is a badge with an icon, so nothing that's typed can pass for it.
 - An answer, a listed meaning, a title or a name is saved without its invisible characters, apart from those that shape emoji and letters. One with nothing to see counts as blank.
+- Accept and Challenge are dimmed for their first second on a screen, for each answer and after a reload. A press that begins then, or before they appear, does nothing, however late it ends. Time in a hidden tab doesn't count toward the second, and other people's responses don't restart it. The five minutes don't wait for it.
 - A phrasebook entry is replaced if its word comes up again and a different answer goes unchallenged.
 - An entry is "according to" its *author*, the speaker whose accepted answer put its present meaning there. Repeating that meaning, in any spelling that the judge takes for it, changes the entry's spelling but not its author.
 - An answer that survives a challenge doesn't enter the phrasebook.

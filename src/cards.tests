@@ -143,6 +143,8 @@ test "someone with no card can only accept, and is told whether it will come bac
     game.play_turn("yak", challengers: [name])
     game.translate("cy", "emu")
     tab = game.open(name)
+    wait(1s)
+    expect tab.is_enabled("Accept")
     expect tab.is_disabled("Challenge") and tab.texts(css(".no-card")) == ["{no_card} {outlook}"]
     tab.click("Accept")
     expect game.room(name).your_response == :accept
@@ -155,6 +157,7 @@ test "with high stakes off, the table says nothing of cards" with test_tabs {
     game.play_turn("yak", challengers: ["cy"])
     game.translate("bo", "emu")
     tab = game.open("cy")
+    wait(1s)
     expect not tab.is_disabled("Challenge") and not tab.screen().contains("card")
   })
 }

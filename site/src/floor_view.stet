@@ -1,9 +1,11 @@
 // The word that's on the floor, and whatever the user has to do about it.
 import icons { Icon }
+import tab
 import ../../share/glossary { Glossary }
 import ../../share/terms { Listed, meaning_key }
 import ../../src/chamber { Chamber, Turn }
 import ../../src/floor
+import ../../src/rulings { Response }
 import ./deadline_view { Deadline }
 import ./spoken_for { SpokenFor }
 import ./unlisted_mark { UnlistedMark }
@@ -111,9 +113,28 @@ view AnswerForm(room: Chamber, turn: Turn, listed: Listed) {
   </form>
 }
 
+// These appear unasked, where the user may be about to tap something else, so they ignore any
+// press that begins in their first second.
 view ResponseButtons(room: Chamber, turn: Turn) {
+  var is_ready = false
+  var was_pressed_early: Bool? = none
   live has_card = room.seats.any(seat => seat.is_you and seat.has_card)
   live may_challenge = @has_card or not room.terms.is_high_stakes
+
+  task get_ready {
+    run while tab.visible
+
+    await sleep(1s)
+    @is_ready = true
+  }
+
+  // A click comes as its press ends, which may be after the second. A finger that wasn't seen to
+  // land was down before the buttons came. A key's click has no count, and can't have begun early.
+  fn respond(response: Response, click: PointerEvent) {
+    is_stray = click.click_count > 0 and (@was_pressed_early else click.touch)
+    @was_pressed_early = none
+    if not is_stray { await Server.floor.respond(room.code, turn.number, response) }
+  }
 
   if not @may_challenge {
     <p class="no-card">
@@ -125,11 +146,12 @@ view ResponseButtons(room: Chamber, turn: Turn) {
       }
     </p>
   }
-  <div class="responses">
+  <div class="responses" on.pointerdown={@was_pressed_early = not @is_ready}>
     <button
       class="plain accept"
       aria-label="Accept"
-      on.click={await Server.floor.respond(room.code, turn.number, :accept)}
+      disabled={not @is_ready}
+      on.click={await respond(:accept, event)}
     >
       <strong><Icon name={icons.handshake}/>"Accept"</strong>
       <small>"If everyone does, it becomes true"</small>
@@ -137,8 +159,8 @@ view ResponseButtons(room: Chamber, turn: Turn) {
     <button
       class="plain challenge"
       aria-label="Challenge"
-      disabled={not @may_challenge}
-      on.click={await Server.floor.respond(room.code, turn.number, :challenge)}
+      disabled={not (@is_ready and @may_challenge)}
+      on.click={await respond(:challenge, event)}
     >
       <strong><Icon name={icons.swords}/>"Challenge"</strong>
       <small>
