@@ -2,12 +2,14 @@
 // of a wrong answer, a scene gives one that isn't on the list.
 import test_tabs { BrowserTab }
 import server/scenarios { TestClient }
+import ../share/terms { TypedTerms }
 import ./account { joined }
 import ./chamber { Chamber }
 import ./floor
 import ./lobby { lineup_of, room_of }
 import ./rulings { Response, Turn, Verdict }
-import ./summits { convened }
+import ./summit { sample_meanings }
+import ./summits { sample_terms }
 
 // The first of the clients is the host.
 pub data Game { code: Text, clients: Map<Text, TestClient>, is_host_seated: Bool }
@@ -19,24 +21,28 @@ pub fn begin_game(
 ) -> Game {
   var clients = Map<Text, TestClient>()
   for name in names { clients[name] = joined(name) }
-  begin_with(clients, rounds, is_high_stakes, is_host_seated: true)
+  begin_with(clients, sample_terms(rounds: rounds, is_high_stakes: is_high_stakes), is_host_seated: true)
 }
 
 // Hal hosts and only watches, while Ann, Bo and Cy play.
 pub fn begin_watched_game(is_high_stakes: Bool = false) -> Game {
   var clients = Map<Text, TestClient>()
   for name in ["hal", "ann", "bo", "cy"] { clients[name] = joined(name) }
-  begin_with(clients, 3, is_high_stakes, is_host_seated: false)
+  begin_with(clients, sample_terms(rounds: 3, is_high_stakes: is_high_stakes), is_host_seated: false)
 }
 
-fn begin_with(
-  take clients: Map<Text, TestClient>,
-  rounds: Int,
-  is_high_stakes: Bool,
-  is_host_seated: Bool,
-) -> Game {
+// Ann and Bo play at high stakes, and she has just been handed the word for this meaning.
+pub fn game_where_word_means(meaning: Str) -> Game {
+  var terms = sample_terms(is_high_stakes: true)
+  terms.meanings = "{meaning}\n{sample_meanings[1..].join("\n")}"
+  clients = Map.of(["ann", "bo"], name => (Text(name), joined(name)))
+  begin_with(clients, terms, is_host_seated: true)
+    .redealt_until(it => it.taught_meaning("ann") == meaning)
+}
+
+fn begin_with(take clients: Map<Text, TestClient>, terms: TypedTerms, is_host_seated: Bool) -> Game {
   host = copy clients.values()[0]
-  code = convened(host, rounds: rounds, is_high_stakes: is_high_stakes)
+  code = host.send(Server.summits.convene(terms))
   for _, client in clients { client.send(Server.lobby.take_seat(code)) }
   if not is_host_seated { host.send(Server.lobby.give_up_seat(code)) }
   host.send(Server.lobby.begin(code, lineup_of(host, code)))
@@ -45,9 +51,9 @@ fn begin_with(
 
 // Begins new summits with the same people until one has the luck that a scene needs.
 pub fn Game.redealt_until<E>(self, is_lucky: fn(Game) -> Bool fails E) -> Game {
-  terms = @hosts_room().terms
+  terms = @hosts_room().terms.as_typed()
   for _ in 0..300 {
-    game = begin_with(@clients, terms.rounds, terms.is_high_stakes, @is_host_seated)
+    game = begin_with(@clients, terms, @is_host_seated)
     if is_lucky(game) { return game }
   }
 

@@ -1,0 +1,79 @@
+// Which spellings are the same meaning, as players find out from the page.
+import test_tabs { css }
+import server/scenarios { wait }
+import ./account { joined }
+import ./main { play }
+import ./players { game_where_word_means }
+import ./summits { sample_terms }
+import ./floor
+
+with scenarios, test_tabs
+
+// Ann gives this answer and Bo challenges it.
+fn expect_judged(answer: Str, meaning: Str, is_right: Bool) {
+  game = game_where_word_means(meaning)
+  ann = game.open("ann")
+  ann.type("Your translation", answer)
+  expect ann.count(css(".choices [aria-pressed=true]")) == if is_right { 1 } else { 0 }
+  ann.click("Declare it")
+
+  mark = if is_right { "" } else { " not on the list" }
+  expect game.open("bo").texts(css(".speech")) == ["ann says it means “{answer}”{mark}"]
+  game.respond("bo", :challenge)
+  expect game.verdicts() == [if is_right { :upheld } else { :exposed }]
+  expect game.reputations() == if is_right { [11, 9] } else { [9, 11] }
+}
+
+// Ann gives this answer, Bo accepts it, and she ends the summit.
+fn expect_accepted(answer: Str, meaning: Str, is_invention: Bool) {
+  game = game_where_word_means(meaning)
+  word = game.turn().word
+  game.play_turn(answer)
+  tabs = [game.open("ann"), game.open("bo")]
+  for tab in tabs {
+    tab.click("The 8 meanings on the list")
+    beside = tab.texts(css(".tags li")).filter(it => it.contains(word))
+    expect beside == if is_invention { [] } else { ["{meaning} {word}"] }
+  }
+
+  game.client("ann").send(Server.floor.adjourn(game.code))
+  wait(2s)
+  standing = if is_invention {
+    "10 from play, and 2 for 1 invention"
+  } else {
+    "10 from play, and no inventions"
+  }
+
+  expect tabs[0].has_text(css(".standings li", showing: "ann"), standing)
+}
+
+fn convene_with(more_meanings: [Str]) {
+  var terms = sample_terms()
+  terms.meanings += "\n" + more_meanings.join("\n")
+  _ = joined("ann").send(Server.summits.convene(terms))
+}
+
+// ## Turkish
+
+test "a Turkish capital doesn't make a right answer wrong, but an accent does" {
+  set_time_limit(2m)
+  (answer, meaning, is_right) = each(
+    ("İnek", "inek", true),
+    ("istanbul", "İstanbul", true),
+    ("ışık", "Işık", true),
+    ("IŞIK", "ışık", true),
+    ("ínek", "inek", false),
+  )
+  play(() => expect_judged(answer, meaning, is_right))
+}
+
+test "a Turkish capital isn't an invention" {
+  set_time_limit(2m)
+  play(() => expect_accepted("İnek", "inek", is_invention: false))
+}
+
+test "a list can't have two meanings that differ only in the dot on an i" {
+  play(() => {
+    expect convene_with(["kır", "kir"]) fails e and e.message == "“kir” is on the list twice."
+  })
+}
