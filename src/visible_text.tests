@@ -30,6 +30,44 @@ test "no character that reorders its neighbors is kept" {
   for char in chars_with("Bidi_Control") { expect tidy("{char}so{char}up") == "soup" }
 }
 
+test "no letter's capital or small form is another meaning" {
+  for char in chars_with("Cased") {
+    for recased in [unicode.upper("{char}"), unicode.lower("{char}")] {
+      expect meaning_key(recased) == meaning_key("{char}")
+    }
+  }
+}
+
+// The letters whose capitals are odd, and some marks that can be typed after them.
+table Letter | small: Str | capital: Str | turkish_capital: Str {
+  dotted_i   | "i"        | "I"          | "İ"
+  dotless_i  | "ı"        | "I"          | "I"
+  accented_i | "î"        | "Î"          | "İ\u{302}"
+  sharp_s    | "ß"        | "SS"         | "ẞ"
+  sigma      | "ς"        | "Σ"          | "Σ"
+  ligature   | "ﬁ"        | "FI"         | "Fİ"
+  dot_above  | "\u{307}"  | "\u{307}"    | "\u{307}"
+  dot_below  | "\u{323}"  | "\u{323}"    | "\u{323}"
+  acute      | "\u{301}"  | "\u{301}"    | "\u{301}"
+}
+
+test "a meaning is the same in capitals, by any keyboard's rules" (letters: List<Letter>) {
+  small = letters.map(it => it.small).join("")
+  for capitals in [letters.map(it => it.capital), letters.map(it => it.turkish_capital)] {
+    expect meaning_key(capitals.join("")) == meaning_key(small)
+    expect meaning_key(unicode.nfc(capitals.join(""))) == meaning_key(small)
+  }
+}
+
+test "every accent counts, apart from the dot on an i" {
+  for letter in "abcdefghijklmnopqrstuvwxyzıİ".chars {
+    for accent in "\u{300}\u{301}\u{302}\u{307}\u{308}\u{323}\u{328}".chars {
+      is_same = meaning_key("i{letter}{accent}") == meaning_key("i{letter}")
+      expect is_same == (letter is 'i' | 'ı' | 'İ' and accent == '\u{307}')
+    }
+  }
+}
+
 test "quotation marks mean the same whether they're straight or curly" (one: Text, other: Text) {
   (straight, curly) =
     each(("'", "\u{2018}"), ("'", "\u{2019}"), ("\"", "\u{201c}"), ("\"", "\u{201d}"))
