@@ -10,6 +10,7 @@ Create an account, with the code that `stet run` prints in place of mail. Then h
 
 ## Limits
 - An answer that isn't a listed meaning is marked "not on the list", which gives away "soup" typed with a Cyrillic "о". But two inventions, or two listed meanings, that only look alike still differ, and nothing tells them apart.
+- The game can't know a list's language, so "I", "i", "İ" and "ı" are one letter, and the Turkish "kır" and "kir" are the same meaning.
 - Anyone can join, and summits are kept for good. An account can host only 300 a day, but many accounts could fill the server, which stops all play.
 
 ## What's proved

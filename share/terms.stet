@@ -48,7 +48,7 @@ pub fn tidy(text: Str) -> Text {
 // Two meanings are the same if they have the same key, so capitals and spacing don't count. Nor do
 // characters that nobody can see, or whether a phone has curled the quotation marks.
 pub fn meaning_key(meaning: Str) -> Text {
-  unicode.name_key(tidy(without(meaning, is_invisible)))
+  with_plain_i(unicode.name_key(tidy(without(meaning, is_invisible))))
     .replace("\u{2018}", "'")
     .replace("\u{2019}", "'")
     .replace("\u{201c}", "\"")
@@ -64,6 +64,20 @@ pub fn Terms.listed(self) -> Listed { Listed { keys: @meanings.map(it => meaning
 pub fn Listed.has(self, answer: Str) -> Bool { @keys.has(meaning_key(answer)) }
 
 const braille_blank = "\u{2800}"
+
+// Turkish pairs "i" with "İ" and "ı" with "I", and a list's language isn't known, so all four are
+// one letter. In a name key, "İ" is an "i" with a dot above, which may come after other accents.
+fn with_plain_i(name_key: Str) -> Text {
+  if not name_key.contains("ı") and not name_key.contains("\u{307}") { return name_key }
+
+  var plain = "", is_on_i = false
+  for char in unicode.nfd(name_key).replace("ı", "i").chars {
+    if unicode.mark_category(char) is none { is_on_i = char == 'i' }
+    if not (is_on_i and char == '\u{307}') { plain.push_char(char) }
+  }
+
+  unicode.nfc(plain)
+}
 
 fn without(text: Str, is_dropped: fn(Char) -> Bool) -> Text {
   unicode.split_where(text, is_dropped).join("")
