@@ -77,3 +77,16 @@ test "a list can't have two meanings that differ only in the dot on an i" {
     expect convene_with(["kır", "kir"]) fails e and e.message == "“kir” is on the list twice."
   })
 }
+
+// ## Quotation marks
+
+test "German quotation marks don't make a right answer wrong, but another kind of mark does" {
+  set_time_limit(2m)
+  (answer, meaning, is_right) = each(
+    ("say „hi“", `say "hi"`, true),
+    ("say ‚hi‘", "say 'hi'", true),
+    ("say «hi»", `say "hi"`, false),
+    ("say 'hi'", `say "hi"`, false),
+  )
+  play(() => expect_judged(answer, meaning, is_right))
+}
