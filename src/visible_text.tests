@@ -69,11 +69,20 @@ test "every accent counts, apart from the dot on an i" {
 }
 
 test "quotation marks mean the same whether they're straight or curly" (one: Text, other: Text) {
-  (straight, curly) =
-    each(("'", "\u{2018}"), ("'", "\u{2019}"), ("\"", "\u{201c}"), ("\"", "\u{201d}"))
-  expect meaning_key("{one}{curly}{other}{curly}")
-    == meaning_key("{one}{straight}{other}{straight}")
-  expect meaning_key("{one}{curly}{other}") != meaning_key("{one}{other}")
+  for code in 0x2018..=0x201f {
+    (curly, straight) = (Char(u32(code)), if code <= 0x201b { "'" } else { "\"" })
+    expect meaning_key("{one}{curly}{other}{curly}")
+      == meaning_key("{one}{straight}{other}{straight}")
+    expect meaning_key("{one}{curly}{other}") != meaning_key("{one}{other}")
+  }
+}
+
+test "of all the quotation marks, just the curly ones count as a straight one" {
+  marks = chars_with("Quotation_Mark")
+  for alike in ["'‘’‚‛", "\"“”„\u{201f}", "«", "»", "‹", "›"] {
+    key = meaning_key(alike.first_chars(1))
+    expect marks.filter(it => meaning_key("{it}") == key) == alike.char_list()
+  }
 }
 
 test "tidying never changes what's meant, and once is enough" (typed: Text) {
