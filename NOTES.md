@@ -35,7 +35,7 @@ One game is called a *summit*.
 - A wait starts for a speaker when they're handed the word, and for listeners when the answer is given. Other people's responses and departures don't restart it, and nor does restarting the server.
 - An answer that nobody challenges enters the phrasebook, and is the word's meaning from then on.
 - A challenge is judged against the phrasebook if the word is there, and against the original meaning otherwise.
-- A right answer is never exposed for its capitals.
+- A right answer is never exposed for its capitals, or for how its quotation marks curl.
 - The mark, the judge, the prizes and the words beside the meanings always agree on which meanings are the same.
 - A word is never shown beside a meaning that it doesn't have now.
 - Showing words beside the meanings changes no answer, ruling or score.
@@ -56,6 +56,7 @@ One game is called a *summit*.
 - A speaker is as likely to be handed a word that they were taught as one that they weren't. After the first round, one turn in five brings back an earlier word instead. Words also come back, even in the first round, once those of the kind that was drawn have all been dealt.
 - An answer is one of the listed meanings, or the speaker's own words. Capitals, invisible characters, curly or straight quotation marks, and the kind or number of spaces between words don't count when it's judged, but spelling does, so "ice cream" isn't "icecream".
 - "I", "i", "İ" and "ı" are one letter, with or without an accent on it. Accents count, so "ínek" isn't "inek".
+- Every curly quotation mark, low or high, counts as the straight one of its kind, single or double. Angle marks, such as «, differ.
 - An answer that the judge wouldn't take for any listed meaning is marked "not on the list" for everyone: on the floor, in the clue under the word, among the speaker's choices, in the phrasebook, in the minutes, and after the new meaning in a delegate's notes and in the final reveal. The mark is a badge with an icon, so nothing that's typed can pass for it.
 - An answer, a listed meaning, a title or a name is saved without its invisible characters, apart from those that shape emoji and letters. One with nothing to see counts as blank.
 - Accept and Challenge are dimmed for their first second on a screen, for each answer and after a reload. A press that begins then, or before they appear, does nothing, however late it ends. Time in a hidden tab doesn't count toward the second, and other people's responses don't restart it. The five minutes don't wait for it.

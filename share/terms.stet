@@ -48,11 +48,8 @@ pub fn tidy(text: Str) -> Text {
 // Two meanings are the same if they have the same key, so capitals and spacing don't count. Nor do
 // characters that nobody can see, or whether a phone has curled the quotation marks.
 pub fn meaning_key(meaning: Str) -> Text {
-  with_plain_i(unicode.name_key(tidy(without(meaning, is_invisible))))
-    .replace("\u{2018}", "'")
-    .replace("\u{2019}", "'")
-    .replace("\u{201c}", "\"")
-    .replace("\u{201d}", "\"")
+  folded = unicode.name_key(tidy(without(meaning, is_invisible)))
+  with_straight_quotes(with_plain_i(folded))
 }
 
 // The listed meanings, ready to check many answers against, since a key is slow to make.
@@ -77,6 +74,11 @@ fn with_plain_i(name_key: Str) -> Text {
   }
 
   unicode.nfc(plain)
+}
+
+fn with_straight_quotes(text: Str) -> Text {
+  singles_done = unicode.split_where(text, char => char is '\u{2018}'..='\u{201b}').join("'")
+  unicode.split_where(singles_done, char => char is '\u{201c}'..='\u{201f}').join("\"")
 }
 
 fn without(text: Str, is_dropped: fn(Char) -> Bool) -> Text {
