@@ -5,6 +5,7 @@ import ./account { joined }
 import ./main { play }
 import ./players { game_where_word_means }
 import ./summits { sample_terms }
+import ./visible_text { black_flag, tags }
 import ./floor
 
 with scenarios, test_tabs
@@ -89,4 +90,30 @@ test "German quotation marks don't make a right answer wrong, but another kind o
     ("say 'hi'", `say "hi"`, false),
   )
   play(() => expect_judged(answer, meaning, is_right))
+}
+
+// ## Flags
+
+const england: Text = black_flag + tags("gbeng")
+const scotland: Text = black_flag + tags("gbsct")
+
+test "one country's flag doesn't pass for another's, and tags without a flag don't count" {
+  set_time_limit(2m)
+  (answer, meaning, is_right) = each(
+    (scotland, england, false),
+    (england, england, true),
+    ("soup" + tags("gbsct"), "soup", true),
+  )
+  play(() => expect_judged(answer, meaning, is_right))
+}
+
+test "another country's flag is an invention" {
+  set_time_limit(2m)
+  play(() => expect_accepted(scotland, england, is_invention: true))
+}
+
+test "a list can have all three flags and the plain black one" {
+  play(() => {
+    expect convene_with([england, scotland, black_flag + tags("gbwls"), black_flag]) succeeds
+  })
 }

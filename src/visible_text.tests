@@ -18,6 +18,13 @@ fn chars_with(property: Str) -> List<Char> {
   chars
 }
 
+pub const black_flag = "\u{1f3f4}"
+
+// The invisible tags that spell this code, and the one that ends them.
+pub fn tags(code: Str) -> Text {
+  code.char_list().map(it => "{Char(0xe0000 + u32(it))}").join("") + "\u{e007f}"
+}
+
 test "no invisible character makes a meaning, or changes one" {
   for char in chars_with("Default_Ignorable_Code_Point") + chars_with("Control") {
     expect tidy("{char} {char}") == ""
