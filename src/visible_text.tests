@@ -103,6 +103,54 @@ test "emoji and other scripts keep the invisible characters that shape them" {
   for typed in [cook, welsh_flag, persian, "\u{2764}\u{fe0f}"] { expect tidy(typed) == typed }
 }
 
+table Picture | typed: Str {
+  word        | "soup"
+  black       | black_flag
+  england     | black_flag + tags("gbeng")
+  scotland    | black_flag + tags("gbsct")
+  wales       | black_flag + tags("gbwls")
+}
+
+table Padding | typed: Str {
+  nothing     | ""
+  no_width    | "\u{200b}"
+  joiner      | "\u{200d}"
+  selector    | "\u{fe0f}"
+  flag_tags   | tags("gbsct")
+  other_tags  | tags("zz")
+}
+
+fn spelled(pictures: [Picture]) -> Text { pictures.map(it => it.typed).join("") }
+
+test "every flag in a meaning counts, and nothing that's hidden between them does" (
+  parts: List<(Picture, Padding)>,
+) {
+  // Those tags after a plain black flag would make it Scotland's.
+  padded = parts.filter(it => it != (:black, :flag_tags))
+  pictures = padded.map(it => it.0)
+  key = meaning_key(tags("gbwls") + padded.map(it => it.0.typed + it.1.typed).join(""))
+  expect key == meaning_key(spelled(pictures))
+  for i, picture in pictures {
+    for other in Picture.all {
+      changed = spelled(pictures[..i]) + other.typed + spelled(pictures[i + 1..])
+      expect (meaning_key(changed) == key) == (other == picture)
+    }
+  }
+}
+
+// A browser draws a black flag for one that has a joiner or a selector among its tags.
+test "a flag with something hidden in it is judged as the flag that's saved and drawn" {
+  england = Picture.england.typed
+  for char in chars_with("Default_Ignorable_Code_Point") {
+    for count in 1..england.char_count() {
+      head = england.first_chars(count)
+      typed = "{head}{char}{england.trim_prefix(head)}"
+      drawn = if tidy(typed).starts_with(england) { england } else { black_flag }
+      expect meaning_key(typed) == meaning_key(drawn)
+    }
+  }
+}
+
 // A name comes before an answer in the minutes, so it could turn that around too.
 test "titles, lists and names are tidied, and refused if there's nothing to see" with scenarios {
   play(() => {
