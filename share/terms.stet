@@ -48,7 +48,7 @@ pub fn tidy(text: Str) -> Text {
 // Two meanings are the same if they have the same key, so capitals and spacing don't count. Nor do
 // characters that nobody can see, or whether a phone has curled the quotation marks.
 pub fn meaning_key(meaning: Str) -> Text {
-  folded = unicode.name_key(tidy(without(meaning, is_invisible)))
+  folded = unicode.name_key(without_invisibles(tidy(meaning)))
   with_straight_quotes(with_plain_i(folded))
 }
 
@@ -61,6 +61,30 @@ pub fn Terms.listed(self) -> Listed { Listed { keys: @meanings.map(it => meaning
 pub fn Listed.has(self, answer: Str) -> Bool { @keys.has(meaning_key(answer)) }
 
 const braille_blank = "\u{2800}"
+
+const black_flag = "\u{1f3f4}"
+
+// Straight after a black flag, these make it England's, Scotland's or Wales's.
+const flag_tags: List<Text> = [
+  "\u{e0067}\u{e0062}\u{e0065}\u{e006e}\u{e0067}\u{e007f}",
+  "\u{e0067}\u{e0062}\u{e0073}\u{e0063}\u{e0074}\u{e007f}",
+  "\u{e0067}\u{e0062}\u{e0077}\u{e006c}\u{e0073}\u{e007f}",
+]
+
+// This keeps those flags' tags, since they can be seen there.
+fn without_invisibles(text: Str) -> Text {
+  var visible = ""
+  for i, part in text.split_text(black_flag) {
+    if i > 0 {
+      visible.add(black_flag)
+      if flag_tags.first_where(it => part.starts_with(it)) is some(tags) { visible.add(tags) }
+    }
+
+    visible.add(without(part, is_invisible))
+  }
+
+  visible
+}
 
 // Turkish pairs "i" with "İ" and "ı" with "I", and a list's language isn't known, so all four are
 // one letter. In a name key, "İ" is an "i" with a dot above, which may come after other accents.
