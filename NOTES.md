@@ -58,6 +58,7 @@ One game is called a *summit*.
 - "I", "i", "İ" and "ı" are one letter, with or without an accent on it. Accents count, so "ínek" isn't "inek".
 - Every curly quotation mark, low or high, counts as the straight one of its kind, single or double. Angle marks, such as «, differ.
 - The flags of England, Scotland and Wales and the plain black flag are four meanings. A black flag with any other tags is the plain one, and so is one whose tags are broken up by a joiner or a selector, which is how it's drawn.
+- An older summit keeps its rulings and its list, even one with two meanings that are now the same, and so does its rematch. Either is right for the other's word, and both have the same words beside them. Its marks, authors and prizes go by today's comparison. A word for which it upheld the wrong flag is beside its meaning only for those who were taught it.
 - An answer that the judge wouldn't take for any listed meaning is marked "not on the list" for everyone: on the floor, in the clue under the word, among the speaker's choices, in the phrasebook, in the minutes, and after the new meaning in a delegate's notes and in the final reveal. The mark is a badge with an icon, so nothing that's typed can pass for it.
 - An answer, a listed meaning, a title or a name is saved without its invisible characters, apart from those that shape emoji and letters. One with nothing to see counts as blank.
 - Accept and Challenge are dimmed for their first second on a screen, for each answer and after a reload. A press that begins then, or before they appear, does nothing, however late it ends. Time in a hidden tab doesn't count toward the second, and other people's responses don't restart it. The five minutes don't wait for it.

@@ -94,8 +94,8 @@ test "German quotation marks don't make a right answer wrong, but another kind o
 
 // ## Flags
 
-const england: Text = black_flag + tags("gbeng")
-const scotland: Text = black_flag + tags("gbsct")
+pub const england: Text = black_flag + tags("gbeng")
+pub const scotland: Text = black_flag + tags("gbsct")
 
 test "one country's flag doesn't pass for another's, and tags without a flag don't count" {
   set_time_limit(2m)

@@ -74,8 +74,16 @@ fn possible_meanings(room: Chamber, word: Str) -> List<Text> {
 view AnswerForm(room: Chamber, turn: Turn, listed: Listed) {
   var answer = ""
   live choices = possible_meanings(room, turn.word)
-  live chosen = @choices.first_where(choice => meaning_key(choice) == meaning_key(@answer))
-  live glossary = Glossary(room.known_words)
+
+  // An older list may have two spellings of one meaning, so the exact one comes first.
+  live chosen = @choices.first_where(choice => choice == @answer)
+    else @choices.first_where(choice => meaning_key(choice) == meaning_key(@answer))
+
+  // An older ruling may have upheld the wrong flag, but only the phrasebook can give a word a
+  // meaning that isn't listed.
+  live glossary = Glossary(room.known_words.filter(it => {
+    phrasebook_meaning(room, it.word) is not none or listed.has(it.meaning)
+  }))
 
   // allow(unchecked-edit): its only field starts blank, and an answer replaces nothing.
   <form on.submit={await Server.floor.translate(room.code, turn.number, form)}>
