@@ -1,0 +1,29 @@
+// The buttons at the table, on the narrowest phones.
+import test_tabs { BrowserTab, css }
+import server/scenarios
+import ./main { play }
+import ./players { begin_game }
+
+with scenarios, test_tabs
+
+// Each name is on one line in the usual wide window, so one that's taller than that has broken.
+fn expect_whole(tab: BrowserTab, names: Str, widths: [Int]) {
+  one_line = tab.bounding_boxes(css(names)).map(it => it.height)
+  for width in widths {
+    tab.resize(width, 800)
+    for i, name in tab.bounding_boxes(css(names)) { expect name.height <= one_line[i] + 1.0 }
+    expect not tab.overflows_horizontally(css("html, .floor, button, {names}"))
+  }
+}
+
+test "Accept and Challenge are each on one line, inside their buttons" {
+  set_time_limit(2m)
+  is_high_stakes = each(true, false)
+  play(() => {
+    game = begin_game(["ann", "bo"], is_high_stakes: is_high_stakes)
+    game.translate("ann", "yak")
+    bo = game.open("bo")
+    expect bo.texts(css(".responses strong")) == ["Accept", "Challenge"]
+    expect_whole(bo, ".responses strong", [320, 344, 360, 390])
+  })
+}
