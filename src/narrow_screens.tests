@@ -1,6 +1,6 @@
 // The buttons at the table, on the narrowest phones.
 import test_tabs { BrowserTab, css }
-import server/scenarios
+import server/scenarios { wait }
 import ./main { play }
 import ./players { begin_game }
 
@@ -25,5 +25,23 @@ test "Accept and Challenge are each on one line, inside their buttons" {
     bo = game.open("bo")
     expect bo.texts(css(".responses strong")) == ["Accept", "Challenge"]
     expect_whole(bo, ".responses strong", [320, 344, 360, 390])
+  })
+}
+
+test "no button's name at the table breaks or spills out, at any width from 320 pixels" {
+  set_time_limit(3m)
+  widths = List.filled_by(24, i => 320 + 5 * i) + [480, 640, 641, 927, 928]
+  name = each("bo", "cy", "ann")
+  play(() => {
+    // Bo is to answer. Once he has, Cy can only accept, and Ann can put Cy out.
+    game = begin_game(is_high_stakes: true)
+    game.play_turn("yak", challengers: ["cy"])
+    if name != "bo" {
+      game.translate("bo", "emu")
+      game.respond("ann", :accept)
+    }
+
+    wait(5m)
+    expect_whole(game.open(name), ".responses strong, button:not(.accept, .challenge)", widths)
   })
 }
