@@ -79,7 +79,8 @@ form { width: 100%; max-width: none; justify-items: center }
   display: flex;
   align-items: center;
   gap: .4rem;
-  font: 700 1.35rem var(--font-heading);
+  font: 700 clamp(1rem, 5.4vw, 1.35rem) var(--font-heading);
+  white-space: nowrap;
 }
 .responses small { color: inherit }
 .accept { background: var(--paper); color: var(--ink) }
