@@ -34,7 +34,11 @@ h2 { font-size: 1.4rem }
 .masthead > :is(a, button) { color: var(--paper); text-decoration: none; white-space: nowrap }
 .masthead > button:hover { background: #fff2 }
 .masthead > a { display: flex; align-items: center; gap: .5rem }
-.masthead .brand { font: 700 clamp(1rem, 4vw, 1.25rem) var(--font-heading) }
+.masthead .brand {
+  font: 700 clamp(1rem, 4vw, 1.25rem)/1.1 var(--font-heading);
+  white-space: normal;
+  text-wrap: balance;
+}
 .masthead .brand svg { color: var(--brass) }
 .masthead .account .wide-only { max-width: 12rem; overflow: hidden; text-overflow: ellipsis }
 

@@ -11,7 +11,10 @@ fn expect_whole(tab: BrowserTab, names: Str, widths: [Int]) {
   one_line = tab.bounding_boxes(css(names)).map(it => it.height)
   for width in widths {
     tab.resize(width, 800)
-    for i, name in tab.bounding_boxes(css(names)) { expect name.height <= one_line[i] + 1.0 }
+    for i, name in tab.bounding_boxes(css(names)) {
+      expect name.height <= one_line[i] + 1.0 and name.x + name.width <= F64(width)
+    }
+
     expect not tab.overflows_horizontally(css("html, .floor, button, {names}"))
   }
 }
