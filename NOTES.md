@@ -3,7 +3,7 @@
 One game is called a *summit*.
 
 ## Open questions
-- **Is it all right that a word whose answers have all been exposed is shown only to those who were taught it?** The ticket counts every word that has been ruled on. But such a word still has its original meaning, which nothing in the minutes gives, so showing it would break the rule that nobody sees an original meaning that they weren't taught. That rule was kept. The word appears for everyone once an answer for it is accepted or upheld.
+- **Should a flag of any other region count as its own meaning?** A black flag can take other tags, such as "ustx", which Chromium may draw as the flag of Texas, or as a flag with a question mark. The ticket names three flags and says that invisible characters elsewhere don't count, so these are all judged as the plain black flag.
 
 ## Rules that always hold
 ### Who may see and do what
@@ -70,7 +70,7 @@ One game is called a *summit*.
 - A delegate who walks out can watch, but can't come back or win, and their turns are skipped. An answer or a challenge that they've already made still counts. The summit ends when fewer than two are left, once any answer on the floor has been ruled on.
 - Being put out has all the effects of walking out, but placards and standings say "put out". If nobody is left, the final screen says "Everyone walked out" only if they all did. A host who is put out, or walks out, stays the host, and so can still put others out.
 - Nobody is put out until someone presses the button and confirms, and until then a late move is accepted. Putting out someone who has just moved is refused.
-- Everyone in the summit sees the last minute of a wait counted down, by the server's clock, and the button then appears by itself. Time that the server spends stopped counts toward a wait.
+- Everyone in the summit sees the last minute of a wait counted down, by the server's clock, and the button then appears by itself.
 - A wait that began before waits were timed is counted from the first start of a server that times them.
 - If the host ends a summit early, the turn on the floor is dropped, and reputations and places stand, once any inventions have been paid. If that leaves no winner, the final screen says so, and why.
 - A summit can only be canceled before it begins.
@@ -80,7 +80,7 @@ One game is called a *summit*.
 
 ### Meanings that are spoken for
 - In the list of meanings at the table, and among the speaker's choices, each meaning has beside it the words that have it now, once each and in alphabetical order. That goes for those who only watch too.
-- The words that count are those in the user's own notes, and those for which an answer has been accepted or upheld in this summit. An answer on the floor, or one that was exposed, adds none and moves none.
+- The words that count are those in the user's own notes, and those for which an answer has been accepted or upheld in this summit. An answer on the floor, or one that was exposed, adds none and moves none. So a word whose answers have all been exposed is shown only to those who were taught it.
 - A word's meaning now is the one that a challenge would be judged against, in any spelling that the judge takes for it.
 - A word whose meaning isn't on the list is beside no listed meaning. When the speaker is offered that meaning, every word that has it is beside it, after the mark.
 - Any meaning can still be chosen, and pressing one fills in the meaning alone.

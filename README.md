@@ -9,9 +9,17 @@ A bluffing game for two to eight people, about a made-up language. A host lists 
 Create an account, with the code that `stet run` prints in place of mail. Then host a *summit*, and send its link to the others. To try it alone, use a second browser. A built server also starts with no settings, but nobody can create an account until it has a mail relay, or `SMTP=log` to print the mail.
 
 ## Limits
-- An answer that isn't a listed meaning is marked "not on the list", which gives away "soup" typed with a Cyrillic "о". But two inventions, or two listed meanings, that only look alike still differ, and nothing tells them apart.
+- Look-alikes aren't refused. An answer that isn't a listed meaning is marked "not on the list", which gives away "soup" typed with a Cyrillic "о". But two inventions, or two listed meanings, that only look alike still differ, and nothing tells them apart.
 - The game can't know a list's language, so "I", "i", "İ" and "ı" are one letter, and the Turkish "kır" and "kir" are the same meaning.
+- "ß" counts as "ss", since that's how it's capitalized, so "Buße" and "Busse" are the same meaning.
+- Of the flags that are made from a black flag and tags, only England's, Scotland's and Wales's are told from the plain one.
+- Meanings are laid out from left to right, so in Hebrew or Arabic a leading number or a final "?" is at the wrong end.
 - Anyone can join, and summits are kept for good. An account can host only 300 a day, but many accounts could fill the server, which stops all play.
+- A list that's refused counts toward a host's 300.
+- An outage counts toward a wait, so someone can be put out as soon as the server is back.
+- Two delegates can have one name.
+- A reload can empty the form for a new summit, whose text is then quoted in a notice.
+- An invitation to create an account has to be sent again once it has expired, and its address can't join until then.
 
 ## What's proved
 **For every change that the server saves,** including any kind that's added later (src/state.stet and the five src/*_rules.stet):
@@ -38,7 +46,7 @@ Create an account, with the code that `stet run` prints in place of mail. Then h
 - It has the saved terms, and the word and the answer that will be judged. Its placards say truly which is the user's, who has walked out or been put out, who is awaited, and who holds a card. Until the ruling, others still see a challenger's card. That the challenger sees it go at once is only tested.
 - The phrasebook has exactly the meanings that the judge goes by, each with its author.
 - A delegate's notes are what they were taught, and one is overruled exactly when the phrasebook differs from it. Someone who was taught nothing has none.
-- The words to put beside the meanings are exactly those that the user was taught, or for which an answer was accepted or upheld. Each is found under a meaning exactly when the judge would uphold that answer for it. Drawing them there, once each and in alphabetical order, is only tested.
+- The words to put beside the meanings are exactly those that the user was taught, or for which an answer was accepted or upheld. Each is found under a meaning exactly when the judge would uphold that answer for it. Drawing them there, once each and in alphabetical order, is only tested, and so is leaving out a word for which an earlier release upheld the wrong flag.
 - Each reputation from play is 10 plus what the rulings add up to. A challenger wins one point from a wrong speaker or loses one to a right speaker, so play never changes the table's total.
 - Each total in the standings is that reputation and a prize. At the end of a high-stakes summit, the prize is 2 for each entry of which they're the author and which differs from its original meaning. In any other summit it's 0, and before the end there are no standings.
 - Once it's over, the winners are exactly those still at the table who have the best total, apart from a host who ended it early. So nobody who left wins, and nobody moves up into such a host's place (src/summit.stet).
@@ -55,7 +63,7 @@ Create an account, with the code that `stet run` prints in place of mail. Then h
 ### Where the proofs stop
 - They take Stet's store and sign-in on trust, and are about calls that return. They don't rule out a panic, which would save nothing.
 - The five minutes go by the server's clock, so setting that forward shortens a wait.
-- Whether two spellings are the same meaning is only tested, and so is tidying one. Verdicts, marks, authors, prizes and the words beside the meanings all go by that, and REVIEWS.md has cases that it gets wrong.
+- Whether two spellings are the same meaning is only tested, and so is tidying one. Verdicts, marks, authors, prizes and the words beside the meanings all go by that one comparison.
 - They don't say that a deal is random, which secrecy needs too. Nor do they rule out that a move which ends a turn saves a secret where others can see it.
 - They take a summit that another release saved on trust, apart from checking that nobody has two seats. If it was saved wrongly, play could change the table's total, someone who left could win, or a word could be beside the wrong meaning.
 - The proofs of secrecy name each route, and a test fails if the game gains one that it doesn't list. They leave out the routes for accounts, Stet's stream of changes, and timing. Players can still infer things from play, which is the game, and they know that someone with no card can only have accepted.
@@ -70,6 +78,10 @@ Each save is also checked against the rules for every change, and that nobody ha
 - The odds of the deal, that it can't be worked out from its spellings or from one's own notes, the limits on a host's list, and the wording of refusals.
 - That a wait which an earlier release saved is timed from this one's first start. That nobody can be put out until five minutes after it has been timed is proved.
 - That high stakes starts on in the form, and is off in a summit that an earlier release saved.
+- That capitals and curled quotation marks never change a meaning, over every cased letter and quotation mark in Unicode, and that the four flags differ.
+- That a summit which was saved under an earlier comparison of meanings keeps its rulings, and plays to its end.
+- That no press which begins in the first second of Accept or Challenge counts, by finger, mouse or keyboard. The page sees to that, and the server takes a response whenever it comes.
+- That the buttons at the table keep their names whole, at widths from 320 pixels.
 - What someone with no card is told about its return.
 - That pressing a meaning with words beside it fills in the meaning alone, and that they fit on a phone. No mutation reads those words, so that's the only way that they could change an answer, a ruling or a score.
 - The countdown, and that it follows the server's clock.
