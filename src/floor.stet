@@ -84,6 +84,7 @@ export mutation walk_out(edit db: State, edit tx: Tx, code: Text) {
 
   var summit = access.as_delegate(db, tx.user_id, code)
   summit.walk_out(tx.user_id)
+  prove if soundness.stakes_are_sound(old db) { soundness.has_sound_stakes(summit) }
   db.summits.put(code, summit)
   referee.move_on(edit db, code, tx.now)
 }

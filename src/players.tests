@@ -21,14 +21,22 @@ pub fn begin_game(
 ) -> Game {
   var clients = Map<Text, TestClient>()
   for name in names { clients[name] = joined(name) }
-  begin_with(clients, sample_terms(rounds: rounds, is_high_stakes: is_high_stakes), is_host_seated: true)
+  begin_with(
+    clients,
+    sample_terms(rounds: rounds, is_high_stakes: is_high_stakes),
+    is_host_seated: true,
+  )
 }
 
 // Hal hosts and only watches, while Ann, Bo and Cy play.
 pub fn begin_watched_game(is_high_stakes: Bool = false) -> Game {
   var clients = Map<Text, TestClient>()
   for name in ["hal", "ann", "bo", "cy"] { clients[name] = joined(name) }
-  begin_with(clients, sample_terms(rounds: 3, is_high_stakes: is_high_stakes), is_host_seated: false)
+  begin_with(
+    clients,
+    sample_terms(rounds: 3, is_high_stakes: is_high_stakes),
+    is_host_seated: false,
+  )
 }
 
 // Ann and Bo play at high stakes, and she has just been handed the word for this meaning.
@@ -40,7 +48,11 @@ pub fn game_where_word_means(meaning: Str) -> Game {
     .redealt_until(it => it.taught_meaning("ann") == meaning)
 }
 
-fn begin_with(take clients: Map<Text, TestClient>, terms: TypedTerms, is_host_seated: Bool) -> Game {
+fn begin_with(
+  take clients: Map<Text, TestClient>,
+  terms: TypedTerms,
+  is_host_seated: Bool,
+) -> Game {
   host = copy clients.values()[0]
   code = host.send(Server.summits.convene(terms))
   for _, client in clients { client.send(Server.lobby.take_seat(code)) }
