@@ -1,4 +1,5 @@
 # Reviews
+Every bug and question in the two reviews of 2027-01-08 has since been fixed, or settled by the owner as one of README.md's limits.
 
 ## 2027-01-08, at 5f7c98e
 Four small bugs were found. Three are in which spellings count as the same meaning. Nothing that was tried gave away a secret, lost a saved move or caused a panic.
