@@ -2,9 +2,6 @@
 
 One game is called a *summit*.
 
-## Open questions
-- **Should a flag of any other region count as its own meaning?** A black flag can take other tags, such as "ustx", which Chromium may draw as the flag of Texas, or as a flag with a question mark. The ticket names three flags and says that invisible characters elsewhere don't count, so these are all judged as the plain black flag.
-
 ## Rules that always hold
 ### Who may see and do what
 - A visitor can only sign in, create an account or reset a password.
