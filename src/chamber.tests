@@ -5,8 +5,8 @@ import ./account { joined }
 import ./floor
 import ./lobby { lineup_of }
 import ./main { play }
-import ./players { begin_game, game_with_overruled_word }
-import ./summits { convened }
+import ./players { begin_game, begin_with, game_with_overruled_word }
+import ./summits { convened, sample_terms }
 
 with scenarios, test_tabs
 
@@ -67,6 +67,22 @@ test "a delegate sees which seat is theirs, the whole list, and that they've acc
   })
 }
 
+test "two delegates with one name each respond for themselves, and have their own placards" {
+  play(() => {
+    var clients = Map<Text, scenarios.TestClient>()
+    clients["ann"] = joined("ann")
+    for name in ["sam1", "sam2"] { clients[name] = joined(name, typed_name: "Sam") }
+    game = begin_with(clients, sample_terms(is_high_stakes: true), is_host_seated: true)
+    game.translate("ann", "yak")
+    game.respond("sam1", :accept)
+    game.respond("sam2", :challenge)
+
+    tab = game.open("ann")
+    expect tab.texts(css(".placards .name strong")) == ["ann", "Sam", "Sam"]
+    expect tab.texts(css(".score b")) == ["9", "10", "11"]
+  })
+}
+
 test "the round goes up when everyone has spoken" {
   play(() => {
     game = begin_game(["ann", "bo"])
@@ -75,6 +91,20 @@ test "the round goes up when everyone has spoken" {
     expect tab.is_visible("Round 1 of 2")
     game.play_turn("tea")
     expect becomes_true(2s, () => tab.is_visible("Round 2 of 2"))
+  })
+}
+
+test "an answer of 61 characters is refused, and the speaker can then give one of 60" {
+  play(() => {
+    tab = begin_game(is_high_stakes: true).open("ann")
+    tab.type("Your translation", "é".repeat(61))
+    tab.click("Declare it")
+    expect tab.is_visible("Enter a meaning of up to 60 characters.")
+
+    longest = "é".repeat(60)
+    tab.type("Your translation", longest)
+    tab.click("Declare it")
+    expect tab.texts(css(".speech strong")) == ["“{longest}”"]
   })
 }
 

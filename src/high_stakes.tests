@@ -117,6 +117,30 @@ test "the standings say in words that someone was paid for no inventions" {
   })
 }
 
+test "a meaning that's invented and then restored is two inventions, but none at high stakes" {
+  set_time_limit(2m)
+  (is_high_stakes, standing) = each(
+    (false, "2 inventions · 1 bluff caught"),
+    (true, "11 from play, and no inventions · 1 bluff caught"),
+  )
+  play(() => {
+    game = begin_game(["ann", "bo"], is_high_stakes: is_high_stakes).redealt_until(it => {
+      first_word = it.turn().word
+      if it.taught_meaning("ann") is none { return false }
+      it.play_turn("wombat")
+      it.play_turn("yak", challengers: ["ann"])
+      it.turn().word == first_word
+    })
+
+    game.play_turn(game.taught_meaning("ann") else "")
+    game.client("ann").send(Server.floor.adjourn(game.code))
+    tab = game.open("bo")
+    expect tab.texts(css(".standings strong")) == ["ann", "bo"]
+    expect tab.texts(css(".standings b")) == ["11", "9"]
+    expect tab.texts(css(".standings small"))[0] == standing
+  })
+}
+
 test "someone who walks out is paid, once, but doesn't win" {
   set_time_limit(2m)
   play(() => {

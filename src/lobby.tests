@@ -183,6 +183,21 @@ test "a newcomer follows the host's link, joins, sits down and is removed" with 
   })
 }
 
+test "someone who returns sits last, and each arrival gets the first free nation" with test_tabs {
+  play(() => {
+    (ann, bo, cy, di) = (joined("ann"), joined("bo"), joined("cy"), joined("di"))
+    code = convened(ann)
+    for guest in [bo, cy] { guest.send(Server.lobby.take_seat(code)) }
+    bo.send(Server.lobby.give_up_seat(code))
+    for guest in [di, bo] { guest.send(Server.lobby.take_seat(code)) }
+
+    tab = ann.open_tab("/summits/{code}")
+    expect tab.texts(css(".arrivals strong")) == ["ann", "cy", "di", "bo"]
+    expect tab.texts(css(".arrivals small"))
+      == ["Upper Vesk", "The Orlop Isles", "Marzipania", "San Quill"]
+  })
+}
+
 test "a code can be typed in any case, and a wrong one is explained" with test_tabs {
   play(() => {
     code = convened(joined("ann"))

@@ -48,7 +48,7 @@ pub fn game_where_word_means(meaning: Str) -> Game {
     .redealt_until(it => it.taught_meaning("ann") == meaning)
 }
 
-fn begin_with(
+pub fn begin_with(
   take clients: Map<Text, TestClient>,
   terms: TypedTerms,
   is_host_seated: Bool,

@@ -1,6 +1,7 @@
 import test_tabs { css }
 import server/scenarios { wait }
-import ./lobby { room_of }
+import ./floor
+import ./lobby { lineup_of, room_of }
 import ./main { play }
 import ./players { begin_game }
 import ./summits { convened, too_many_summits }
@@ -44,5 +45,22 @@ test "a delegate follows the host into a rematch" with test_tabs {
     wait(2s)
     bo.click("Join the rematch")
     expect bo.address() == ann.address() and bo.texts(css(".arrivals strong")) == ["ann", "bo"]
+  })
+}
+
+test "a delegate who is too late for a rematch is told, and stays where they are" with test_tabs {
+  set_time_limit(2m)
+  play(() => {
+    game = begin_game(is_high_stakes: true)
+    ann = game.client("ann")
+    ann.send(Server.floor.adjourn(game.code))
+    code = ann.send(Server.rematch.call(game.code))
+    game.client("bo").send(Server.lobby.take_seat(code))
+    ann.send(Server.lobby.begin(code, lineup_of(ann, code)))
+
+    cy = game.open("cy")
+    cy.click("Join the rematch")
+    expect cy.is_visible("This summit has already begun.")
+    expect cy.address() == "/summits/{game.code}" and cy.is_visible("ann ended the summit early.")
   })
 }

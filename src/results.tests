@@ -109,6 +109,40 @@ test "a summit in which nobody challenges is shared by all" with scenarios, test
 
 // ## Ending early
 
+test "a summit is concluded if its last listener walks out on the last answer"
+    with scenarios, test_tabs {
+  set_time_limit(2m)
+  play(() => {
+    game = begin_game(["ann", "bo"], rounds: 1, is_high_stakes: true)
+    game.play_turn("yak", challengers: ["bo"])
+    game.translate("bo", "wombat")
+    game.walk_out("ann")
+    expect game.verdicts() == [:exposed, :accepted]
+
+    tab = game.open("bo")
+    expect tab.is_visible("The summit has concluded.")
+    expect tab.texts(css(".finale h2")) == ["bo wins"]
+    expect tab.texts(css(".standings strong")) == ["bo", "ann"]
+    expect tab.texts(css(".standings b")) == ["13", "9"]
+  })
+}
+
+test "a summit is deserted if its last speaker walks out instead of answering"
+    with scenarios, test_tabs {
+  set_time_limit(2m)
+  play(() => {
+    game = begin_game(["ann", "bo"], rounds: 1, is_high_stakes: true)
+    game.play_turn("yak", challengers: ["bo"])
+    game.walk_out("bo")
+
+    tab = game.open("bo")
+    expect tab.is_visible("Too few delegates were left to go on.")
+    expect tab.texts(css(".finale h2")) == ["ann wins"]
+    expect tab.texts(css(".standings strong")) == ["ann", "bo"]
+    expect tab.texts(css(".standings b")) == ["9", "11"]
+  })
+}
+
 test "a host who ends the summit while ahead doesn't win, and nobody moves up"
     with scenarios, test_tabs {
   set_time_limit(2m)

@@ -117,3 +117,15 @@ test "a list can have all three flags and the plain black one" {
     expect convene_with([england, scotland, black_flag + tags("gbwls"), black_flag]) succeeds
   })
 }
+
+// ## Limits
+
+test "another region's flag is the plain black one, and “ß” is “ss”, in an answer or a list" {
+  set_time_limit(2m)
+  (answer, meaning) = each((black_flag + tags("ustx"), Text(black_flag)), ("Busse", "Buße"))
+  play(() => expect_judged(answer, meaning, is_right: true))
+  play(() => {
+    expect convene_with([meaning, answer]) fails e
+      and e.message == "“{answer}” is on the list twice."
+  })
+}

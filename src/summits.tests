@@ -67,6 +67,20 @@ test "a host is told what's wrong with their list, and mends it" with scenarios,
   })
 }
 
+test "a title has at most 60 characters" with scenarios, test_tabs {
+  play(() => {
+    tab = joined("ann").open_tab("/convene")
+    tab.type("Title", "é".repeat(61))
+    tab.click("At home")
+    tab.click("Convene")
+    expect tab.is_visible("Enter a title of up to 60 characters.") and tab.address() == "/convene"
+
+    tab.type("Title", "é".repeat(60))
+    tab.click("Convene")
+    expect tab.texts(css("h1")) == ["é".repeat(60)]
+  })
+}
+
 test "ready-made lists add to what was typed, with no repeats, up to the limit"
     with scenarios, test_tabs {
   play(() => {
