@@ -1,5 +1,5 @@
 // Looks words up by their meaning.
-import ./terms { meaning_key }
+import ./spelling { meaning_key }
 
 // A word, and what it means now.
 pub data Gloss { word: Text, meaning: Text }

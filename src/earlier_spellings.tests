@@ -10,11 +10,11 @@ import server/store
 import ../share/terms { Meaning, Meanings, Terms }
 import ./account { signed_in }
 import ./deal { Script, Vocabulary }
+import ./helpers/flags { england, scotland }
 import ./language { Entry }
 import ./main
 import ./players { Game }
 import ./rulings { Ruling, Turn, Verdict }
-import ./spellings { england, scotland }
 import ./state { UserName }
 import ./summit { Summit, gathering }
 

@@ -3,7 +3,8 @@
 import calls
 import server/backend { Tx }
 import server/private_rows { Private }
-import ../share/terms { Meaning, tidy }
+import ../share/spelling { tidy }
+import ../share/terms { Meaning }
 import ./access
 import ./referee
 import ./rulings { Response, Speech }

@@ -1,6 +1,7 @@
 // The language as delegates know it: the public phrasebook, and their own notes beside it.
+import ../share/spelling { is_same_meaning }
 import ./language { Entry }
-import ./rulings { Ruling, Speech, author_of, is_same_meaning, judge, phrasebook_entry }
+import ./rulings { Ruling, Speech, author_of, judge, phrasebook_entry }
 
 pub data Phrase { word: Text, meaning: Text, author_id: Text }
 

@@ -1,8 +1,9 @@
 // What inventions earn. Prizes aren't saved. They're read off a summit that's over, which never
 // changes, so they can't be paid twice.
+import ../share/spelling { is_same_meaning }
 import ./language { Entry }
 import ./phrasebook
-import ./rulings { author_of, is_same_meaning, phrasebook_entry }
+import ./rulings { author_of, phrasebook_entry }
 import ./summit { Summit }
 
 // Returns whoever is paid for this word, if anyone is.

@@ -1,9 +1,10 @@
 // How a summit turned out.
+import ../share/spelling { is_same_meaning }
 import ./language { Entry }
 import ./phrasebook
 import ./prizes
 import ./reputation
-import ./rulings { Ruling, is_same_meaning }
+import ./rulings { Ruling }
 import ./summit { Summit }
 
 pub data Results { standings: List<Standing>, words: List<WordFate> }

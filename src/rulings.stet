@@ -1,6 +1,7 @@
 // How an answer is judged, and what that does to the language. The phrasebook isn't saved. It's
 // read off the rulings, so the two can't disagree.
-import ../share/terms { Meaning, Terms, meaning_key }
+import ../share/spelling { is_same_meaning }
+import ../share/terms { Meaning, Terms }
 
 // Turns are numbered from 0.
 pub data Turn { number: Size, speaker_id: Text, word: Text }
@@ -20,8 +21,6 @@ pub spec fn Ruling.is_among(self, delegate_ids: [Text]) -> Bool {
     and @challenger_ids.all_distinct(id => id)
     and every id in @challenger_ids { delegate_ids.has(id) and id != @turn.speaker_id }
 }
-
-pub fn is_same_meaning(one: Str, other: Str) -> Bool { meaning_key(one) == meaning_key(other) }
 
 // Returns the ruling that gave the word its place in the phrasebook, if it has one.
 pub fn phrasebook_entry(rulings: [Ruling], word: Str) -> Ruling? {

@@ -1,12 +1,13 @@
 // What it means for a summit's screen to tell the truth. `chamber.visit` claims these of its reply.
 import server/private_rows { Private }
 import ../share/glossary { Glossary }
+import ../share/spelling { is_same_meaning }
 import ./chamber { Chamber }
 import ./deal { Vocabulary }
 import ./known_words
 import ./phrasebook
 import ./reputation
-import ./rulings { Speech, is_same_meaning, judge, phrasebook_entry }
+import ./rulings { Speech, judge, phrasebook_entry }
 import ./sound_meanings { opened }
 import ./soundness
 import ./state { State }

@@ -1,8 +1,9 @@
 // Why a note or an upheld answer can stand in for an original meaning, which is secret. As with
 // soundness.stet, `State.rules` has every change prove that this stays true, and none of it runs.
 import server/private_rows { Private }
+import ../share/spelling { is_same_meaning }
 import ./deal { Script }
-import ./rulings { Ruling, is_same_meaning }
+import ./rulings { Ruling }
 import ./state { State }
 
 pub spec fn are_sound(db: State) -> Bool { notes_are_sound(db) and verdicts_are_sound(db) }

@@ -1,9 +1,7 @@
 // Reads the terms that a host has typed, and says what's wrong with them.
 import calls
-import ../share/terms {
-  Meaning, Meanings, Terms, Title, TypedTerms, filled_lines, max_meanings, meaning_key,
-  min_meanings, tidy,
-}
+import ../share/spelling { filled_lines, meaning_key, tidy }
+import ../share/terms { Meaning, Meanings, Terms, Title, TypedTerms, max_meanings, min_meanings }
 
 pub fn parse(typed: TypedTerms) -> Terms {
   title = Title.of(tidy(typed.title)) else fail calls.invalid("Enter a title.", field: "title")

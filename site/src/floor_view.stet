@@ -2,7 +2,7 @@
 import icons { Icon }
 import tab
 import ../../share/glossary { Glossary }
-import ../../share/terms { Listed, meaning_key }
+import ../../share/spelling { Listed, is_same_meaning }
 import ../../src/chamber { Chamber, Turn }
 import ../../src/floor
 import ../../src/rulings { Response }
@@ -77,7 +77,7 @@ view AnswerForm(room: Chamber, turn: Turn, listed: Listed) {
 
   // An older list may have two spellings of one meaning, so the exact one comes first.
   live chosen = @choices.first_where(choice => choice == @answer)
-    else @choices.first_where(choice => meaning_key(choice) == meaning_key(@answer))
+    else @choices.first_where(choice => is_same_meaning(choice, @answer))
 
   // An older ruling may have upheld the wrong flag, but only the phrasebook can give a word a
   // meaning that isn't listed.

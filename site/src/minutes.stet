@@ -1,5 +1,5 @@
 // The rulings so far.
-import ../../share/terms { Listed }
+import ../../share/spelling { Listed }
 import ../../src/chamber { Chamber, Ruling, Seat }
 import ./unlisted_mark { UnlistedMark }
 import ./wording { name_of, outcome }

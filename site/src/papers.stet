@@ -3,7 +3,7 @@ import fields
 import icons { Icon }
 import extra/data_table
 import ../../share/glossary { Glossary }
-import ../../share/terms { Listed }
+import ../../share/spelling { Listed }
 import ../../src/chamber { Chamber, Note }
 import ./spoken_for { SpokenFor }
 import ./unlisted_mark { UnlistedMark }

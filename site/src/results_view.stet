@@ -3,7 +3,7 @@ import fields
 import icons { Icon }
 import router
 import extra/data_table
-import ../../share/terms { Listed }
+import ../../share/spelling { Listed }
 import ../../src/chamber { Chamber, Results, Seat, Standing }
 import ../../src/lobby
 import ../../src/rematch

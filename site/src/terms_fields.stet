@@ -1,8 +1,7 @@
 // The fields in which a host types a summit's terms.
 import editing { Draft }
-import ../../share/terms {
-  TypedTerms, filled_lines, max_meanings, max_rounds, meaning_key, min_meanings,
-}
+import ../../share/spelling { filled_lines, is_same_meaning }
+import ../../share/terms { TypedTerms, max_meanings, max_rounds, min_meanings }
 import ./layout { Field }
 import ./sample_lists { sample_lists }
 
@@ -13,7 +12,7 @@ pub view TermsFields(edit draft: Draft<TypedTerms>) {
   fn add_meanings(more: [Text]) {
     var lines = filled_lines(@draft.meanings.text())
     for meaning in more {
-      is_listed = lines.any(line => meaning_key(line) == meaning_key(meaning))
+      is_listed = lines.any(line => is_same_meaning(line, meaning))
       if not is_listed and lines.size < max_meanings { lines.push(meaning) }
     }
 

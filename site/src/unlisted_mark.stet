@@ -1,6 +1,6 @@
 // Follows an answer that isn't one of the listed meanings, however much it looks like one.
 import icons { Icon }
-import ../../share/terms { Listed }
+import ../../share/spelling { Listed }
 
 // An answer is only ever drawn as plain text, so nothing that's typed can have this badge or icon.
 pub view UnlistedMark(listed: Listed, answer: Str) {

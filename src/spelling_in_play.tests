@@ -1,12 +1,16 @@
-// Which spellings are the same meaning, as players find out from the page.
+// What players see of share/spelling.stet. These scenes call the server, which that module's own
+// tests can't do.
 import test_tabs { css }
 import server/scenarios { wait }
-import ./account { joined }
+import ../share/terms { TypedTerms }
+import ./account { joined, signed_in }
+import ./floor
+import ./helpers/flags { england, plain_flag, scotland, tags, wales }
+import ./lobby { room_of }
 import ./main { play }
+import ./people
 import ./players { game_where_word_means }
 import ./summits { sample_terms }
-import ./visible_text { black_flag, tags }
-import ./floor
 
 with scenarios, test_tabs
 
@@ -54,6 +58,30 @@ fn convene_with(more_meanings: [Str]) {
   _ = joined("ann").send(Server.summits.convene(terms))
 }
 
+// ## Tidying
+
+// A name comes before an answer in the minutes, so it could turn that around too.
+test "titles, lists and names are tidied, and refused if there's nothing to see" {
+  play(() => {
+    (ann, admin) = (joined("ann", typed_name: "\u{202e}Ann"), signed_in("admin"))
+    typed = TypedTerms {
+      title: "\u{202e}Talks",
+      meanings: "\u{ad}\n\u{202e}" + sample_terms().meanings,
+      rounds: 2,
+    }
+
+    room = room_of(ann, ann.send(Server.summits.convene(typed)))
+    expect room.terms.as_typed() == sample_terms() and room.host == "Ann"
+    admin.send(Server.people.invite("\u{202e}Bo", "bo@example.com", :member))
+    expect admin.send(Server.people.list()).last()?.name == "Bo"
+
+    expect ann.send(Server.summits.convene(sample_terms(title: "\u{ad}"))) fails e
+      and e.message == "Enter a title."
+    expect admin.send(Server.people.invite("\u{ad}", "cy@example.com", :member)) fails e
+      and e.message == "Enter a name."
+  })
+}
+
 // ## Turkish
 
 test "a Turkish capital doesn't make a right answer wrong, but an accent does" {
@@ -94,9 +122,6 @@ test "German quotation marks don't make a right answer wrong, but another kind o
 
 // ## Flags
 
-pub const england: Text = black_flag + tags("gbeng")
-pub const scotland: Text = black_flag + tags("gbsct")
-
 test "one country's flag doesn't pass for another's, and tags without a flag don't count" {
   set_time_limit(2m)
   (answer, meaning, is_right) = each(
@@ -114,7 +139,7 @@ test "another country's flag is an invention" {
 
 test "a list can have all three flags and the plain black one" {
   play(() => {
-    expect convene_with([england, scotland, black_flag + tags("gbwls"), black_flag]) succeeds
+    expect convene_with([england, scotland, wales, plain_flag]) succeeds
   })
 }
 
@@ -122,7 +147,7 @@ test "a list can have all three flags and the plain black one" {
 
 test "another region's flag is the plain black one, and “ß” is “ss”, in an answer or a list" {
   set_time_limit(2m)
-  (answer, meaning) = each((black_flag + tags("ustx"), Text(black_flag)), ("Busse", "Buße"))
+  (answer, meaning) = each((plain_flag + tags("ustx"), plain_flag), ("Busse", "Buße"))
   play(() => expect_judged(answer, meaning, is_right: true))
   play(() => {
     expect convene_with([meaning, answer]) fails e

@@ -1,12 +1,7 @@
-// What a person types is saved, drawn and judged as the same thing, whatever is hidden in it.
-import unicode
-import server/scenarios
-import ../share/terms { TypedTerms, meaning_key, tidy }
-import ./account { joined, signed_in }
-import ./lobby { room_of }
-import ./main { play }
-import ./people
-import ./summits { sample_terms }
+// src/spelling_in_play.tests has the scenes that show these rules on the page.
+import ../src/helpers/flags { england, plain_flag, scotland, tags, wales }
+import ../src/rulings { Speech, Turn, Verdict, judge }
+import ./terms { Meaning }
 
 fn chars_with(property: Str) -> List<Char> {
   ranges = unicode.property_ranges(property) else panic("Unicode has that property")
@@ -18,12 +13,30 @@ fn chars_with(property: Str) -> List<Char> {
   chars
 }
 
-pub const black_flag = "\u{1f3f4}"
-
-// The invisible tags that spell this code, and the one that ends them.
-pub fn tags(code: Str) -> Text {
-  code.char_list().map(it => "{Char(0xe0000 + u32(it))}").join("") + "\u{e007f}"
+// The verdict on an answer that's challenged, once `entry` has been accepted for its word.
+fn verdict_on(answer: Meaning, entry: Meaning) -> Verdict {
+  turn = Turn { number: 0, speaker_id: "ann", word: "zub" }
+  accepted = judge([], Speech { turn, answer: entry }, "soup", [])
+  judge([accepted], Speech { turn: Turn { ..turn, number: 1 }, answer }, "soup", ["bo"]).verdict
 }
+
+// ## Tidying
+
+test "no character that reorders its neighbors is kept" {
+  for char in chars_with("Bidi_Control") { expect tidy("{char}so{char}up") == "soup" }
+}
+
+test "tidying never changes what's meant, and once is enough" (typed: Text) {
+  expect meaning_key(tidy(typed)) == meaning_key(typed) and tidy(tidy(typed)) == tidy(typed)
+}
+
+test "emoji and other scripts keep the invisible characters that shape them" {
+  cook = "\u{1f469}\u{200d}\u{1f373}"
+  persian = "\u{645}\u{6cc}\u{200c}\u{631}\u{648}\u{645}"
+  for typed in [cook, wales, persian, "\u{2764}\u{fe0f}"] { expect tidy(typed) == typed }
+}
+
+// ## Spaces and invisible characters
 
 test "no invisible character makes a meaning, or changes one" {
   for char in chars_with("Default_Ignorable_Code_Point") + chars_with("Control") {
@@ -33,9 +46,19 @@ test "no invisible character makes a meaning, or changes one" {
   }
 }
 
-test "no character that reorders its neighbors is kept" {
-  for char in chars_with("Bidi_Control") { expect tidy("{char}so{char}up") == "soup" }
+// A list that's pasted from a document can have these, and so can the answer of a sly delegate.
+test "a space that's unusual or invisible doesn't make a right answer wrong" {
+  space = each("\u{a0}", " \u{a0}", "\u{202f}", "\u{3000}", " \u{200b}", " \u{feff} ")
+  expect verdict_on("wet sock", entry: "wet{space}sock") is :upheld
 }
+
+// Chromium draws these as nothing or as a space, though Unicode doesn't call them ignorable.
+test "a blank that's hidden in a phrasebook entry doesn't make a right answer wrong" {
+  trap = each("so\u{fffc}up", "so\u{fff9}up", "soup\u{2800}")
+  expect verdict_on("soup", entry: trap) is :upheld
+}
+
+// ## Capitals and accents
 
 test "no letter's capital or small form is another meaning" {
   for char in chars_with("Cased") {
@@ -75,6 +98,13 @@ test "every accent counts, apart from the dot on an i" {
   }
 }
 
+test "spelling counts, including accents and where the words break" {
+  answer = each("cafe au lait", "café aulait", "café au lai")
+  expect verdict_on(answer, entry: "café au lait") is :exposed
+}
+
+// ## Quotation marks
+
 test "quotation marks mean the same whether they're straight or curly" (one: Text, other: Text) {
   for code in 0x2018..=0x201f {
     (curly, straight) = (Char(u32(code)), if code <= 0x201b { "'" } else { "\"" })
@@ -92,23 +122,18 @@ test "of all the quotation marks, just the curly ones count as a straight one" {
   }
 }
 
-test "tidying never changes what's meant, and once is enough" (typed: Text) {
-  expect meaning_key(tidy(typed)) == meaning_key(typed) and tidy(tidy(typed)) == tidy(typed)
+test "the curly apostrophe that a phone types doesn't make a right answer wrong" {
+  expect verdict_on("the neighbor\u{2019}s cat", entry: "the neighbor's cat") is :upheld
 }
 
-test "emoji and other scripts keep the invisible characters that shape them" {
-  cook = "\u{1f469}\u{200d}\u{1f373}"
-  welsh_flag = "\u{1f3f4}\u{e0067}\u{e0062}\u{e0077}\u{e006c}\u{e0073}\u{e007f}"
-  persian = "\u{645}\u{6cc}\u{200c}\u{631}\u{648}\u{645}"
-  for typed in [cook, welsh_flag, persian, "\u{2764}\u{fe0f}"] { expect tidy(typed) == typed }
-}
+// ## Flags
 
 table Picture | typed: Str {
   word        | "soup"
-  black       | black_flag
-  england     | black_flag + tags("gbeng")
-  scotland    | black_flag + tags("gbsct")
-  wales       | black_flag + tags("gbwls")
+  black       | plain_flag
+  england     | england
+  scotland    | scotland
+  wales       | wales
 }
 
 table Padding | typed: Str {
@@ -140,35 +165,12 @@ test "every flag in a meaning counts, and nothing that's hidden between them doe
 
 // A browser draws a black flag for one that has a joiner or a selector among its tags.
 test "a flag with something hidden in it is judged as the flag that's saved and drawn" {
-  england = Picture.england.typed
   for char in chars_with("Default_Ignorable_Code_Point") {
     for count in 1..england.char_count() {
       head = england.first_chars(count)
       typed = "{head}{char}{england.trim_prefix(head)}"
-      drawn = if tidy(typed).starts_with(england) { england } else { black_flag }
+      drawn = if tidy(typed).starts_with(england) { england } else { plain_flag }
       expect meaning_key(typed) == meaning_key(drawn)
     }
   }
-}
-
-// A name comes before an answer in the minutes, so it could turn that around too.
-test "titles, lists and names are tidied, and refused if there's nothing to see" with scenarios {
-  play(() => {
-    (ann, admin) = (joined("ann", typed_name: "\u{202e}Ann"), signed_in("admin"))
-    typed = TypedTerms {
-      title: "\u{202e}Talks",
-      meanings: "\u{ad}\n\u{202e}" + sample_terms().meanings,
-      rounds: 2,
-    }
-
-    room = room_of(ann, ann.send(Server.summits.convene(typed)))
-    expect room.terms.as_typed() == sample_terms() and room.host == "Ann"
-    admin.send(Server.people.invite("\u{202e}Bo", "bo@example.com", :member))
-    expect admin.send(Server.people.list()).last()?.name == "Bo"
-
-    expect ann.send(Server.summits.convene(sample_terms(title: "\u{ad}"))) fails e
-      and e.message == "Enter a title."
-    expect admin.send(Server.people.invite("\u{ad}", "cy@example.com", :member)) fails e
-      and e.message == "Enter a name."
-  })
 }
