@@ -2,6 +2,7 @@
 // change, and `now` is the same one after it.
 import server/private_rows { Private }
 import server/saved_state
+import ./deal_rules
 import ./rulings { Response, Ruling, Speech, Turn }
 import ./state { State, all_edits }
 import ./summit { Summit }
@@ -60,6 +61,11 @@ pub fn keep(before: State, after: State, edit tx: saved_state.Tx) {
     none_after_response and none_after_edit,
   )
   proved require kept_promptness
+
+  is_fair = all_edits(before, after, (code, was, now) => ruling_is_fair(after, code, was, now))
+  kept_fairness =
+    tx.keeps_rule("a ruling follows from the responses and the word's meaning", is_fair)
+  proved require kept_fairness
 }
 
 fn speaker_answers_once(was: Summit, now: Summit, user_id: Str) -> Bool {
@@ -80,11 +86,6 @@ fn may_respond(was: Summit?, turn_number: Int, user_id: Str) -> Bool {
   speech.turn.number == turn_number
     and speech.turn.speaker_id != user_id
     and summit.present_ids().has(user_id)
-}
-
-// The claim in main.stet lets only `State.rules` reach this.
-fn is_challenge(sealed: Private<Response>) -> Bool {
-  sealed.read(private_rows.read_as(sealed.owner)) is some(:challenge)
 }
 
 fn history_is_kept(was: Summit, now: Summit) -> Bool {
@@ -111,19 +112,27 @@ fn have_all_responded(db: State, code: Str, summit: Summit, turn: Turn) -> Bool 
   })
 }
 
-// The last two parameters look inside private rows, which only `State.rules` may do.
-pub fn ruling_is_fair(
-  was: Summit,
-  now: Summit,
-  original_meaning: fn(Str) -> Text?,
-  response: fn(Int, Str) -> Response?,
-) -> Bool {
+fn new_ruling(was: Summit, now: Summit) -> Ruling? { now.rulings.get(was.rulings.size) }
+
+// ## Secrets
+// The claim in main.stet lets only `State.rules` reach these.
+
+fn is_challenge(sealed: Private<Response>) -> Bool {
+  sealed.read(private_rows.read_as(sealed.owner)) is some(:challenge)
+}
+
+fn ruling_is_fair(db: State, code: Str, was: Summit, now: Summit) -> Bool {
   ruling = new_ruling(was, now) else return true
   :responding(speech) = was.stage else return false
-  original = original_meaning(speech.turn.word) else return false
-  challenger_ids = now.delegate_ids().filter(id => response(speech.turn.number, id) == :challenge)
+  script = deal_rules.script_of(db, code) else return false
+  original = script.original_meaning(speech.turn.word) else return false
+
+  // Each response is read in place. With a helper that takes all of `db`, the proof isn't found.
+  challenger_ids = now.delegate_ids().filter(id => {
+    sealed = db.responses.get((code, speech.turn.number, id)) else return false
+    sealed.read(private_rows.read_as(id)) is some(:challenge)
+  })
+
   now.stage.turn() != speech.turn
     and ruling == rulings.judge(was.rulings, speech, original, challenger_ids)
 }
-
-fn new_ruling(was: Summit, now: Summit) -> Ruling? { now.rulings.get(was.rulings.size) }

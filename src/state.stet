@@ -118,7 +118,7 @@ pub State is saved_state.Stored {
   // `proved require`.
   fn rules(before: State, after: State, edit tx: saved_state.Tx) {
     // A new table won't compile until it's listed here. Those with `_` have rules in other files.
-    State { names, summits: _, rematches: _, scripts, vocabularies: _, responses } = after
+    State { names, summits: _, rematches: _, scripts: _, vocabularies: _, responses: _ } = after
 
     only_own_name = names.all_changes(before.names, (member_id, _, _) => member_id == tx.user_id)
     tx.guard_rule(
@@ -129,28 +129,6 @@ pub State is saved_state.Stored {
     summit_rules.keep(before, after, edit tx)
     deal_rules.keep(before, after, edit tx)
     play_rules.keep(before, after, edit tx)
-
-    // Rules may look inside private rows, since main.stet lists this function.
-    is_fair = all_edits(
-      before,
-      after,
-      (code, was, now) => play_rules.ruling_is_fair(
-        was,
-        now,
-        word => {
-          stored = try scripts.get(code)
-          (try stored.read(private_rows.read_as(code))).original_meaning(word)
-        },
-        (turn_number, id) => {
-          stored = try responses.get((code, turn_number, id))
-          copy stored.read(private_rows.read_as(id))
-        },
-      ),
-    )
-    kept_fairness =
-      tx.keeps_rule("a ruling follows from the responses and the word's meaning", is_fair)
-    proved require kept_fairness
-
     turn_rules.keep(before, after, edit tx)
     wait_rules.keep(before, after, edit tx)
 
