@@ -1,20 +1,9 @@
-// These tests break each rule on purpose, as state.tests does.
+// These tests break each rule on purpose. The mutations never do, so nothing else would notice if a
+// rule were weakened or removed.
 import server/private_rows { Private }
 import ./deal { Deal }
-import ./state { at_stage, broken_rule }
-import ./summit { gathering }
-
-pub fn deal_for_three() -> Deal {
-  summit = gathering(["ann", "bo", "cy"])
-  Deal(summit.terms, summit.delegate_ids())
-}
-
-// Saves a deal for the summit "S", and puts one of its turns on the floor.
-pub fn begin_at(edit db: State, dealt: Deal, turn_number: Int = 0) {
-  db.scripts.put("S", Private("S", dealt.script))
-  for id, taught in dealt.vocabularies { db.vocabularies.put(("S", id), Private(id, taught)) }
-  _ = db.summits.update("S", it => { it.stage = :translating(dealt.script.turns[turn_number]) })
-}
+import ./helpers/changes { at_stage, begin_at, broken_rule, deal_for_three }
+import ./summit { first_turn, gathering }
 
 fn broken_by_deal(spoil: fn(edit Deal)) -> Text? {
   var dealt = deal_for_three()
@@ -30,6 +19,15 @@ const deal_fits = "a summit begins with a deal that fits it"
 
 test "a summit can begin with a deal as it was made" {
   expect broken_by_deal(_ => {}) is none
+}
+
+test "what was dealt never changes" {
+  var dealt = at_stage(:translating(first_turn))
+  dealt.scripts.insert("S", Private("S", Script { dictionary: [], turns: [] }))
+  dealt.vocabularies.insert(("S", "ann"), Private("ann", Vocabulary { entries: [] }))
+  rule = "what was dealt never changes"
+  expect broken_rule(dealt, "ann", db => db.scripts.remove("S")) == rule
+  expect broken_rule(dealt, "ann", db => db.vocabularies.remove(("S", "ann"))) == rule
 }
 
 test "nothing is dealt before a summit begins, or afterward" {

@@ -1,7 +1,9 @@
-// These tests break each rule on purpose, as state.tests does.
+// These tests break each rule on purpose. The mutations never do, so nothing else would notice if a
+// rule were weakened or removed.
 import ./deal { Deal }
-import ./deal_rules { begin_at, deal_for_three }
-import ./state { at_stage, broken_by_edit, broken_rule, put_response }
+import ./helpers/changes {
+  at_stage, begin_at, broken_by_edit, broken_rule, deal_for_three, put_response,
+}
 import ./summit { Ending, gathering }
 
 // Ann, Bo and Cy have two turns each, and the one with this number is waiting for its answer.

@@ -1,6 +1,7 @@
-// These tests break each rule on purpose, as state.tests does.
+// These tests break each rule on purpose. The mutations never do, so nothing else would notice if a
+// rule were weakened or removed.
+import ./helpers/changes { at_stage, broken_by_edit, put_response }
 import ./rulings { Speech }
-import ./state { at_stage, broken_by_edit, put_response }
 import ./summit { Stage, first_turn }
 
 const now = Moment.epoch()  // when `broken_by_edit` makes its change
