@@ -3,12 +3,13 @@ import server/access_test { Customer }
 import server/scenarios { TestClient, anonymous, move_clock }
 import server/two_worlds
 import ./account { joined, signed_in }
+import ./floor
+import ./helpers/hosting { convened, lineup_of, room_of }
+import ./helpers/players { begin_game }
+import ./helpers/samples { sample_terms }
+import ./lobby
 import ./main { play }
 import ./people { invited }
-import ./players { begin_game }
-import ./summits { convened, sample_terms }
-import ./floor
-import ./lobby { lineup_of, room_of }
 
 // This fails if a user can see or change what's another's, or use what's only for staff. It finds
 // each export by itself. What the app is meant to share is listed here.

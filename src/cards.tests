@@ -2,8 +2,8 @@ import tasks
 import test_tabs { css }
 import server/scenarios { kill, start, wait }
 import ./floor
+import ./helpers/players { Game, begin_game }
 import ./main { play }
-import ./players { Game, begin_game }
 
 with scenarios
 

@@ -3,10 +3,11 @@ import test_tabs { css }
 import server/scenarios { becomes_true, wait }
 import ./account { joined }
 import ./floor
-import ./lobby { lineup_of }
+import ./helpers/hosting { convened, lineup_of }
+import ./helpers/players { begin_game, begin_with, game_with_overruled_word }
+import ./helpers/samples { sample_terms }
+import ./lobby
 import ./main { play }
-import ./players { begin_game, begin_with, game_with_overruled_word }
-import ./summits { convened, sample_terms }
 
 with scenarios, test_tabs
 

@@ -3,7 +3,7 @@
 import server/private_rows { Private }
 import ./deal { Deal }
 import ./helpers/changes { at_stage, begin_at, broken_rule, deal_for_three }
-import ./summit { first_turn, gathering }
+import ./helpers/samples { first_turn, gathering }
 
 fn broken_by_deal(spoil: fn(edit Deal)) -> Text? {
   var dealt = deal_for_three()

@@ -11,12 +11,13 @@ import ../share/terms { Meaning, Meanings, Terms }
 import ./account { signed_in }
 import ./deal { Script, Vocabulary }
 import ./helpers/flags { england, scotland }
+import ./helpers/players { Game }
+import ./helpers/samples { gathering }
 import ./language { Entry }
 import ./main
-import ./players { Game }
 import ./rulings { Ruling, Turn, Verdict }
 import ./state { UserName }
-import ./summit { Summit, gathering }
+import ./summit { Summit }
 
 with scenarios, test_tabs
 

@@ -5,8 +5,9 @@ import server/saved_state
 import server/scenarios { anonymous, run_command, start, stored_rows, wait_for }
 import server/store
 import ../share/terms { Meanings, Rounds, Title }
+import ./helpers/samples { first_turn, gathering, sample_meanings }
 import ./main
-import ./summit { Delegate, Stage, first_turn, gathering, sample_meanings }
+import ./summit { Delegate, Stage }
 
 data EarlierTerms { title: Title, meanings: Meanings, rounds: Rounds }
 

@@ -1,8 +1,8 @@
 import tasks
 import server/scenarios { kill, start, wait }
 import ./account { joined }
+import ./helpers/players { begin_game, game_with_overruled_word }
 import ./main { play }
-import ./players { begin_game, game_with_overruled_word }
 
 with scenarios
 

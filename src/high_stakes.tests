@@ -4,11 +4,12 @@ import test_tabs { css }
 import server/scenarios { kill, start, wait }
 import ./account { joined }
 import ./floor
-import ./lobby { room_of }
+import ./helpers/hosting { room_of }
+import ./helpers/players { begin_game, begin_watched_game }
+import ./helpers/samples { sample_terms }
+import ./lobby
 import ./main { play }
-import ./players { begin_game, begin_watched_game }
 import ./rematch
-import ./summits { sample_terms }
 
 with scenarios, test_tabs
 

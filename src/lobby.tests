@@ -2,23 +2,15 @@ import tasks
 import test_tabs { BrowserTab, css, open_tab }
 import server/scenarios { TestClient, becomes_true, kill, start, wait }
 import ./account { join_by_form, joined, signed_in }
-import ./chamber { Chamber, Invitation }
-import ./main { play }
-import ./summits { convened, sample_terms }
+import ./chamber { Invitation }
 import ./floor
+import ./helpers/hosting { convened, lineup_of, room_of }
+import ./helpers/samples { sample_terms }
+import ./main { play }
 import ./rematch
+import ./summits
 
 with scenarios
-
-pub fn room_of(member: TestClient, code: Str) -> Chamber {
-  :inside(room) = member.send(Server.chamber.visit(code)) else panic("they aren't a member")
-  room
-}
-
-pub fn lineup_of(member: TestClient, code: Str) -> Seen<Lineup> {
-  room = room_of(member, code)
-  Seen.of(Lineup { terms: room.terms, delegate_ids: room.seats.map(seat => seat.id) })
-}
 
 test "a code shows only an invitation, even to an admin, until they take a seat" {
   play(() => {

@@ -1,8 +1,8 @@
 // The buttons at the table, on the narrowest phones.
 import test_tabs { BrowserTab, css }
 import server/scenarios { wait }
+import ./helpers/players { begin_game }
 import ./main { play }
-import ./players { begin_game }
 
 with scenarios, test_tabs
 

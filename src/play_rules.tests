@@ -2,9 +2,9 @@
 // rule were weakened or removed.
 import ./deal { Script }
 import ./helpers/changes { at_stage, broken_by_edit, broken_rule, put_response }
+import ./helpers/samples { first_turn }
 import ./language { Entry }
 import ./rulings { Verdict }
-import ./summit { first_turn }
 
 const bluff = Speech { turn: first_turn, answer: "hat" }
 

@@ -5,10 +5,10 @@ import server/saved_state
 import ./chamber { Chamber }
 import ./deal { Script }
 import ./floor
+import ./helpers/samples { gathering, sample_meanings }
 import ./results { Results }
 import ./rulings { Turn }
 import ./state { State }
-import ./summit { gathering, sample_meanings }
 import ./summits
 
 const everyone: List<Text> = ["ann", "bo", "cy"]

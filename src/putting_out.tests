@@ -4,8 +4,8 @@ import test_tabs { css }
 import server/scenarios { becomes_true, checkpoint, kill, move_clock, start, wait }
 import ./account { joined }
 import ./floor
+import ./helpers/players { Game, begin_game }
 import ./main { play }
-import ./players { Game, begin_game }
 
 with scenarios
 

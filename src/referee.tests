@@ -6,11 +6,11 @@ import server/saved_state
 import ../share/glossary { Glossary }
 import ./deal { Deal, Vocabulary }
 import ./floor
+import ./helpers/samples { gathering, sample_meanings }
 import ./known_words
 import ./phrasebook
 import ./reputation
 import ./results { Results }
-import ./summit { gathering, sample_meanings }
 
 type Luck = Int where 0 <= it < 24
 

@@ -1,10 +1,10 @@
 import test_tabs { css }
 import server/scenarios { wait }
 import ./floor
-import ./lobby { lineup_of, room_of }
+import ./helpers/hosting { convened, lineup_of, room_of, too_many_summits }
+import ./helpers/players { begin_game }
+import ./lobby
 import ./main { play }
-import ./players { begin_game }
-import ./summits { convened, too_many_summits }
 
 with scenarios
 

@@ -1,10 +1,10 @@
 import test_tabs { css }
 import server/scenarios
-import ./main { play }
-import ./players { begin_game }
-import ./rulings { Turn, Verdict }
-import ./summit { gathering }
 import ./floor
+import ./helpers/players { begin_game }
+import ./helpers/samples { gathering }
+import ./main { play }
+import ./rulings { Turn, Verdict }
 import ./summits
 
 fn ruled(

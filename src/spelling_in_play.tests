@@ -6,11 +6,12 @@ import ../share/terms { TypedTerms }
 import ./account { joined, signed_in }
 import ./floor
 import ./helpers/flags { england, plain_flag, scotland, tags, wales }
-import ./lobby { room_of }
+import ./helpers/hosting { room_of }
+import ./helpers/players { game_where_word_means }
+import ./helpers/samples { sample_terms }
 import ./main { play }
 import ./people
-import ./players { game_where_word_means }
-import ./summits { sample_terms }
+import ./summits
 
 with scenarios, test_tabs
 

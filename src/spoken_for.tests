@@ -1,9 +1,9 @@
 // The words that the page shows beside each meaning. Hal only watches, and Ann speaks first.
 import test_tabs { BrowserTab, css }
 import server/scenarios { kill, start, wait }
+import ./helpers/players { Game, begin_watched_game }
+import ./helpers/samples { sample_meanings }
 import ./main { play }
-import ./players { Game, begin_watched_game }
-import ./summit { sample_meanings }
 
 with scenarios, test_tabs
 

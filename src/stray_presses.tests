@@ -1,8 +1,8 @@
 // Accept and Challenge appear unasked, where a listener may be about to tap something else.
 import test_tabs { BoundingBox, BrowserTab, becomes_true, css }
 import server/scenarios { checkpoint, wait }
+import ./helpers/players { Game, begin_game }
 import ./main { play }
-import ./players { Game, begin_game }
 
 with scenarios, test_tabs
 

@@ -1,7 +1,7 @@
 // These tests break each rule on purpose. The mutations never do, so nothing else would notice if a
 // rule were weakened or removed.
 import ./helpers/changes { at_stage, broken_by_edit, broken_rule }
-import ./summit { first_turn, gathering }
+import ./helpers/samples { first_turn, gathering }
 
 test "a summit is only added or removed by its host, before it begins" {
   rule = "a summit is only added or removed by its host, before it begins"

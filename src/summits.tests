@@ -1,27 +1,10 @@
 import test_tabs { css, open_tab }
-import server/scenarios { TestClient, anonymous, kill, start, wait }
+import server/scenarios { anonymous, kill, start, wait }
 import ./account { join_by_form, joined }
+import ./helpers/hosting { convened, too_many_summits }
+import ./helpers/players { begin_game }
+import ./helpers/samples { sample_terms }
 import ./main { play }
-import ./players { begin_game }
-import ./summit { sample_meanings }
-
-pub fn sample_terms(
-  title: Str = "Talks",
-  rounds: Int = 2,
-  is_high_stakes: Bool = false,
-) -> TypedTerms {
-  TypedTerms { title, meanings: sample_meanings.join("\n"), rounds, is_high_stakes }
-}
-
-// Returns the code of a new summit.
-pub fn convened(
-  host: TestClient,
-  title: Str = "Talks",
-  rounds: Int = 2,
-  is_high_stakes: Bool = false,
-) -> Text {
-  host.send(Server.summits.convene(sample_terms(title, rounds, is_high_stakes)))
-}
 
 test "a summit is convened once, even if that's sent again after a crash" with scenarios {
   play(() => {
@@ -48,8 +31,6 @@ test "someone can host 300 summits in a day, and no more until the next" with sc
     _ = convened(ann)
   })
 }
-
-pub const too_many_summits = "You've hosted 300 summits in a day. Try again tomorrow."
 
 test "a host is told what's wrong with their list, and mends it" with scenarios, test_tabs {
   play(() => {

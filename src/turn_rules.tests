@@ -4,7 +4,8 @@ import ./deal { Deal }
 import ./helpers/changes {
   at_stage, begin_at, broken_by_edit, broken_rule, deal_for_three, put_response,
 }
-import ./summit { Ending, gathering }
+import ./helpers/samples { gathering }
+import ./summit { Ending }
 
 // Ann, Bo and Cy have two turns each, and the one with this number is waiting for its answer.
 fn at_turn(number: Int) -> State {

@@ -1,8 +1,8 @@
 // Nobody can mistake an answer for a listed meaning, unless the judge would too.
 import test_tabs { css }
 import server/scenarios { wait }
+import ./helpers/players { begin_game }
 import ./main { play }
-import ./players { begin_game }
 
 with scenarios, test_tabs
 

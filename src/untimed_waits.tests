@@ -5,8 +5,9 @@ import server/scenarios {
 }
 import server/store
 import ./deal { Script }
+import ./helpers/samples { first_turn, gathering }
 import ./main
-import ./summit { Summit, first_turn, gathering }
+import ./summit { Summit }
 
 // This has no rules, so it can save a wait with no time, as the earlier release did.
 type EarlierState {

@@ -1,8 +1,9 @@
 // These tests break each rule on purpose. The mutations never do, so nothing else would notice if a
 // rule were weakened or removed.
 import ./helpers/changes { at_stage, broken_by_edit, put_response }
+import ./helpers/samples { first_turn }
 import ./rulings { Speech }
-import ./summit { Stage, first_turn }
+import ./summit { Stage }
 
 const now = Moment.epoch()  // when `broken_by_edit` makes its change
 const answered = Stage.responding(Speech { turn: first_turn, answer: "hat" })

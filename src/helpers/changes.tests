@@ -5,7 +5,8 @@ import server/saved_state
 import ../deal { Deal }
 import ../rulings { Response }
 import ../state { State }
-import ../summit { Stage, Summit, gathering }
+import ../summit { Stage, Summit }
+import ./samples { gathering }
 
 // ## Setting up
 

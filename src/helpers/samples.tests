@@ -1,7 +1,18 @@
-// Summits for other tests to start from.
-import ../share/terms { Meanings }
+// Plain values for tests to start from.
+import ../../share/nations { Nation }
+import ../../share/terms { Meanings, Terms, TypedTerms }
+import ../rulings { Turn }
+import ../summit { Delegate, Summit }
 
 pub const sample_meanings: Meanings = ["soup", "hat", "rain", "goat", "key", "bed", "tea", "map"]
+
+pub fn sample_terms(
+  title: Str = "Talks",
+  rounds: Int = 2,
+  is_high_stakes: Bool = false,
+) -> TypedTerms {
+  TypedTerms { title, meanings: sample_meanings.join("\n"), rounds, is_high_stakes }
+}
 
 pub const first_turn = Turn { number: 0, speaker_id: "ann", word: "zub" }
 

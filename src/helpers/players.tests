@@ -2,14 +2,15 @@
 // of a wrong answer, a scene gives one that isn't on the list.
 import test_tabs { BrowserTab }
 import server/scenarios { TestClient }
-import ../share/terms { TypedTerms }
-import ./account { joined }
-import ./chamber { Chamber }
-import ./floor
-import ./lobby { lineup_of, room_of }
-import ./rulings { Response, Turn, Verdict }
-import ./summit { sample_meanings }
-import ./summits { sample_terms }
+import ../../share/terms { TypedTerms }
+import ../account { joined }
+import ../chamber { Chamber }
+import ../floor
+import ../lobby
+import ../rulings { Response, Turn, Verdict }
+import ../summits
+import ./hosting { lineup_of, room_of }
+import ./samples { sample_meanings, sample_terms }
 
 // The first of the clients is the host.
 pub data Game { code: Text, clients: Map<Text, TestClient>, is_host_seated: Bool }
