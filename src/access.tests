@@ -2,14 +2,14 @@ import calls { Edit }
 import server/access_test { Customer }
 import server/scenarios { TestClient, anonymous, move_clock }
 import server/two_worlds
-import ./account { joined, signed_in }
 import ./floor
 import ./helpers/hosting { convened, lineup_of, room_of }
 import ./helpers/players { begin_game }
 import ./helpers/samples { sample_terms }
+import ./helpers/users { invited, joined, signed_in }
 import ./lobby
 import ./main { play }
-import ./people { invited }
+import ./people
 
 // This fails if a user can see or change what's another's, or use what's only for staff. It finds
 // each export by itself. What the app is meant to share is listed here.

@@ -1,11 +1,11 @@
 // What the page shows of a summit that's under way.
 import test_tabs { css }
 import server/scenarios { becomes_true, wait }
-import ./account { joined }
 import ./floor
 import ./helpers/hosting { convened, lineup_of }
 import ./helpers/players { begin_game, begin_with, game_with_overruled_word }
 import ./helpers/samples { sample_terms }
+import ./helpers/users { joined }
 import ./lobby
 import ./main { play }
 

@@ -8,11 +8,11 @@ import server/saved_state
 import server/scenarios { anonymous, run_command, start, wait_for }
 import server/store
 import ../share/terms { Meaning, Meanings, Terms }
-import ./account { signed_in }
 import ./deal { Script, Vocabulary }
 import ./helpers/flags { england, scotland }
 import ./helpers/players { Game }
 import ./helpers/samples { gathering }
+import ./helpers/users { signed_in }
 import ./language { Entry }
 import ./main
 import ./rulings { Ruling, Turn, Verdict }

@@ -1,7 +1,7 @@
 import tasks
 import server/scenarios { kill, start, wait }
-import ./account { joined }
 import ./helpers/players { begin_game, game_with_overruled_word }
+import ./helpers/users { joined }
 import ./main { play }
 
 with scenarios

@@ -2,11 +2,11 @@
 import calls { Edit }
 import test_tabs { css }
 import server/scenarios { kill, start, wait }
-import ./account { joined }
 import ./floor
 import ./helpers/hosting { room_of }
 import ./helpers/players { begin_game, begin_watched_game }
 import ./helpers/samples { sample_terms }
+import ./helpers/users { joined }
 import ./lobby
 import ./main { play }
 import ./rematch

@@ -1,11 +1,11 @@
 import tasks
 import test_tabs { BrowserTab, css, open_tab }
 import server/scenarios { TestClient, becomes_true, kill, start, wait }
-import ./account { join_by_form, joined, signed_in }
 import ./chamber { Invitation }
 import ./floor
 import ./helpers/hosting { convened, lineup_of, room_of }
 import ./helpers/samples { sample_terms }
+import ./helpers/users { join_by_form, joined, signed_in }
 import ./main { play }
 import ./rematch
 import ./summits

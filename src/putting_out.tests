@@ -2,9 +2,9 @@
 import tasks
 import test_tabs { css }
 import server/scenarios { becomes_true, checkpoint, kill, move_clock, start, wait }
-import ./account { joined }
 import ./floor
 import ./helpers/players { Game, begin_game }
+import ./helpers/users { joined }
 import ./main { play }
 
 with scenarios

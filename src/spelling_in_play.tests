@@ -3,12 +3,12 @@
 import test_tabs { css }
 import server/scenarios { wait }
 import ../share/terms { TypedTerms }
-import ./account { joined, signed_in }
 import ./floor
 import ./helpers/flags { england, plain_flag, scotland, tags, wales }
 import ./helpers/hosting { room_of }
 import ./helpers/players { game_where_word_means }
 import ./helpers/samples { sample_terms }
+import ./helpers/users { joined, signed_in }
 import ./main { play }
 import ./people
 import ./summits

@@ -1,9 +1,9 @@
 import test_tabs { css, open_tab }
 import server/scenarios { anonymous, kill, start, wait }
-import ./account { join_by_form, joined }
 import ./helpers/hosting { convened, too_many_summits }
 import ./helpers/players { begin_game }
 import ./helpers/samples { sample_terms }
+import ./helpers/users { join_by_form, joined }
 import ./main { play }
 
 test "a summit is convened once, even if that's sent again after a crash" with scenarios {

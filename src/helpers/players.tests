@@ -3,7 +3,6 @@
 import test_tabs { BrowserTab }
 import server/scenarios { TestClient }
 import ../../share/terms { TypedTerms }
-import ../account { joined }
 import ../chamber { Chamber }
 import ../floor
 import ../lobby
@@ -11,6 +10,7 @@ import ../rulings { Response, Turn, Verdict }
 import ../summits
 import ./hosting { lineup_of, room_of }
 import ./samples { sample_meanings, sample_terms }
+import ./users { joined }
 
 // The first of the clients is the host.
 pub data Game { code: Text, clients: Map<Text, TestClient>, is_host_seated: Bool }
