@@ -1,4 +1,4 @@
-import ./phrasebook { history }
+import ./helpers/samples { history }
 import ./rulings { Verdict }
 
 // The user was taught that "zub" means "tea", and that "hob" means "bed".

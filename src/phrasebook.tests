@@ -1,12 +1,4 @@
-import ./rulings { Turn, Verdict }
-
-pub fn history(turns: [(Str, Str, Verdict)]) -> List<Ruling> {
-  List.filled_by(turns.size, number => {
-    (word, answer, verdict) = turns[number]
-    turn = Turn { number, speaker_id: "speaker {number}", word }
-    Ruling { turn, answer, challenger_ids: [], verdict }
-  })
-}
+import ./helpers/samples { history }
 
 test "the phrasebook has each accepted word once, with its latest meaning" {
   rulings = history([

@@ -2,7 +2,7 @@
 // rule were weakened or removed.
 import ./deal { Script }
 import ./helpers/changes { at_stage, broken_by_edit, broken_rule, put_response }
-import ./helpers/samples { first_turn }
+import ./helpers/samples { first_turn, ruled }
 import ./language { Entry }
 import ./rulings { Verdict }
 
@@ -18,7 +18,7 @@ fn challenged_by(ids: [Str]) -> State {
 }
 
 fn force_ruling(edit edited: Summit, verdict: Verdict, challenger_ids: List<Text>) {
-  edited.rulings.push(Ruling { turn: first_turn, answer: "hat", challenger_ids, verdict })
+  edited.rulings.push(ruled("ann", verdict, challenger_ids))
   edited.stage = :over(:completed)
 }
 
@@ -45,7 +45,7 @@ test "a response is filed under its sender, belongs to them, and follows an answ
 
 test "at high stakes, a challenge needs a card" {
   var db = challenged_by([])
-  earlier = Ruling { turn: first_turn, answer: "tea", challenger_ids: ["bo"], verdict: :exposed }
+  earlier = ruled("ann", :exposed, ["bo"], answer: "tea")
   _ = db.summits.update("S", it => it.rulings.push(earlier))
   expect broken_rule(db, "bo", it => put_response(edit it, "bo", :challenge)) is none
 

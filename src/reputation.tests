@@ -1,13 +1,4 @@
-import ./rulings { Turn }
-
-fn ruled(speaker_id: Str, verdict: Verdict, challenger_ids: List<Text>) -> Ruling {
-  Ruling {
-    turn: Turn { number: 0, speaker_id, word: "zub" },
-    answer: "hat",
-    challenger_ids,
-    verdict,
-  }
-}
+import ./helpers/samples { ruled }
 
 const everyone: List<Text> = ["ann", "bo", "cy"]
 
@@ -15,7 +6,7 @@ test "each challenger stakes one point against one of the speaker's" {
   history = [
     ruled("ann", :upheld, ["bo", "cy"]),
     ruled("bo", :exposed, ["cy"]),
-    ruled("cy", :accepted, []),
+    ruled("cy", :accepted),
   ]
   expect everyone.map(id => of(history, id)) == [12, 8, 10]
   expect leaders(history, [], everyone) == ["ann"]

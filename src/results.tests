@@ -2,29 +2,19 @@ import test_tabs { css }
 import server/scenarios
 import ./floor
 import ./helpers/players { begin_game }
-import ./helpers/samples { gathering }
+import ./helpers/samples { gathering, ruled }
 import ./main { play }
-import ./rulings { Turn, Verdict }
 import ./summits
-
-fn ruled(
-  speaker_id: Str,
-  answer: Str,
-  verdict: Verdict,
-  challenger_ids: List<Text> = [],
-) -> Ruling {
-  Ruling { turn: Turn { number: 0, speaker_id, word: "zub" }, answer, challenger_ids, verdict }
-}
 
 test "ties share a place, a leader who walked out has none, and only a new meaning is an invention" {
   var ended = Summit { ..gathering(["ann", "bo", "cy", "di"]), stage: :over(:completed) }
   ended.delegates[1].has_left = true
   ended.rulings = [
-    ruled("ann", "soup", :accepted),
-    ruled("cy", "hat", :accepted),
-    ruled("di", "HAT", :accepted),
-    ruled("ann", "soup", :exposed, ["bo"]),
-    ruled("bo", "hat", :upheld, ["ann"]),
+    ruled("ann", :accepted, answer: "soup"),
+    ruled("cy", :accepted, answer: "hat"),
+    ruled("di", :accepted, answer: "HAT"),
+    ruled("ann", :exposed, ["bo"], answer: "soup"),
+    ruled("bo", :upheld, ["ann"], answer: "hat"),
   ]
 
   Results { standings, words } = Results(ended, [Entry { word: "zub", meaning: "soup" }])
