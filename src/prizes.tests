@@ -1,10 +1,10 @@
 // These play summits through the real mutations, rules and queries, on a deal that the test picks.
 import server/backend { fake_user }
 import server/private_rows { Private }
-import server/saved_state
 import ./chamber { Chamber }
 import ./deal { Script }
 import ./floor
+import ./helpers/changes { act }
 import ./helpers/samples { gathering, sample_meanings }
 import ./results { Results }
 import ./rulings { Turn }
@@ -35,14 +35,6 @@ fn dealt(
   db.summits.insert("S", begun)
   db.scripts.insert("S", Private("S", script))
   db
-}
-
-fn act<E>(edit db: State, id: Str, call: fn(edit State, edit saved_state.Tx) fails E) {
-  before = copy db
-  var tx = saved_state.fake_tx(id, Moment.epoch())
-  call(edit db, edit tx)
-  saved_state.run_rules(before, db, edit tx)
-  expect tx.broken_rule is none
 }
 
 fn room(db: State, id: Str = "ann") -> Chamber {
@@ -137,8 +129,8 @@ test "someone who was put out is paid for each invention, but has no place" {
   for said in ["soup", "wombat", "rain", "goat", "yak"] { play_turn(edit db, said) }
   translate(edit db, "bed")
   respond(edit db, "ann", :accept)
-  var tx = saved_state.fake_tx("ann", Moment.epoch() + 5m)
-  floor.put_out(edit db, edit tx, "S", 5, "bo")
+  late = Moment.epoch() + 5m
+  act(edit db, "ann", time: late, (it, tx) => floor.put_out(edit it, edit tx, "S", 5, "bo"))
   for said in ["tea", "cup"] { play_turn(edit db, said) }
   expect totals(db) == "ann 10, cy 10, bo 14" and winners(db) == ["ann", "cy"]
 }

@@ -2,10 +2,10 @@
 // and author for each word, one score for each delegate, a set of spent cards and a set of the
 // words whose meanings everyone has heard.
 import server/private_rows { Private }
-import server/saved_state
 import ../share/glossary { Glossary }
 import ./deal { Deal, Vocabulary }
 import ./floor
+import ./helpers/changes { act }
 import ./helpers/samples { gathering, sample_meanings }
 import ./known_words
 import ./phrasebook
@@ -53,40 +53,36 @@ fn Model.words_for(self, meaning: Str, taught: Vocabulary) -> List<Text> {
 fn saved(db: State) -> Summit { db.summits.get("S") else panic("it's never removed") }
 
 fn make_move(edit db: State, edit model: Model, move: Move, time: Moment) {
-  before = copy db
-  awaited = db.awaited_ids("S", saved(db))
+  was = saved(db)
+  number = was.current_turn().number
+  awaited = db.awaited_ids("S", was)
   expect not awaited.is_empty()
   id = awaited[move.luck % awaited.size]
   is_put_out = move.luck == 17 and not awaited.has("ann")
-  var tx = saved_state.fake_tx(if is_put_out { "ann" } else { id }, time)
 
-  if is_put_out {
-    floor.put_out(edit db, edit tx, "S", saved(before).current_turn().number, id)
-  } else if move.luck == 13 {
-    floor.walk_out(edit db, edit tx, "S")
-  } else if saved(before).stage is :translating(turn) {
-    truth = model.meanings.get(turn.word) else panic("every word has a meaning")
-    answer: Text = if move.is_bold { sample_meanings[move.luck % 8] } else { truth }
-    floor.translate(edit db, edit tx, "S", turn.number, answer)
-  } else {
-    number = saved(before).current_turn().number
-    may_challenge = not (saved(before).terms.is_high_stakes and model.spent.has(id))
-    if move.is_bold and may_challenge {
-      floor.respond(edit db, edit tx, "S", number, :challenge)
+  act(edit db, if is_put_out { "ann" } else { id }, time: time, (it, tx) => {
+    if is_put_out {
+      floor.put_out(edit it, edit tx, "S", number, id)
+    } else if move.luck == 13 {
+      floor.walk_out(edit it, edit tx, "S")
+    } else if was.stage is :translating(turn) {
+      truth = model.meanings.get(turn.word) else panic("every word has a meaning")
+      answer: Text = if move.is_bold { sample_meanings[move.luck % 8] } else { truth }
+      floor.translate(edit it, edit tx, "S", number, answer)
+    } else if move.is_bold and not (was.terms.is_high_stakes and model.spent.has(id)) {
+      floor.respond(edit it, edit tx, "S", number, :challenge)
       model.challengers.push(id)
     } else {
       if move.is_bold {
-        expect floor.respond(edit db, edit tx, "S", number, :challenge) fails _
+        expect floor.respond(edit it, edit tx, "S", number, :challenge) fails _
       }
 
-      floor.respond(edit db, edit tx, "S", number, :accept)
+      floor.respond(edit it, edit tx, "S", number, :accept)
     }
-  }
+  })
 
-  if saved(before).stage is :responding(speech) and awaited.size == 1 { model.rule_on(speech) }
+  if was.stage is :responding(speech) and awaited.size == 1 { model.rule_on(speech) }
   if saved(db).stage is :translating(next) { _ = model.spent.swap_remove(next.speaker_id) }
-  saved_state.run_rules(before, db, edit tx)
-  expect tx.broken_rule is none
 }
 
 test "any summit comes to an end, with the scores of a plain model" (moves: List<Move>) {

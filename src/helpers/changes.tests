@@ -40,6 +40,20 @@ pub fn put_response(edit db: State, id: Str, response: Response, turn_number: In
 
 // ## Running the rules
 
+// Makes a call as this user, and expects it to keep every rule.
+pub fn act<E>(
+  edit db: State,
+  user_id: Str,
+  time: Moment = Moment.epoch(),
+  call: fn(edit State, edit saved_state.Tx) fails E,
+) {
+  before = copy db
+  var tx = saved_state.fake_tx(user_id, time)
+  call(edit db, edit tx)
+  saved_state.run_rules(before, db, edit tx)
+  expect tx.broken_rule is none
+}
+
 // Returns the name of the rule that stops `user_id` from making this edit, if any does.
 pub fn broken_rule(before: State, user_id: Str, role: Int = 0, make_edit: fn(edit State)) -> Text? {
   var after = copy before, tx = saved_state.fake_tx(user_id, Moment.epoch(), role)
