@@ -5,37 +5,20 @@ import server/members
 import server/private_rows { Private }
 import server/rules
 import server/saved_state
-import server/scenarios { anonymous, run_command, start, wait_for }
-import server/store
+import server/scenarios
 import ../share/terms { Meaning, Meanings, Terms }
 import ./deal { Script, Vocabulary }
 import ./helpers/flags { england, scotland }
 import ./helpers/players { Game }
 import ./helpers/samples { gathering }
+import ./helpers/upgrades { LawlessState, after_running, start_todays_release }
 import ./helpers/users { signed_in }
 import ./language { Entry }
-import ./main
 import ./rulings { Ruling, Turn, Verdict }
-import ./state { UserName }
+import ./state
 import ./summit { Summit }
 
 with scenarios, test_tabs
-
-// This has no rules, so it can save a ruling that today's judge wouldn't make.
-type EarlierState {
-  names: store.Table<Text, UserName> = store.Table(),
-  summits: store.Table<Text, Summit> = store.Table(),
-  scripts: store.Table<Text, Private<Script>> = store.Table(),
-  vocabularies: store.Table<(Text, Text), Private<Vocabulary>> = store.Table(),
-}
-
-EarlierState is store.Tables
-
-EarlierState is saved_state.Stored {
-  keeps_members = true
-
-  fn rules(_before: EarlierState, _after: EarlierState, edit _tx: saved_state.Tx) {}
-}
 
 const names: List<Text> = ["ann", "bo"]
 const meanings: Meanings = ["inek", england, "kır", "kir", "hat", "rain", "goat", "key"]
@@ -44,7 +27,7 @@ const words: List<Text> = ["zub", "mog", "plim", "hob", "ulm", "vash", "wob", "y
 // Saves a summit after its first turn, in which Bo challenged Ann. The other three turns bring
 // "hob", which means "kir". Both were taught the last four words.
 fn earlier_release(word: Str, answer: Meaning, verdict: Verdict) -> u8 {
-  earlier = saved_state.Database<EarlierState>.new()
+  earlier = saved_state.Database<LawlessState>.new()
   dictionary = List.filled_by(8, i => Entry { word: words[i], meaning: meanings[i] })
   with saved_state.Store = earlier.open(state.store_options) {
     password = members.hash_password("a-password", earlier)
@@ -74,14 +57,10 @@ fn earlier_release(word: Str, answer: Meaning, verdict: Verdict) -> u8 {
 }
 
 fn play_on_from(word: Str, answer: Meaning, verdict: Verdict, scene: fn(Game)) {
-  scenarios.run(
-    main.main,
-    autostart: false,
-    other_programs: _ => earlier_release(word, answer, verdict),
+  after_running(
+    () => earlier_release(word, answer, verdict),
     () => {
-      expect run_command("", program: "earlier").exit_code == 0
-      start([])
-      wait_for(5s, () => anonymous().get("/healthz").end is :status(200))
+      start_todays_release()
       scene(Game {
         code: "S",
         clients: Map.of(names, it => (it, signed_in(it))),

@@ -2,11 +2,11 @@
 // high_stakes.tests each play one that has it off.
 import server/rules
 import server/saved_state
-import server/scenarios { anonymous, run_command, start, stored_rows, wait_for }
+import server/scenarios { stored_rows }
 import server/store
 import ../share/terms { Meanings, Rounds, Title }
 import ./helpers/samples { first_turn, gathering, sample_meanings }
-import ./main
+import ./helpers/upgrades { after_running, start_todays_release }
 import ./summit { Delegate, Stage }
 
 data EarlierTerms { title: Title, meanings: Meanings, rounds: Rounds }
@@ -48,11 +48,12 @@ fn earlier_release() -> u8 {
 }
 
 test "every summit that an earlier release saved has high stakes off" with scenarios {
-  scenarios.run(main.main, autostart: false, other_programs: _ => earlier_release(), () => {
-    expect run_command("", program: "earlier").exit_code == 0
-    start([])
-    wait_for(5s, () => anonymous().get("/healthz").end is :status(200))
-    rows = stored_rows("summits")
-    expect rows.size == 3 and rows.all(row => row.value.contains(`"is_high_stakes":false`))
-  })
+  after_running(
+    () => earlier_release(),
+    () => {
+      start_todays_release()
+      rows = stored_rows("summits")
+      expect rows.size == 3 and rows.all(row => row.value.contains(`"is_high_stakes":false`))
+    },
+  )
 }
