@@ -1,12 +1,11 @@
 // The word that's on the floor, and whatever the user has to do about it.
 import icons { Icon }
-import tab
 import ../../share/glossary { Glossary }
 import ../../share/spelling { Listed, is_same_meaning }
 import ../../src/chamber { Chamber, Turn }
 import ../../src/floor
-import ../../src/rulings { Response }
 import ./deadline_view { Deadline }
+import ./response_view { ResponsePanel }
 import ./spoken_for { SpokenFor }
 import ./unlisted_mark { UnlistedMark }
 import ./wording { and_list, clue, name_of, phrasebook_meaning }
@@ -43,7 +42,7 @@ pub view Floor(room: Chamber, turn: Turn, answer: Text?) {
     } else if answer is none {
       <AnswerForm room={room} turn={turn} listed={@listed}/>
     } else {
-      <ResponseButtons room={room} turn={turn}/>
+      <ResponsePanel room={room} turn={turn}/>
     }
     if room.deadline is some(deadline) {
       <Deadline key={deadline} room={room} turn={turn} deadline={deadline}/>
@@ -119,71 +118,4 @@ view AnswerForm(room: Chamber, turn: Turn, listed: Listed) {
       <p class="waiting">"That isn't on the list, so it will only stand if nobody challenges."</p>
     }
   </form>
-}
-
-// These appear unasked, where the user may be about to tap something else, so they ignore any
-// press that begins in their first second.
-view ResponseButtons(room: Chamber, turn: Turn) {
-  var is_ready = false
-  var was_pressed_early: Bool? = none
-  live has_card = room.seats.any(seat => seat.is_you and seat.has_card)
-  live may_challenge = @has_card or not room.terms.is_high_stakes
-
-  task get_ready {
-    run while tab.visible
-
-    await sleep(1s)
-    @is_ready = true
-  }
-
-  // A click comes as its press ends, which may be after the second. A finger that wasn't seen to
-  // land was down before the buttons came. A key's click has no count, and can't have begun early.
-  fn respond(response: Response, click: PointerEvent) {
-    is_stray = click.click_count > 0 and (@was_pressed_early else click.touch)
-    @was_pressed_early = none
-    if not is_stray { await Server.floor.respond(room.code, turn.number, response) }
-  }
-
-  if not @may_challenge {
-    <p class="no-card">
-      "You've spent your challenge card, so you can only accept. "
-      if has_turn_to_come(room, turn) {
-        "You get it back when you're next handed a word."
-      } else {
-        "You have no turn left, so it won't come back."
-      }
-    </p>
-  }
-  <div class="responses" on.pointerdown={@was_pressed_early = not @is_ready}>
-    <button
-      class="plain accept"
-      aria-label="Accept"
-      disabled={not @is_ready}
-      on.click={await respond(:accept, event)}
-    >
-      <strong><Icon name={icons.handshake}/>"Accept"</strong>
-      <small>"If everyone does, it becomes true"</small>
-    </button>
-    <button
-      class="plain challenge"
-      aria-label="Challenge"
-      disabled={not (@is_ready and @may_challenge)}
-      on.click={await respond(:challenge, event)}
-    >
-      <strong><Icon name={icons.swords}/>"Challenge"</strong>
-      <small>
-        if @has_card {
-          "Spend your card, and stake a point that it's wrong"
-        } else {
-          "Stake a point that it's wrong"
-        }
-      </small>
-    </button>
-  </div>
-}
-
-// Each delegate speaks once a round, in order of seating.
-fn has_turn_to_come(room: Chamber, turn: Turn) -> Bool {
-  seat = room.seats.find_where(it => it.is_you) else return false
-  (room.terms.rounds - 1) * room.seats.size + seat > turn.number
 }
