@@ -17,13 +17,14 @@ export mutation take_seat(edit db: State, edit tx: Tx, code: Text) {
 
 export mutation give_up_seat(edit db: State, edit tx: Tx, code: Text) {
   var summit = access.as_member(db, tx.user_id, code)
-  summit.unseat(tx.user_id)
+  summit.vacate_seat(tx.user_id)
   db.summits.put(code, summit)
 }
 
+// This is the host's Remove button, so it also bars them from the summit.
 export mutation unseat(edit db: State, edit tx: Tx, code: Text, delegate_id: Text) {
   var summit = access.as_host(db, tx.user_id, code)
-  summit.remove(delegate_id)
+  summit.remove_and_bar(delegate_id)
   db.summits.put(code, summit)
 }
 

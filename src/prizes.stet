@@ -53,6 +53,6 @@ pub spec fn is_paid(summit: Summit, original: Entry, id: Str) -> Bool {
     and author_of(summit.rulings, original.word) == id
 }
 
-pub spec fn earned(summit: Summit, dictionary: [Entry], id: Str) -> Int {
-  2 * dictionary.count(original => is_paid(summit, original, id))
+pub spec fn earned(summit: Summit, originals: [Entry], id: Str) -> Int {
+  2 * originals.count(original => is_paid(summit, original, id))
 }

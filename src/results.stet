@@ -15,7 +15,7 @@ pub data Standing {
   key id: Text,
   place: Int?,
   is_winner: Bool,
-  inventions: Int,
+  inventions: Int,  // High stakes changes what this counts, as `count_inventions` says.
   catches: Int,
   prize: Int,
   total: Int,
@@ -23,16 +23,16 @@ pub data Standing {
 
 pub data WordFate { word: Text, original: Text, overruled_by: Text?, payee_id: Text? }
 
-pub spec fn Results.are_true(self, summit: Summit, dictionary: [Entry]) -> Bool {
+pub spec fn Results.are_true(self, summit: Summit, originals: [Entry]) -> Bool {
   (every id in summit.delegate_ids() {
     any it in @standings { it.id == id }
-  }) and every it in @standings { it.is_true(summit, dictionary) }
+  }) and every it in @standings { it.is_true(summit, originals) }
 }
 
-spec fn Standing.is_true(self, summit: Summit, dictionary: [Entry]) -> Bool {
-  @is_winner == summit.is_won_by(dictionary, @id)
-    and @prize == prizes.earned(summit, dictionary, @id)
-    and @total == summit.total(dictionary, @id)
+spec fn Standing.is_true(self, summit: Summit, originals: [Entry]) -> Bool {
+  @is_winner == summit.is_won_by(originals, @id)
+    and @prize == prizes.earned(summit, originals, @id)
+    and @total == summit.total(originals, @id)
 }
 
 // `originals` has each word that was ruled on.
@@ -45,11 +45,7 @@ pub fn Results.new(summit: Summit, originals: [Entry]) -> Results {
     id,
     place: place_of(summit, payee_ids, id),
     is_winner: winner_ids.has(id),
-    inventions: if summit.terms.is_high_stakes {
-      payee_ids.count(it => it == id)
-    } else {
-      changes_made(summit.rulings, originals, id)
-    },
+    inventions: count_inventions(summit, originals, payee_ids, id),
     catches: summit.rulings.count(it => it.verdict is :exposed and it.challenger_ids.has(id)),
     prize: reputation.prize(payee_ids, id),
     total: reputation.total(summit.rulings, payee_ids, id),
@@ -71,6 +67,14 @@ fn place_of(summit: Summit, payee_ids: [Text], id: Str) -> Int? {
   if not contenders.has(id) { return none }
   total = reputation.total(summit.rulings, payee_ids, id)
   1 + contenders.count(rival => reputation.total(summit.rulings, payee_ids, rival) > total)
+}
+
+// At high stakes, these are the entries that they're paid for, so one that was replaced doesn't
+// count. Otherwise they're all of their accepted answers that changed a word's meaning, even one
+// that changed it back.
+fn count_inventions(summit: Summit, originals: [Entry], payee_ids: [Text], id: Str) -> Int {
+  if summit.terms.is_high_stakes { return payee_ids.count(it => it == id) }
+  changes_made(summit.rulings, originals, id)
 }
 
 fn changes_made(history: [Ruling], originals: [Entry], id: Str) -> Int {

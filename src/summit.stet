@@ -60,19 +60,23 @@ pub fn Summit.present_ids(self) -> List<Text> {
   @delegates.filter(delegate => not delegate.has_left).map(delegate => delegate.id)
 }
 
-// `dictionary` has the original meanings, which decide what inventions earn.
-pub spec fn Summit.total(self, dictionary: [Entry], id: Str) -> Int {
-  reputation.score(@rulings, id) + prizes.earned(self, dictionary, id)
+// ## Winning
+// `originals` has the original meanings, which decide what inventions earn. The code is given just
+// those of the words that were ruled on, and claims use the script's whole dictionary.
+// `access.original_meanings` proves that the two come to the same.
+
+pub spec fn Summit.total(self, originals: [Entry], id: Str) -> Int {
+  reputation.score(@rulings, id) + prizes.earned(self, originals, id)
 }
 
 // Of those still at the table when it's over, the best total wins, unless it belongs to a host who
 // ended the summit early.
-pub spec fn Summit.is_won_by(self, dictionary: [Entry], id: Str) -> Bool {
+pub spec fn Summit.is_won_by(self, originals: [Entry], id: Str) -> Bool {
   @stage is :over(ending)
     and not (ending is :adjourned and id == @host_id)
     and (any it in @delegates { it.id == id and not it.has_left })
     and every rival in @delegates {
-      rival.has_left or @total(dictionary, rival.id) <= @total(dictionary, id)
+      rival.has_left or @total(originals, rival.id) <= @total(originals, id)
     }
 }
 
@@ -85,18 +89,18 @@ pub fn Summit.winner_ids(self, originals: [Entry]) -> List<Text> {
 }
 
 // The final screen and the list of summits both claim to go by `is_won_by`, so these cover them.
-pub proof fn no_win_is_stolen(summit: Summit, dictionary: [Entry], id: Text) {
+pub proof fn no_win_is_stolen(summit: Summit, originals: [Entry], id: Text) {
   spec had_it_run_out = Summit { ..summit, stage: :over(:completed) }
 
   // Ending a summit early costs its host the win, and makes no difference to anyone else.
   claim if summit.stage is :over(:adjourned) {
-    summit.is_won_by(dictionary, id)
-      == (id != summit.host_id and had_it_run_out.is_won_by(dictionary, id))
+    summit.is_won_by(originals, id)
+      == (id != summit.host_id and had_it_run_out.is_won_by(originals, id))
   }
 
   claim every rival_id in summit.present_ids() {
-    if summit.total(dictionary, id) < summit.total(dictionary, rival_id) {
-      not summit.is_won_by(dictionary, id)
+    if summit.total(originals, id) < summit.total(originals, rival_id) {
+      not summit.is_won_by(originals, id)
     }
   }
 }
@@ -124,15 +128,16 @@ pub fn Summit.seat(edit self, user_id: Str) {
   @delegates.push(Delegate { id: user_id, nation })
 }
 
-pub fn Summit.unseat(edit self, user_id: Str) {
+// They can sit down again.
+pub fn Summit.vacate_seat(edit self, user_id: Str) {
   @check_gathering()
   @delegates.retain(delegate => delegate.id != user_id)
 }
 
-// This is final, except for the host and for someone who had already given up their seat.
-pub fn Summit.remove(edit self, id: Str) {
+// They can't sit down again, unless they're the host or had already given up their seat.
+pub fn Summit.remove_and_bar(edit self, id: Str) {
   is_final = @is_seated(id) and id != @host_id
-  @unseat(id)
+  @vacate_seat(id)
   if is_final { @removed_ids.push(id) }
 }
 
@@ -148,6 +153,9 @@ pub fn Summit.current_turn(self) -> Turn {
   if @stage is :gathering { fail calls.invalid("This summit hasn't begun yet.") }
   @stage.turn() else fail calls.invalid("This summit is over.")
 }
+
+// Refuses a call that comes before the summit has begun, or once it's over.
+fn Summit.check_under_way(self) { _ = @current_turn() }
 
 // Returns the turn that's on the floor, and refuses a call that's meant for any other.
 pub fn Summit.open_turn(self, number: Int) -> Turn {
@@ -175,7 +183,7 @@ pub fn Summit.holds_card(self, id: Str) -> Bool {
 pub fn Summit.walk_out(edit self, user_id: Str) {
   claim @delegate_ids() == (old self).delegate_ids()
 
-  _ = @current_turn()
+  @check_under_way()
   seat = @delegates.find_where(delegate => delegate.id == user_id) else return
   @delegates[seat].has_left = true
 }
@@ -193,6 +201,6 @@ pub fn Summit.put_out(edit self, id: Str) {
 }
 
 pub fn Summit.adjourn(edit self, now: Moment) {
-  _ = @current_turn()
+  @check_under_way()
   @move_to(:over(:adjourned), now)
 }

@@ -60,13 +60,13 @@ test "nobody is seated by someone else, or removed by another delegate" {
 test "those whom the host removes are barred, and nobody else" {
   rule = "those whom the host removes are barred, and nobody else"
   var db = at_stage(:gathering)
-  expect broken_by_edit(db, "ann", it => it.remove("bo")) is none
-  expect broken_by_edit(db, "ann", it => it.unseat("bo")) == rule
-  expect broken_by_edit(db, "bo", it => it.remove("bo")) == rule
+  expect broken_by_edit(db, "ann", it => it.remove_and_bar("bo")) is none
+  expect broken_by_edit(db, "ann", it => it.vacate_seat("bo")) == rule
+  expect broken_by_edit(db, "bo", it => it.remove_and_bar("bo")) == rule
   expect broken_by_edit(db, "ann", it => it.removed_ids.push("di")) == rule
 
   bo = copy gathering(["ann", "bo"]).delegates[1]
-  _ = db.summits.update("S", it => it.remove("bo"))
+  _ = db.summits.update("S", it => it.remove_and_bar("bo"))
   expect broken_by_edit(db, "ann", it => it.removed_ids.clear()) == rule
   expect broken_by_edit(db, "bo", it => it.delegates.push(bo)) == rule
 }
