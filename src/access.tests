@@ -92,7 +92,7 @@ fn try_to_change_terms(outsider: TestClient, code: Str) {
   _ = outsider.post_call(Server.lobby.change_terms(code, change))
 }
 
-// List what a lower role may use after `except`, so that a route that's added later is refused too.
+// What staff may use comes after `except`, so a route that's added later has to refuse them too.
 const only_for_admins = """
   /_calls/people/* except /_calls/people/list /_calls/people/invite /_calls/people/withdraw
   /_calls/people/set_disabled

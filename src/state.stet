@@ -31,7 +31,7 @@ pub SummitIndexes is store.Indexes<Text, Summit> {
 }
 
 pub type State {
-  // By user id. Show these to others, and not email addresses.
+  // By user id. Other players see these, and never an email address.
   pub names: store.Table<Text, UserName> = store.Table(),
   pub summits: store.Table<Text, Summit, store.InMemory, SummitIndexes> = store.Table(),  // by code
   pub rematches: store.Table<Text, Text> = store.Table(),  // from one summit's code to the next
@@ -103,7 +103,7 @@ pub const store_options: saved_state.Options = saved_state.Options {
     token_transport: :cookie,
     names: :confirmed_emails,
     // So that an admin who leaves can be removed by another. Any admin can then demote or disable
-    // the rest, so say that in your README.
+    // the rest.
     top_role: Role.admin.rank(),
   },
 }

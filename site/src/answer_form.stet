@@ -44,7 +44,9 @@ pub view AnswerForm(room: Chamber, turn: Turn, listed: Listed) {
       <button class="brass">"Declare it"</button>
     </div>
     if @chosen is none and not @answer.is_blank() {
-      <p class="not-listed">"That isn't on the list, so it will only stand if nobody challenges."</p>
+      <p class="not-listed">
+        "That isn't on the list, so it will only stand if nobody challenges."
+      </p>
     }
   </form>
 }

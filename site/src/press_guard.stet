@@ -10,7 +10,9 @@ pub fn PressGuard.new() -> PressGuard { PressGuard {} }
 
 pub fn PressGuard.become_ready(edit self) { @is_ready = true }
 
-pub fn PressGuard.begin_press(edit self) { @start = if @is_ready { :in_time } else { :too_early } }
+pub fn PressGuard.begin_press(edit self) {
+  @start = if @is_ready { :in_time } else { :too_early }
+}
 
 // A click comes as its press ends. Returns whether it counts.
 pub fn PressGuard.end_press(edit self, click: PointerEvent) -> Bool {
