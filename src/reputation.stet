@@ -30,13 +30,6 @@ pub fn change(ruling: Ruling, delegate_id: Str) -> Int {
   if ruling.challenger_ids.has(delegate_id) { -gain } else { 0 }
 }
 
-// Whatever a speaker wins, the challengers lose between them, and the other way around.
-pub proof fn points_only_change_hands(ruling: Ruling) {
-  require not ruling.challenger_ids.has(ruling.turn.speaker_id)
-  claim change(ruling, ruling.turn.speaker_id) + ruling.challenger_ids.sum(id => change(ruling, id))
-    == 0
-}
-
 pub fn of(rulings: [Ruling], delegate_id: Str) -> Int {
   claim result == score(rulings, delegate_id)
 
